@@ -1,0 +1,21 @@
+# Notes
+
+## Open questions about the spec
+- **Are the two ends of a sequence boundaries?** The spec speaks of each gap *between* symbols, so
+  they aren't: no rule decides them and no call returns them. A rule can still ask for an end as
+  part of its context.
+- **What decides a gap that no rule matches?** The user has to give a verdict for that, which
+  becomes a last rule named "otherwise".
+- **Does filler count toward "bounded context"?** It doesn't, and nor do marks. A rule has a fixed
+  number of steps, but passes over a run of any length. So no rule can count, as Unicode's rule for
+  pairing up flag letters does.
+
+## Rules that must always hold
+1. The first rule that matches a gap decides it, and is the rule that's named. The table of class
+   pairs never changes an answer.
+2. Scanning forward, scanning backward and jumping into the middle all find the same boundaries.
+3. The next or previous boundary is the nearest one. None is passed over.
+4. A boundary that a stream has given me is never withdrawn. However I cut the input into chunks, I
+   end up with just the boundaries of the whole, in order and once each.
+5. A mark is never split from what it follows, unless an earlier rule of mine says so.
+6. No input makes a scan or a stream crash, or take more than linear time.
