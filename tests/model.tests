@@ -1,0 +1,65 @@
+// A slow, plain reading of the spec, and rules in a form that tests can generate. Only `compiled`
+// calls the package.
+import boundaries { Class, Gap, Rule, Rules, Step, Verdict }
+
+// With few classes, random rules often match. No rule names class 4.
+pub type Symbol = u8 where it <= 4
+pub type Named = u8 where it <= 3
+pub type Few = List<Named> where it.size <= 4
+pub type PlainStep = one_of(Few) | none_of(Few) | edge | one_or_edge(Few)
+pub type PlainSteps = List<PlainStep> where it.size <= 3
+pub data PlainRule { left: PlainSteps, verdict: Verdict, right: PlainSteps }
+pub type PlainRules = List<PlainRule> where it.size <= 5
+pub data Grammar { rules: PlainRules, otherwise: Verdict }
+
+pub fn classes_of(symbols: [Symbol]) -> List<Class> { symbols.map(symbol => u8(symbol)) }
+
+pub fn Grammar.compiled(self) -> Rules {
+  rules = @rules.map(rule => {
+    Rule("", rule.left.map(compiled_step), rule.verdict, rule.right.map(compiled_step))
+  })
+
+  Rules(rules, @otherwise)
+}
+
+fn compiled_step(step: PlainStep) -> Step {
+  match step {
+    :one_of(few) => boundaries.one_of(few.map(n => u8(n)))
+    :none_of(few) => boundaries.none_of(few.map(n => u8(n)))
+    :edge => boundaries.edge()
+    :one_or_edge(few) => boundaries.one_of(few.map(n => u8(n))).or_edge()
+  }
+}
+
+// Every gap, in order.
+pub fn Grammar.gaps(self, classes: [Class]) -> List<Gap> {
+  var gaps = List<Gap>()
+  for at in 1..classes.size { gaps.push(@gap(classes, at)) }
+  gaps
+}
+
+fn Grammar.gap(self, classes: [Class], at: Size) -> Gap {
+  before = classes[..at].reversed()
+  after = classes[at..]
+  for index, rule in @rules {
+    if begins_with(before, rule.left.reversed()) and begins_with(after, rule.right) {
+      return Gap { at, verdict: rule.verdict, rule: index }
+    }
+  }
+
+  Gap { at, verdict: @otherwise, rule: @rules.size }
+}
+
+fn begins_with(classes: [Class], steps: [PlainStep]) -> Bool {
+  step = steps.first() else return true
+  class =
+    classes.first() else return step is :edge | :one_or_edge(_) and begins_with([], steps[1..])
+
+  match step {
+    :one_of(few) | :one_or_edge(few) => names(few, class) and begins_with(classes[1..], steps[1..])
+    :none_of(few) => not names(few, class) and begins_with(classes[1..], steps[1..])
+    :edge => false
+  }
+}
+
+fn names(few: Few, class: Class) -> Bool { few.any(named => named == class) }
