@@ -9,10 +9,18 @@ fn Rules.side_matches(self, rule: Size, side: Side, classes: [Class], at: Size) 
   steps = @list[rule].steps(side)
   var position = side.nearest(at)
   for index, step in steps {
+    while passes_over(step, classes, position) { position += side.stride }
     class = classes.get(position) else return steps[index..].all(rest => rest.accepts_edge)
-    if not step.accepted[class] { return false }
+    if step.skips { continue }
+    if not step.classes[class] { return false }
     position += side.stride
   }
 
   true
+}
+
+// Whether there's a symbol at this position, and the step goes by it without testing it.
+fn passes_over(step: Step, classes: [Class], position: Int) -> Bool {
+  class = classes.get(position) else return false
+  step.skips and step.classes[class]
 }

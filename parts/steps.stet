@@ -5,20 +5,33 @@ type ClassSet = [Bool; 256]
 
 const no_classes: ClassSet = [false; 256]
 
-// A test of one symbol on one side of a gap.
-pub type Step { accepted: ClassSet, accepts_edge: Bool = false }
+// One step of a rule's context. It either tests one symbol against `classes`, or skips all the
+// symbols that are in them.
+pub type Step { classes: ClassSet, skips: Bool = false, accepts_edge: Bool = false }
 
 // One symbol, of any of these classes.
-pub fn one_of(classes: [Class]) -> Step { Step { accepted: set_of(classes) } }
+pub fn one_of(classes: [Class]) -> Step { Step { classes: set_of(classes) } }
 
 // One symbol, of any other class. There has to be a symbol, unless you add `or_edge()`.
-pub fn none_of(classes: [Class]) -> Step { Step { accepted: set_without(classes) } }
+pub fn none_of(classes: [Class]) -> Step { Step { classes: set_without(classes) } }
 
 // No symbol: the start of the sequence on a rule's left, or its end on the right.
-pub fn edge() -> Step { Step { accepted: no_classes, accepts_edge: true } }
+pub fn edge() -> Step { Step { classes: no_classes, accepts_edge: true } }
 
 // The same step, but it also matches where the sequence has run out.
 pub fn Step.or_edge(self) -> Step { Step { ..self, accepts_edge: true } }
+
+// Filler: all the symbols of these classes that come in a row, which may be none. Skipping goes
+// outward from the gap and never gives a symbol back, so the step beyond sees the first one that
+// isn't filler.
+pub fn skip(classes: [Class]) -> Step {
+  Step { classes: set_of(classes), skips: true, accepts_edge: true }
+}
+
+// Filler that's made of all other classes, so the step beyond sees the nearest of these or an edge.
+pub fn skip_all_but(classes: [Class]) -> Step {
+  Step { classes: set_without(classes), skips: true, accepts_edge: true }
+}
 
 fn set_of(classes: [Class]) -> ClassSet {
   var set = no_classes

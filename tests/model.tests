@@ -6,7 +6,15 @@ import boundaries { Class, Gap, Rule, Rules, Step, Verdict }
 pub type Symbol = u8 where it <= 4
 pub type Named = u8 where it <= 3
 pub type Few = List<Named> where it.size <= 4
-pub type PlainStep = one_of(Few) | none_of(Few) | edge | one_or_edge(Few)
+
+pub type PlainStep =
+  | one_of(Few)
+  | none_of(Few)
+  | edge
+  | one_or_edge(Few)
+  | skip(Few)
+  | skip_all_but(Few)
+
 pub type PlainSteps = List<PlainStep> where it.size <= 3
 pub data PlainRule { left: PlainSteps, verdict: Verdict, right: PlainSteps }
 pub type PlainRules = List<PlainRule> where it.size <= 5
@@ -28,6 +36,8 @@ fn compiled_step(step: PlainStep) -> Step {
     :none_of(few) => boundaries.none_of(few.map(n => u8(n)))
     :edge => boundaries.edge()
     :one_or_edge(few) => boundaries.one_of(few.map(n => u8(n))).or_edge()
+    :skip(few) => boundaries.skip(few.map(n => u8(n)))
+    :skip_all_but(few) => boundaries.skip_all_but(few.map(n => u8(n)))
   }
 }
 
@@ -51,14 +61,24 @@ fn Grammar.gap(self, classes: [Class], at: Size) -> Gap {
 }
 
 fn begins_with(classes: [Class], steps: [PlainStep]) -> Bool {
-  step = steps.first() else return true
-  class =
-    classes.first() else return step is :edge | :one_or_edge(_) and begins_with([], steps[1..])
+  var rest = classes
+  for step in steps {
+    taken = symbols_taken(step, rest) else return false
+    rest = rest[taken..]
+  }
 
+  true
+}
+
+// Returns none if the step doesn't match.
+fn symbols_taken(step: PlainStep, rest: [Class]) -> Int? {
   match step {
-    :one_of(few) | :one_or_edge(few) => names(few, class) and begins_with(classes[1..], steps[1..])
-    :none_of(few) => not names(few, class) and begins_with(classes[1..], steps[1..])
-    :edge => false
+    :edge | :one_or_edge(_) if rest.is_empty() => 0
+    :edge => none
+    :one_of(few) | :one_or_edge(few) => if names(few, try rest.first()) { 1 } else { none }
+    :none_of(few) => if names(few, try rest.first()) { none } else { 1 }
+    :skip(few) => rest.find_where(class => not names(few, class)) else rest.size
+    :skip_all_but(few) => rest.find_where(class => names(few, class)) else rest.size
   }
 }
 
