@@ -20,15 +20,31 @@ pub data Gap { at: Size, verdict: Verdict, rule: Size }
 
 pub fn Gap.is_boundary(self) -> Bool { @verdict != :must_not }
 
-// Rules that are ready to use. The last one has no context, so it matches every gap.
-pub type Rules { list: List<Rule> }
+// Rules that are ready to use. The last one has no context, so it matches every gap. Those after
+// position `mark_rule` treat `marks` as part of what they follow.
+pub type Rules { list: List<Rule>, marks: Marks, mark_rule: Size }
+
+// There's more than one rule from `Rule.marks`, and this is the name of the second. It's refused
+// because one rule's marks could be the other's exceptions.
+pub data SecondMarkRule { name: Text }
+
+SecondMarkRule is Shown {
+  fn text(self) -> Text {
+    "only one rule can attach marks, and \"{@name}\" is a second"
+  }
+}
 
 // The first of the rules that matches a gap decides it. If none does, the gap gets the verdict
 // `otherwise`, from a last rule that has that name.
-pub fn Rules.new(rules: [Rule], otherwise: Verdict) -> Rules {
+pub fn Rules.new(rules: [Rule], otherwise: Verdict) -> Rules fails SecondMarkRule {
+  mark_rule = rules.find_where(rule => rule.marks is not none) else rules.size
+  for index, rule in rules {
+    if index > mark_rule and rule.marks is not none { fail SecondMarkRule { name: rule.name } }
+  }
+
   var list = copy rules
   list.push(Rule.new("otherwise", [], otherwise, []))
-  Rules { list }
+  Rules { marks: list[mark_rule].marks else no_marks, mark_rule, list }
 }
 
 // Names the rule that decided a gap. The gap has to come from these rules.

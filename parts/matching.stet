@@ -9,7 +9,7 @@ fn Rules.side_matches(self, rule: Size, side: Side, classes: [Class], at: Size) 
   steps = @list[rule].steps(side)
   var position = side.nearest(at)
   for index, step in steps {
-    while passes_over(step, classes, position) { position += side.stride }
+    while @passes_over(rule, step, classes, position) { position += side.stride }
     class = classes.get(position) else return steps[index..].all(rest => rest.accepts_edge)
     if step.skips { continue }
     if not step.classes[class] { return false }
@@ -20,7 +20,13 @@ fn Rules.side_matches(self, rule: Size, side: Side, classes: [Class], at: Size) 
 }
 
 // Whether there's a symbol at this position, and the step goes by it without testing it.
-fn passes_over(step: Step, classes: [Class], position: Int) -> Bool {
+fn Rules.passes_over(self, rule: Size, step: Step, classes: [Class], position: Int) -> Bool {
   class = classes.get(position) else return false
-  step.skips and step.classes[class]
+  if step.skips and step.classes[class] { return true }
+  @hides(rule, class) and position > 0 and @marks.follow[classes[position - 1]]
+}
+
+// Whether a symbol of this class is hidden from a rule when it's attached to another.
+fn Rules.hides(self, rule: Size, class: Class) -> Bool {
+  @marks.classes[class] and rule > @mark_rule
 }

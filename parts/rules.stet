@@ -2,13 +2,41 @@
 part of boundaries
 
 // Both sides keep their steps in the order that they're tried, which is outward from the gap.
-pub type Rule { name: Text, verdict: Verdict, left: List<Step>, right: List<Step> }
+pub type Rule {
+  name: Text,
+  verdict: Verdict,
+  left: List<Step>,
+  right: List<Step>,
+  marks: Marks? = none,
+}
 
 // A rule for the gaps that have `left` just before them and `right` just after. Write both in the
 // order of the sequence. A side that has no steps matches anything.
 pub fn Rule.new(name: Str, left: [Step], verdict: Verdict, right: [Step]) -> Rule {
   Rule { name, verdict, left: left.reversed(), right }
 }
+
+// A rule that treats marks as part of the symbol that they follow. It never splits before a mark,
+// and the rules after it see only that symbol. The rules before it see every symbol.
+//
+// A mark at the start, or right after one of `except_after`, has nothing to be part of. It's an
+// ordinary symbol of its own class, and further marks attach to it.
+pub fn Rule.marks(name: Str, marks: [Class], except_after: [Class] = []) -> Rule {
+  before = none_of(except_after)
+  mark = one_of(marks)
+  Rule {
+    name,
+    verdict: :must_not,
+    left: [before],
+    right: [mark],
+    marks: Marks { classes: mark.classes, follow: before.classes },
+  }
+}
+
+// A symbol of `classes` is attached if it comes right after one of `follow`.
+type Marks { classes: ClassSet, follow: ClassSet }
+
+const no_marks = Marks { classes: no_classes, follow: no_classes }
 
 // A side of a gap, and which way the positions go from there.
 table Side | stride: Int {

@@ -17,17 +17,25 @@ pub type PlainStep =
 
 pub type PlainSteps = List<PlainStep> where it.size <= 3
 pub data PlainRule { left: PlainSteps, verdict: Verdict, right: PlainSteps }
-pub type PlainRules = List<PlainRule> where it.size <= 5
-pub data Grammar { rules: PlainRules, otherwise: Verdict }
+pub type PlainRules = List<PlainRule> where it.size <= 4
+pub data PlainMarks { marks: Few, except_after: Few }
+
+// The rule for marks, if there is one, comes between the early rules and the late ones.
+pub data Grammar { early: PlainRules, marks: PlainMarks?, late: PlainRules, otherwise: Verdict }
 
 pub fn classes_of(symbols: [Symbol]) -> List<Class> { symbols.map(symbol => u8(symbol)) }
 
 pub fn Grammar.compiled(self) -> Rules {
-  rules = @rules.map(rule => {
-    Rule("", rule.left.map(compiled_step), rule.verdict, rule.right.map(compiled_step))
-  })
+  var rules = @early.map(compiled_rule)
+  if @marks is some(plain) {
+    rules.push(Rule.marks("", plain.marks.map(n => u8(n)), plain.except_after.map(n => u8(n))))
+  }
 
-  Rules(rules, @otherwise)
+  Rules(rules + @late.map(compiled_rule), @otherwise)
+}
+
+fn compiled_rule(rule: PlainRule) -> Rule {
+  Rule("", rule.left.map(compiled_step), rule.verdict, rule.right.map(compiled_step))
 }
 
 fn compiled_step(step: PlainStep) -> Step {
@@ -49,15 +57,32 @@ pub fn Grammar.gaps(self, classes: [Class]) -> List<Gap> {
 }
 
 fn Grammar.gap(self, classes: [Class], at: Size) -> Gap {
-  before = classes[..at].reversed()
-  after = classes[at..]
-  for index, rule in @rules {
-    if begins_with(before, rule.left.reversed()) and begins_with(after, rule.right) {
-      return Gap { at, verdict: rule.verdict, rule: index }
-    }
+  var matches = @early.map(rule => (rule.verdict, rule.fits(classes[..at], classes[at..])))
+  if @marks is not none { matches.push((:must_not, @is_attached(classes, at))) }
+
+  // The late rules are given a sequence from which the attached marks have been deleted.
+  var before = List<Class>(), after = List<Class>()
+  for index, class in classes {
+    if @is_attached(classes, index) { continue }
+    if index < at { before.push(class) } else { after.push(class) }
   }
 
-  Gap { at, verdict: @otherwise, rule: @rules.size }
+  for rule in @late { matches.push((rule.verdict, rule.fits(before, after))) }
+  rule = matches.find_where(((_, fits)) => fits)
+    else return Gap { at, verdict: @otherwise, rule: matches.size }
+
+  Gap { at, verdict: matches[rule].0, rule }
+}
+
+fn Grammar.is_attached(self, classes: [Class], index: Size) -> Bool {
+  plain = @marks else return false
+  index > 0
+    and names(plain.marks, classes[index])
+    and not names(plain.except_after, classes[index - 1])
+}
+
+fn PlainRule.fits(self, before: [Class], after: [Class]) -> Bool {
+  begins_with(before.reversed(), @left.reversed()) and begins_with(after, @right)
 }
 
 fn begins_with(classes: [Class], steps: [PlainStep]) -> Bool {

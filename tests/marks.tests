@@ -1,0 +1,40 @@
+import boundaries { Rule, Rules, SecondMarkRule, edge, one_of, skip }
+import ./sketch { deciders, sketch }
+
+fn accents() -> Rule { Rule.marks("accent", "^~", except_after: "/") }
+fn in_word() -> Rule { Rule("word", [one_of("ab")], :must_not, [one_of("ab")]) }
+
+test "a mark is part of what it follows" {
+  rules = Rules([accents(), in_word()], :may)
+  expect sketch(rules, "a^~b ^a") == "a^~b| ^|a"
+  expect deciders(rules, "a^~b") == ["accent", "accent", "word"]
+}
+
+test "later rules see through marks at every step, on both sides" {
+  rule = Rule("far", [one_of("x"), skip(" "), one_of("a")], :must, [one_of("b"), one_of("y")])
+  expect sketch(Rules([accents(), rule], :must_not), "x^ ~ ^a^~b~~y") == "x^ ~ ^a^~!b~~y"
+}
+
+test "earlier rules see the marks, and can split before one" {
+  tilde = Rule("tilde", [one_of("~")], :must, [])
+  rules = Rules([tilde, in_word(), accents()], :may)
+  expect sketch(rules, "ab^a~^b") == "ab^|a~!^|b"
+}
+
+test "a mark with nothing to follow is a symbol, and takes marks itself" {
+  lone = Rule("lone", [one_of("^")], :must, [])
+  rules = Rules([accents(), lone], :may)
+  expect sketch(rules, "^~a^/^~a/~^a") == "^~!a^|/|^~!a|/|~^|a"
+}
+
+test "marks at the end don't hide the edge" {
+  last = Rule("last", [], :must, [one_of("a"), edge()])
+  expect sketch(Rules([accents(), last], :must_not), "aa^a^~") == "aa^!a^~"
+}
+
+test "a second rule for marks is refused" {
+  rules = [accents(), in_word(), Rule.marks("tone", "'")]
+  expect Rules(rules, :may) fails SecondMarkRule { name: "tone" }
+  expect "{SecondMarkRule { name: "tone" }}"
+    == `only one rule can attach marks, and "tone" is a second`
+}
