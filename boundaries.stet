@@ -6,7 +6,7 @@
 
 pub module
 
-part parts/steps, parts/rules, parts/matching
+part parts/steps, parts/rules, parts/matching, parts/pairs
 
 // What the rules know about a symbol. The user chooses the numbers.
 pub type Class = u8
@@ -20,9 +20,8 @@ pub data Gap { at: Size, verdict: Verdict, rule: Size }
 
 pub fn Gap.is_boundary(self) -> Bool { @verdict != :must_not }
 
-// Rules that are ready to use. The last one has no context, so it matches every gap. Those after
-// position `mark_rule` treat `marks` as part of what they follow.
-pub type Rules { list: List<Rule>, marks: Marks, mark_rule: Size }
+// Rules that have been compiled. They never change, so any number of scans can share them.
+pub type Rules { order: RuleOrder, pairs: PairTable }
 
 // There's more than one rule from `Rule.marks`, and this is the name of the second. It's refused
 // because one rule's marks could be the other's exceptions.
@@ -44,23 +43,27 @@ pub fn Rules.new(rules: [Rule], otherwise: Verdict) -> Rules fails SecondMarkRul
 
   var list = copy rules
   list.push(Rule.new("otherwise", [], otherwise, []))
-  Rules { marks: list[mark_rule].marks else no_marks, mark_rule, list }
+  order = RuleOrder { marks: list[mark_rule].marks else no_marks, mark_rule, list }
+  Rules { pairs: PairTable.new(order), order }
 }
 
 // Names the rule that decided a gap. The gap has to come from these rules.
 pub fn Rules.name_of(self, gap: Gap) -> Str {
   from self
-  require gap.rule < @list.size
+  require gap.rule < @order.list.size
 
-  @list[gap.rule].name
+  @order.list[gap.rule].name
 }
 
 // Decides the gap before `classes[at]`. Returns none if there's no gap there.
 pub fn Rules.decide(self, classes: [Class], at: Int) -> Gap? {
   if at < 1 or at >= classes.size { return none }
-  for rule in 0..@list.size {
-    if @matches(rule, classes, at) { return Gap { at, verdict: @list[rule].verdict, rule } }
+  cell = @pairs.cell(classes[at - 1], classes[at])
+  for rule in cell.checks {
+    if @order.matches(rule, classes, at) {
+      return Gap { at, verdict: @order.list[rule].verdict, rule }
+    }
   }
 
-  panic("the last rule matches every gap")
+  Gap { at, verdict: cell.verdict, rule: cell.rule }
 }

@@ -1,11 +1,15 @@
 // Matches one rule against the symbols around one gap.
 part of boundaries
 
-fn Rules.matches(self, rule: Size, classes: [Class], at: Size) -> Bool {
+// The rules, in order. The last one has no context, so it matches every gap. Those after position
+// `mark_rule` treat `marks` as part of what they follow.
+type RuleOrder { list: List<Rule>, marks: Marks, mark_rule: Size }
+
+fn RuleOrder.matches(self, rule: Size, classes: [Class], at: Size) -> Bool {
   @side_matches(rule, :left, classes, at) and @side_matches(rule, :right, classes, at)
 }
 
-fn Rules.side_matches(self, rule: Size, side: Side, classes: [Class], at: Size) -> Bool {
+fn RuleOrder.side_matches(self, rule: Size, side: Side, classes: [Class], at: Size) -> Bool {
   steps = @list[rule].steps(side)
   var position = side.nearest(at)
   for index, step in steps {
@@ -20,13 +24,13 @@ fn Rules.side_matches(self, rule: Size, side: Side, classes: [Class], at: Size) 
 }
 
 // Whether there's a symbol at this position, and the step goes by it without testing it.
-fn Rules.passes_over(self, rule: Size, step: Step, classes: [Class], position: Int) -> Bool {
+fn RuleOrder.passes_over(self, rule: Size, step: Step, classes: [Class], position: Int) -> Bool {
   class = classes.get(position) else return false
   if step.skips and step.classes[class] { return true }
   @hides(rule, class) and position > 0 and @marks.follow[classes[position - 1]]
 }
 
 // Whether a symbol of this class is hidden from a rule when it's attached to another.
-fn Rules.hides(self, rule: Size, class: Class) -> Bool {
+fn RuleOrder.hides(self, rule: Size, class: Class) -> Bool {
   @marks.classes[class] and rule > @mark_rule
 }

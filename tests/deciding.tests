@@ -49,3 +49,17 @@ test "each gap is decided as the model says" (grammar: Grammar, symbols: List<Sy
   classes = classes_of(symbols)
   for gap in grammar.gaps(classes) { expect rules.decide(classes, gap.at) == gap }
 }
+
+test "a class that no rule names is still one of the others" {
+  rules = Rules([Rule("other", [none_of([0, 1])], :must, [one_of([1])])], :may)
+  other = u8(each(2, 3, 254, 255))
+  expect rules.decide([other, 1], 1)?.verdict == :must
+  expect rules.decide([other, other], 1)?.verdict == :may
+}
+
+test "the highest classes can be told apart" {
+  rules = Rules([Rule("top", [one_of([255])], :must, [one_of([254])])], :may)
+  expect rules.decide([255, 254], 1)?.verdict == :must
+  expect rules.decide([254, 254], 1)?.verdict == :may
+  expect rules.decide([255, 255], 1)?.verdict == :may
+}

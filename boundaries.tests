@@ -1,0 +1,35 @@
+// Tests of what callers can't see. The others are in tests/.
+
+fn sample_rules() -> Rules {
+  Rules(
+    [
+      Rule("line end", [one_of([1])], :must, []),
+      Rule.marks("mark", [2], except_after: [1]),
+      Rule("decimal point", [one_of([3])], :must_not, [one_of([4]), one_of([3])]),
+      Rule("number", [one_of([3])], :must_not, [one_of([3])]),
+      Rule("bracket", [one_of([5]), skip([0])], :must_not, []),
+    ],
+    otherwise: :may,
+  )
+}
+
+test "the table alone decides a pair that only simple rules are about" {
+  pairs = sample_rules().pairs
+  expect pairs.cell(1, 2) == Cell { checks: [], rule: 0, verdict: :must }
+  expect pairs.cell(3, 2) == Cell { checks: [], rule: 1, verdict: :must_not }
+  expect pairs.cell(3, 3) == Cell { checks: [], rule: 3, verdict: :must_not }
+  expect pairs.cell(4, 3) == Cell { checks: [], rule: 5, verdict: :may }
+}
+
+test "a pair is only checked against the rules that could match it" {
+  pairs = sample_rules().pairs
+  expect pairs.cell(3, 4).checks == [2]
+  expect pairs.cell(0, 3).checks == [4]
+
+  // What the mark is part of could be a digit or a bracket.
+  expect pairs.cell(2, 3).checks == [3, 4]
+}
+
+test "the classes above those that the rules name share a row and a column" {
+  expect sample_rules().pairs.cells.size == 7 * 7
+}
