@@ -6,7 +6,7 @@
 
 pub module
 
-part parts/steps, parts/rules, parts/matching, parts/pairs
+part parts/steps, parts/rules, parts/matching, parts/pairs, parts/scan
 
 // What the rules know about a symbol. The user chooses the numbers.
 pub type Class = u8
@@ -58,6 +58,10 @@ pub fn Rules.name_of(self, gap: Gap) -> Str {
 // Decides the gap before `classes[at]`. Returns none if there's no gap there.
 pub fn Rules.decide(self, classes: [Class], at: Int) -> Gap? {
   if at < 1 or at >= classes.size { return none }
+  @decide_gap(classes, at)
+}
+
+inline fn Rules.decide_gap(self, classes: [Class], at: Size) -> Gap {
   cell = @pairs.cell(classes[at - 1], classes[at])
   for rule in cell.checks {
     if @order.matches(rule, classes, at) {

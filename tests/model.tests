@@ -108,3 +108,7 @@ fn symbols_taken(step: PlainStep, rest: [Class]) -> Int? {
 }
 
 fn names(few: Few, class: Class) -> Bool { few.any(named => named == class) }
+
+pub fn Grammar.boundaries(self, classes: [Class]) -> List<Gap> {
+  @gaps(classes).filter(gap => gap.verdict is :must | :may)
+}
