@@ -58,13 +58,14 @@ pub fn Rules.name_of(self, gap: Gap) -> Str {
 // Decides the gap before `classes[at]`. Returns none if there's no gap there.
 pub fn Rules.decide(self, classes: [Class], at: Int) -> Gap? {
   if at < 1 or at >= classes.size { return none }
-  @decide_gap(classes, at)
+  var runs = Runs()
+  @decide_gap(classes, at, edit runs)
 }
 
-inline fn Rules.decide_gap(self, classes: [Class], at: Size) -> Gap {
+inline fn Rules.decide_gap(self, classes: [Class], at: Size, edit runs: Runs) -> Gap {
   cell = @pairs.cell(classes[at - 1], classes[at])
   for rule in cell.checks {
-    if @order.matches(rule, classes, at) {
+    if @order.matches(rule, classes, at, edit runs) {
       return Gap { at, verdict: @order.list[rule].verdict, rule }
     }
   }

@@ -5,15 +5,37 @@ part of boundaries
 // `mark_rule` treat `marks` as part of what they follow.
 type RuleOrder { list: List<Rule>, marks: Marks, mark_rule: Size }
 
-fn RuleOrder.matches(self, rule: Size, classes: [Class], at: Size) -> Bool {
-  @side_matches(rule, :left, classes, at) and @side_matches(rule, :right, classes, at)
+// Which step of which rule.
+type Place { rule: Size, side: Side, step: Size }
+
+// The positions from `first` to `last`, which a step passes over.
+type Run { first: Int, last: Int }
+
+// The latest long run that each step has passed over. Without this, every gap in or beyond a run of
+// filler would go through it again, and a scan would take quadratic time. One run for each step is
+// enough, since a scan moves one way and so do the positions where a step starts.
+type Runs = Map<Place, Run>
+
+// It's quicker to go through a run that's this short than to look it up.
+const short_run = 8
+
+fn RuleOrder.matches(self, rule: Size, classes: [Class], at: Size, edit runs: Runs) -> Bool {
+  @side_matches(rule, :left, classes, at, edit runs)
+    and @side_matches(rule, :right, classes, at, edit runs)
 }
 
-fn RuleOrder.side_matches(self, rule: Size, side: Side, classes: [Class], at: Size) -> Bool {
+fn RuleOrder.side_matches(
+  self,
+  rule: Size,
+  side: Side,
+  classes: [Class],
+  at: Size,
+  edit runs: Runs,
+) -> Bool {
   steps = @list[rule].steps(side)
   var position = side.nearest(at)
   for index, step in steps {
-    while @passes_over(rule, step, classes, position) { position += side.stride }
+    position = @end_of_run(Place { rule, side, step: index }, classes, position, edit runs)
     class = classes.get(position) else return steps[index..].all(rest => rest.accepts_edge)
     if step.skips { continue }
     if not step.classes[class] { return false }
@@ -21,6 +43,54 @@ fn RuleOrder.side_matches(self, rule: Size, side: Side, classes: [Class], at: Si
   }
 
   true
+}
+
+fn RuleOrder.step(self, place: Place) -> read Step {
+  @list[place.rule].steps(place.side)[place.step]
+}
+
+// The first position, going outward from `start`, that a step doesn't pass over.
+inline fn RuleOrder.end_of_run(
+  self,
+  place: Place,
+  classes: [Class],
+  start: Int,
+  edit runs: Runs,
+) -> Int {
+  step = @step(place)
+  var position = start
+  for _ in 0..short_run {
+    if not @passes_over(place.rule, step, classes, position) { return position }
+    position += place.side.stride
+  }
+
+  @end_of_long_run(place, classes, start, edit runs)
+}
+
+fn RuleOrder.end_of_long_run(
+  self,
+  place: Place,
+  classes: [Class],
+  start: Int,
+  edit runs: Runs,
+) -> Int {
+  step = @step(place)
+  edit known = runs.get_or_insert(place, Run { first: 0, last: -1 })
+  var position = start
+  while @passes_over(place.rule, step, classes, position) {
+    if known.first <= position <= known.last {
+      position = if place.side is :left { known.first } else { known.last }
+    }
+
+    position += place.side.stride
+  }
+
+  known = match place.side {
+    :left => Run { first: position + 1, last: start }
+    :right => Run { first: start, last: position - 1 }
+  }
+
+  position
 }
 
 // Whether there's a symbol at this position, and the step goes by it without testing it.

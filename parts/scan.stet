@@ -31,12 +31,12 @@ pub fn Rules.backward(self, classes: [Class], before: Int = Int.max_value()) -> 
 }
 
 // An iterator over boundaries. `at` is the next gap to decide, if there is one.
-pub type Scan { rules: read Rules, classes: [Class], toward: Side, at: Int }
+pub type Scan { rules: read Rules, classes: [Class], toward: Side, at: Int, runs: Runs = Runs() }
 
 pub Scan is Iterator {
   fn next(edit self) -> Gap? {
     while 0 < @at < @classes.size {
-      gap = @rules.decide_gap(@classes, @at)
+      gap = @rules.decide_gap(@classes, @at, edit @runs)
       @at += @toward.stride
       if gap.is_boundary() { return gap }
     }

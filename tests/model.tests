@@ -112,3 +112,11 @@ fn names(few: Few, class: Class) -> Bool { few.any(named => named == class) }
 pub fn Grammar.boundaries(self, classes: [Class]) -> List<Gap> {
   @gaps(classes).filter(gap => gap.verdict is :must | :may)
 }
+
+// Symbols that are each repeated, since random ones seldom make a long run.
+pub type Repeats = Int where 1 <= it <= 20
+pub type Stretches = List<(Symbol, Repeats)> where it.size <= 8
+
+pub fn stretched(stretches: Stretches) -> List<Class> {
+  stretches.flat_map(((symbol, repeats)) => List.filled(repeats, u8(symbol)))
+}

@@ -1,0 +1,42 @@
+import boundaries { Rule, Rules, one_of, skip }
+import ./model { Grammar, Stretches, stretched }
+
+test "scans through long runs find the model's boundaries" (
+  grammar: Grammar,
+  stretches: Stretches,
+) {
+  rules = grammar.compiled()
+  classes = stretched(stretches)
+  expected = grammar.boundaries(classes)
+  expect rules.boundaries(classes) == expected
+  expect rules.backward(classes).list() == expected.reversed()
+}
+
+// In quadratic time, a run of this length would take the tests far past their time limit.
+const long = 200_000
+
+fn bracket_rules() -> Rules {
+  Rules(
+    [
+      Rule.marks("mark", "^"),
+      Rule("open", [one_of("("), skip(" ")], :must_not, []),
+      Rule("close", [], :must_not, [skip(" "), one_of(")")]),
+    ],
+    otherwise: :may,
+  )
+}
+
+test "a long run of filler takes linear time" {
+  rules = bracket_rules()
+  spaces = " ".repeat(long)
+  (text, count) = each(("({spaces}a", 0), ("a{spaces})", 0), ("a{spaces}a", long + 1))
+  expect rules.forward(text).count() == count
+  expect rules.backward(text).count() == count
+}
+
+test "so does a long run of marks that's beyond the filler" {
+  rules = bracket_rules()
+  text = "(" + "^".repeat(long) + " ".repeat(long) + "ab"
+  expect rules.forward(text).map(gap => gap.at) == [text.size - 1]
+  expect rules.backward(text).map(gap => gap.at) == [text.size - 1]
+}
