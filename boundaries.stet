@@ -6,7 +6,7 @@
 
 pub module
 
-part parts/steps, parts/rules, parts/matching, parts/pairs, parts/scan
+part parts/steps, parts/rules, parts/matching, parts/pairs, parts/scan, parts/stream
 
 // What the rules know about a symbol. The user chooses the numbers.
 pub type Class = u8
@@ -20,8 +20,8 @@ pub data Gap { at: Size, verdict: Verdict, rule: Size }
 
 pub fn Gap.is_boundary(self) -> Bool { @verdict != :must_not }
 
-// Rules that have been compiled. They never change, so any number of scans can share them.
-pub type Rules { order: RuleOrder, pairs: PairTable }
+// Rules that have been compiled. They never change, and copies of them share their memory.
+pub type Rules { order: Frozen<RuleOrder>, pairs: Frozen<PairTable> }
 
 // There's more than one rule from `Rule.marks`, and this is the name of the second. It's refused
 // because one rule's marks could be the other's exceptions.
@@ -44,7 +44,7 @@ pub fn Rules.new(rules: [Rule], otherwise: Verdict) -> Rules fails SecondMarkRul
   var list = copy rules
   list.push(Rule.new("otherwise", [], otherwise, []))
   order = RuleOrder { marks: list[mark_rule].marks else no_marks, mark_rule, list }
-  Rules { pairs: PairTable.new(order), order }
+  Rules { pairs: Frozen.of(PairTable.new(order)), order: Frozen.of(order) }
 }
 
 // Names the rule that decided a gap. The gap has to come from these rules.
@@ -58,14 +58,14 @@ pub fn Rules.name_of(self, gap: Gap) -> Str {
 // Decides the gap before `classes[at]`. Returns none if there's no gap there.
 pub fn Rules.decide(self, classes: [Class], at: Int) -> Gap? {
   if at < 1 or at >= classes.size { return none }
-  var runs = Runs()
-  @decide_gap(classes, at, edit runs)
+  var trail = Trail {}
+  @decide_gap(classes, at, edit trail)
 }
 
-inline fn Rules.decide_gap(self, classes: [Class], at: Size, edit runs: Runs) -> Gap {
+inline fn Rules.decide_gap(self, classes: [Class], at: Size, edit trail: Trail) -> Gap {
   cell = @pairs.cell(classes[at - 1], classes[at])
   for rule in cell.checks {
-    if @order.matches(rule, classes, at, edit runs) {
+    if @order.matches(rule, classes, at, edit trail) {
       return Gap { at, verdict: @order.list[rule].verdict, rule }
     }
   }

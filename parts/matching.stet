@@ -11,17 +11,23 @@ type Place { rule: Size, side: Side, step: Size }
 // The positions from `first` to `last`, which a step passes over.
 type Run { first: Int, last: Int }
 
-// The latest long run that each step has passed over. Without this, every gap in or beyond a run of
-// filler would go through it again, and a scan would take quadratic time. One run for each step is
-// enough, since a scan moves one way and so do the positions where a step starts.
-type Runs = Map<Place, Run>
+// What matching has learned about a sequence so far.
+type Trail {
+  // The latest long run that each step has passed over. Without this, every gap in or beyond a run
+  // of filler would go through it again, and a scan would take quadratic time. One run for each
+  // step is enough, since a scan moves one way and so do the positions where a step starts.
+  runs: Map<Place, Run> = Map(),
+
+  // Whether a rule has looked for a symbol after the last one, so that more input could change it.
+  has_hit_end: Bool = false,
+}
 
 // It's quicker to go through a run that's this short than to look it up.
 const short_run = 8
 
-fn RuleOrder.matches(self, rule: Size, classes: [Class], at: Size, edit runs: Runs) -> Bool {
-  @side_matches(rule, :left, classes, at, edit runs)
-    and @side_matches(rule, :right, classes, at, edit runs)
+fn RuleOrder.matches(self, rule: Size, classes: [Class], at: Size, edit trail: Trail) -> Bool {
+  @side_matches(rule, :left, classes, at, edit trail)
+    and @side_matches(rule, :right, classes, at, edit trail)
 }
 
 fn RuleOrder.side_matches(
@@ -30,13 +36,17 @@ fn RuleOrder.side_matches(
   side: Side,
   classes: [Class],
   at: Size,
-  edit runs: Runs,
+  edit trail: Trail,
 ) -> Bool {
   steps = @list[rule].steps(side)
   var position = side.nearest(at)
   for index, step in steps {
-    position = @end_of_run(Place { rule, side, step: index }, classes, position, edit runs)
-    class = classes.get(position) else return steps[index..].all(rest => rest.accepts_edge)
+    position = @end_of_run(Place { rule, side, step: index }, classes, position, edit trail)
+    class = classes.get(position) else {
+      if side is :right { trail.has_hit_end = true }
+      return steps[index..].all(rest => rest.accepts_edge)
+    }
+
     if step.skips { continue }
     if not step.classes[class] { return false }
     position += side.stride
@@ -55,7 +65,7 @@ inline fn RuleOrder.end_of_run(
   place: Place,
   classes: [Class],
   start: Int,
-  edit runs: Runs,
+  edit trail: Trail,
 ) -> Int {
   step = @step(place)
   var position = start
@@ -64,7 +74,7 @@ inline fn RuleOrder.end_of_run(
     position += place.side.stride
   }
 
-  @end_of_long_run(place, classes, start, edit runs)
+  @end_of_long_run(place, classes, start, edit trail)
 }
 
 fn RuleOrder.end_of_long_run(
@@ -72,10 +82,10 @@ fn RuleOrder.end_of_long_run(
   place: Place,
   classes: [Class],
   start: Int,
-  edit runs: Runs,
+  edit trail: Trail,
 ) -> Int {
   step = @step(place)
-  edit known = runs.get_or_insert(place, Run { first: 0, last: -1 })
+  edit known = trail.runs.get_or_insert(place, Run { first: 0, last: -1 })
   var position = start
   while @passes_over(place.rule, step, classes, position) {
     if known.first <= position <= known.last {

@@ -31,12 +31,18 @@ pub fn Rules.backward(self, classes: [Class], before: Int = Int.max_value()) -> 
 }
 
 // An iterator over boundaries. `at` is the next gap to decide, if there is one.
-pub type Scan { rules: read Rules, classes: [Class], toward: Side, at: Int, runs: Runs = Runs() }
+pub type Scan {
+  rules: read Rules,
+  classes: [Class],
+  toward: Side,
+  at: Int,
+  trail: Trail = Trail {},
+}
 
 pub Scan is Iterator {
   fn next(edit self) -> Gap? {
     while 0 < @at < @classes.size {
-      gap = @rules.decide_gap(@classes, @at, edit @runs)
+      gap = @rules.decide_gap(@classes, @at, edit @trail)
       @at += @toward.stride
       if gap.is_boundary() { return gap }
     }

@@ -1,0 +1,83 @@
+import boundaries { Class, Gap, Rule, Rules, edge, one_of, skip }
+import ./model { Grammar, Stretches, Symbol, classes_of, stretched }
+
+fn positions(gaps: [Gap]) -> List<Int> { gaps.map(gap => Int(gap.at)) }
+
+fn sentences() -> Rules {
+  Rules(
+    [
+      Rule.marks("accent", "^"),
+      Rule("abbreviation", [one_of(".")], :must_not, [skip(" "), one_of("ab")]),
+      Rule("stop", [one_of(".")], :must, []),
+      Rule("comma", [one_of(",")], :may, []),
+    ],
+    otherwise: :must_not,
+  )
+}
+
+test "a boundary comes as soon as its rules have seen enough" {
+  var stream = sentences().stream()
+  expect stream.push("a,").is_empty()
+  expect stream.push("b") == [Gap { at: 2, verdict: :may, rule: 3 }]
+  expect positions(stream.push(".A")) == [4]
+  expect stream.finish().is_empty()
+}
+
+test "a gap is held back while filler could still lead either way" {
+  var stream = sentences().stream()
+  expect stream.push("a. ").is_empty() and stream.push(" ^ ").is_empty()
+  expect stream.settled() == 2
+  (rest, expected) = each(("b", List<Int>()), ("B", [2]))
+  expect positions(stream.push(rest)) == expected
+  expect stream.settled() == 7
+}
+
+test "a mark in the next chunk still joins the symbol before it" {
+  var stream = sentences().stream()
+  expect stream.push("a,").is_empty() and stream.push("^").is_empty()
+  expect positions(stream.push("b")) == [3]
+}
+
+test "the end of a chunk isn't the edge, but the end of the stream is" {
+  var stream = Rules([Rule("last", [], :must, [one_of("z"), edge()])], :must_not).stream()
+  expect stream.push("az").is_empty() and stream.push("").is_empty() and stream.push("z").is_empty()
+  expect positions(stream.finish()) == [2]
+}
+
+test "an empty stream has no boundaries" { expect Rules([], :must).stream().finish().is_empty() }
+
+type ChunkSize = Int where 0 <= it <= 12
+
+// Feeds chunks of the given sizes, and then one symbol at a time.
+fn expect_same_as_whole(grammar: Grammar, classes: [Class], sizes: [ChunkSize]) {
+  expected = grammar.boundaries(classes)
+  var stream = grammar.compiled().stream(), found = List<Gap>(), rest = classes, turn = 0
+  while not rest.is_empty() {
+    chunk = rest.first_items(sizes.get(turn) else 1)
+    found.append(stream.push(chunk))
+    expect found == expected.filter(gap => gap.at < stream.settled())
+    rest = rest[chunk.size..]
+    turn += 1
+  }
+
+  expect found + stream.finish() == expected
+}
+
+test "any chunks give the model's boundaries" (
+  grammar: Grammar,
+  symbols: List<Symbol>,
+  sizes: List<ChunkSize>,
+) {
+  expect_same_as_whole(grammar, classes_of(symbols), sizes)
+}
+
+test "so do chunks of long runs" (grammar: Grammar, stretches: Stretches, sizes: List<ChunkSize>) {
+  expect_same_as_whole(grammar, stretched(stretches), sizes)
+}
+
+test "filler that arrives a symbol at a time takes linear time" {
+  var stream = sentences().stream()
+  expect stream.push("a.").is_empty()
+  for _ in 0..200_000 { expect stream.push(" ").is_empty() }
+  expect positions(stream.push("B")) == [2]
+}
