@@ -1,4 +1,5 @@
 // Tests of what callers can't see. The others are in tests/.
+import ./tests/model { Grammar, Stretches, Symbol, classes_of, stretched }
 
 fn sample_rules() -> Rules {
   Rules(
@@ -32,4 +33,34 @@ test "a pair is only checked against the rules that could match it" {
 
 test "the classes above those that the rules name share a row and a column" {
   expect sample_rules().pairs.cells.size == 7 * 7
+}
+
+fn expect_trims_to_be_harmless(grammar: Grammar, classes: [Class]) {
+  var stream = grammar.compiled().stream(), found = List<Gap>()
+  for class in classes {
+    found.append(stream.push([class]))
+    stream.trim()
+  }
+
+  expect found + stream.finish() == grammar.boundaries(classes)
+}
+
+test "a trim after every symbol changes no boundary" (grammar: Grammar, symbols: List<Symbol>) {
+  expect_trims_to_be_harmless(grammar, classes_of(symbols))
+}
+
+test "nor does it in long runs" (grammar: Grammar, stretches: Stretches) {
+  expect_trims_to_be_harmless(grammar, stretched(stretches))
+}
+
+test "a stream keeps a run of filler for as long as a rule can see across it, and no longer" {
+  var stream = sample_rules().stream()
+  expect stream.push([3, 5]).size == 1
+  for _ in 0..1000 { expect stream.push([0, 2]).is_empty() }
+  expect stream.push([3]).is_empty()
+
+  var count = 0
+  for _ in 0..10_000 { count += stream.push([3, 0]).size }
+  expect count == 19_999 and stream.settled() == 22_003
+  expect stream.kept.size < 2 * trim_interval
 }
