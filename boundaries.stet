@@ -6,7 +6,13 @@
 
 pub module
 
-part parts/steps, parts/rules, parts/matching, parts/pairs, parts/scan, parts/stream
+part parts/steps
+part parts/rules
+part parts/matching
+part parts/pairs
+part parts/scan
+part parts/stream
+part parts/splitting
 
 // What the rules know about a symbol. The user chooses the numbers.
 pub type Class = u8

@@ -1,0 +1,42 @@
+import boundaries { Class, Gap, Rule, Rules, one_of }
+
+fn after_class_one() -> Rules { Rules([Rule("one", [one_of([1])], :may, [])], :must_not) }
+
+fn stop_class(char: Char) -> Class {
+  if char is '.' | '。' { 1 } else { 0 }
+}
+
+data Note { pitch: Text, beats: Int }
+
+test "symbols of any type can be split" {
+  tune = [("C", 1), ("D", 4), ("E", 1), ("F", 1), ("G", 4)].map(((pitch, beats)) => Note {
+    pitch,
+    beats,
+  })
+
+  phrases = after_class_one().split(tune, note => if note.beats > 2 { 1 } else { 0 })
+  expect phrases.map(phrase => phrase.map(note => note.pitch).join("")) == ["CD", "EFG"]
+}
+
+test "a text's boundaries are given in bytes" {
+  gaps = after_class_one().text_boundaries("é.日本。😀.z", stop_class)
+  expect gaps.map(gap => gap.at) == [3, 12, 17]
+  expect gaps[0] == Gap { at: 3, verdict: :may, rule: 0 }
+  expect after_class_one().split_text("é.日本。😀.", stop_class) == ["é.", "日本。", "😀."]
+}
+
+test "nothing is split into no pieces" {
+  expect after_class_one().split_text("", stop_class).is_empty()
+  expect after_class_one().split(List<Char>(), stop_class).is_empty()
+}
+
+fn by_parity(char: Char) -> Class { u8(Int(char) % 2) }
+
+test "the pieces make up the text, and are those of its characters" (text: Text) {
+  rules = after_class_one()
+  pieces = rules.split_text(text, by_parity)
+  expect pieces.join("") == text and pieces.all(piece => not piece.is_empty())
+  chars = text.char_list()
+  expect pieces.map(piece => piece.char_list())
+    == rules.split(chars, by_parity).map(piece => copy piece)
+}
