@@ -26,8 +26,8 @@ pub data Gap { at: Size, verdict: Verdict, rule: Size }
 
 pub fn Gap.is_boundary(self) -> Bool { @verdict != :must_not }
 
-// Rules that have been compiled. They never change, and copies of them share their memory.
-pub type Rules { order: Frozen<RuleOrder>, pairs: Frozen<PairTable> }
+// Rules that have been compiled. They never change, and can be a constant.
+pub type Rules { order: RuleOrder, pairs: PairTable }
 
 // There's more than one rule from `Rule.marks`, and this is the name of the second. It's refused
 // because one rule's marks could be the other's exceptions.
@@ -50,7 +50,7 @@ pub fn Rules.new(rules: [Rule], otherwise: Verdict) -> Rules fails SecondMarkRul
   var list = copy rules
   list.push(Rule.new("otherwise", [], otherwise, []))
   order = RuleOrder { marks: list[mark_rule].marks else no_marks, mark_rule, list }
-  Rules { pairs: Frozen.of(PairTable.new(order)), order: Frozen.of(order) }
+  Rules { pairs: PairTable.new(order), order }
 }
 
 // Names the rule that decided a gap. The gap has to come from these rules.

@@ -8,7 +8,7 @@ const trim_interval = 64
 // a rule could still look at. It's unique so that it can't be fed after it's been finished, which
 // could withdraw a boundary.
 pub unique type Stream {
-  rules: Rules,
+  rules: Frozen<Rules>,
   dropped: Size = 0,  // The number of symbols that came before `kept`.
   kept: List<Class> = [],
   at: Size = 1,  // The first gap in `kept` that hasn't been decided.
@@ -16,7 +16,11 @@ pub unique type Stream {
   trim_at_size: Int = trim_interval,
 }
 
-pub fn Rules.stream(self) -> Stream { Stream { rules: self } }
+// Starts a stream that has its own copy of the rules.
+pub fn Rules.stream(self) -> Stream { Stream.new(Frozen.of(self)) }
+
+// Starts a stream that shares its rules, for when there are many.
+pub fn Stream.new(take rules: Frozen<Rules>) -> Stream { Stream { rules } }
 
 // Adds symbols, and returns the boundaries that no later input can change, in order. Their
 // positions count from the start of the stream. A gap is held back, with those after it, for as

@@ -1,4 +1,4 @@
-import boundaries { Class, Gap, Rule, Rules, edge, one_of, skip }
+import boundaries { Class, Gap, Rule, Rules, Stream, edge, one_of, skip }
 import ./model { Grammar, Stretches, Symbol, classes_of, stretched }
 
 fn positions(gaps: [Gap]) -> List<Int> { gaps.map(gap => Int(gap.at)) }
@@ -45,6 +45,15 @@ test "the end of a chunk isn't the edge, but the end of the stream is" {
 }
 
 test "an empty stream has no boundaries" { expect Rules([], :must).stream().finish().is_empty() }
+
+const constant_rules = sentences()
+
+test "streams that share their rules don't affect each other" {
+  rules = Frozen.of(constant_rules)
+  var first = Stream(rules), second = Stream(rules)
+  expect first.push("a.          ").is_empty() and second.push("a.B         ").size == 1
+  expect first.push("b").is_empty() and second.push("b").is_empty()
+}
 
 type ChunkSize = Int where 0 <= it <= 12
 
