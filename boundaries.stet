@@ -29,22 +29,29 @@ pub fn Gap.is_boundary(self) -> Bool { @verdict != :must_not }
 // Rules that have been compiled. They never change, and can be a constant.
 pub type Rules { order: RuleOrder, pairs: PairTable }
 
-// There's more than one rule from `Rule.marks`, and this is the name of the second. It's refused
-// because one rule's marks could be the other's exceptions.
-pub data SecondMarkRule { name: Text }
+// Why some rules were refused. Each case has the name of the rule that's at fault.
+pub type RuleError =
+  // There's already a rule from `Rule.marks`. One rule's marks could be the other's exceptions.
+  | second_mark_rule(Text)
+  // A step can never get a symbol, since the filler before it takes all of its classes.
+  | starved_step(Text)
 
-SecondMarkRule is Shown {
+RuleError is Shown {
   fn text(self) -> Text {
-    "only one rule can attach marks, and \"{@name}\" is a second"
+    match self {
+      :second_mark_rule(name) => "only one rule can attach marks, and \"{name}\" is a second"
+      :starved_step(name) => "\"{name}\" tests for symbols that it has just skipped as filler"
+    }
   }
 }
 
 // The first of the rules that matches a gap decides it. If none does, the gap gets the verdict
 // `otherwise`, from a last rule that has that name.
-pub fn Rules.new(rules: [Rule], otherwise: Verdict) -> Rules fails SecondMarkRule {
+pub fn Rules.new(rules: [Rule], otherwise: Verdict) -> Rules fails RuleError {
   mark_rule = rules.find_where(rule => rule.marks is not none) else rules.size
   for index, rule in rules {
-    if index > mark_rule and rule.marks is not none { fail SecondMarkRule { name: rule.name } }
+    if index > mark_rule and rule.marks is not none { fail :second_mark_rule(rule.name) }
+    if has_starved_step(rule.left) or has_starved_step(rule.right) { fail :starved_step(rule.name) }
   }
 
   var list = copy rules

@@ -33,6 +33,27 @@ pub fn skip_all_but(classes: [Class]) -> Step {
   Step { classes: set_without(classes), skips: true, accepts_edge: true }
 }
 
+// Whether a step tests only for classes that the one before it has just skipped. That's an easy
+// slip in writing "one or more spaces", and the rule would silently never match.
+fn has_starved_step(outward: [Step]) -> Bool {
+  for index in 1..outward.size {
+    filler = outward[index - 1]
+    step = outward[index]
+    if not filler.skips or step.skips or step.classes == no_classes { continue }
+    if is_subset(step.classes, filler.classes) { return true }
+  }
+
+  false
+}
+
+fn is_subset(some_classes: ClassSet, others: ClassSet) -> Bool {
+  for class, is_member in some_classes {
+    if is_member and not others[class] { return false }
+  }
+
+  true
+}
+
 fn set_of(classes: [Class]) -> ClassSet {
   var set = no_classes
   for class in classes { set[class] = true }

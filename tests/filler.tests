@@ -1,4 +1,5 @@
-import boundaries { Rule, Rules, edge, none_of, one_of, skip, skip_all_but }
+import boundaries { Rule, RuleError, Rules, edge, none_of, one_of, skip, skip_all_but }
+import ./model { PlainSteps, compiled_step, is_starved }
 import ./sketch { sketch }
 
 test "filler on the left may be any length, or missing" {
@@ -30,4 +31,26 @@ test "skipping never gives a symbol back" {
 test "a rule can ask which of some classes is nearest" {
   rule = Rule("in brackets", [one_of("["), skip_all_but("[]")], :must_not, [])
   expect sketch(Rules([rule], :may), "ab[cd]ef") == "a|b|[cd]|e|f"
+}
+
+test "for one or more spaces, the one has to be nearer to the gap than the filler" {
+  wrong = Rule("wrong", [one_of("."), one_of(" "), skip(" ")], :must, [none_of(" ")])
+  expect Rules([wrong], :must_not) fails :starved_step("wrong")
+  expect "{RuleError.starved_step("wrong")}"
+    == `"wrong" tests for symbols that it has just skipped as filler`
+
+  right = Rule("right", [one_of("."), skip(" "), one_of(" ")], :must, [none_of(" ")])
+  expect sketch(Rules([right], :must_not), "a.b. c.  d") == "a.b. !c.  !d"
+}
+
+test "a rule is refused just when the model finds a starved step" (
+  left: PlainSteps,
+  right: PlainSteps,
+) {
+  rule = Rule("it", left.map(compiled_step), :must, right.map(compiled_step))
+  if is_starved(left.reversed()) or is_starved(right) {
+    expect Rules([rule], :may) fails :starved_step("it")
+  } else {
+    expect Rules([rule], :may) succeeds
+  }
 }

@@ -1,4 +1,4 @@
-import boundaries { Rule, Rules, SecondMarkRule, edge, one_of, skip }
+import boundaries { Rule, RuleError, Rules, edge, one_of, skip }
 import ./sketch { deciders, sketch }
 
 fn accents() -> Rule { Rule.marks("accent", "^~", except_after: "/") }
@@ -34,7 +34,7 @@ test "marks at the end don't hide the edge" {
 
 test "a second rule for marks is refused" {
   rules = [accents(), in_word(), Rule.marks("tone", "'")]
-  expect Rules(rules, :may) fails SecondMarkRule { name: "tone" }
-  expect "{SecondMarkRule { name: "tone" }}"
+  expect Rules(rules, :may) fails :second_mark_rule("tone")
+  expect "{RuleError.second_mark_rule("tone")}"
     == `only one rule can attach marks, and "tone" is a second`
 }

@@ -16,7 +16,10 @@ pub type PlainStep =
   | skip_all_but(Few)
 
 pub type PlainSteps = List<PlainStep> where it.size <= 3
+
 pub data PlainRule { left: PlainSteps, verdict: Verdict, right: PlainSteps }
+  where not is_starved(left.reversed()) and not is_starved(right)
+
 pub type PlainRules = List<PlainRule> where it.size <= 4
 pub data PlainMarks { marks: Few, except_after: Few }
 
@@ -38,7 +41,7 @@ fn compiled_rule(rule: PlainRule) -> Rule {
   Rule("", rule.left.map(compiled_step), rule.verdict, rule.right.map(compiled_step))
 }
 
-fn compiled_step(step: PlainStep) -> Step {
+pub fn compiled_step(step: PlainStep) -> Step {
   match step {
     :one_of(few) => boundaries.one_of(few.map(n => u8(n)))
     :none_of(few) => boundaries.none_of(few.map(n => u8(n)))
@@ -105,6 +108,19 @@ fn symbols_taken(step: PlainStep, rest: [Class]) -> Int? {
     :skip(few) => rest.find_where(class => not names(few, class)) else rest.size
     :skip_all_but(few) => rest.find_where(class => names(few, class)) else rest.size
   }
+}
+
+// Whether some step takes only symbols that the filler before it would have taken first.
+pub fn is_starved(outward: [PlainStep]) -> Bool {
+  classes: List<Class> = [0, 1, 2, 3, 4]
+  for index in 1..outward.size {
+    (filler, step) = (outward[index - 1], outward[index])
+    if filler is not :skip(_) | :skip_all_but(_) or step is :skip(_) | :skip_all_but(_) { continue }
+    wanted = classes.filter(class => symbols_taken(step, [class]) == 1)
+    if wanted.size > 0 and wanted.all(class => symbols_taken(filler, [class]) == 1) { return true }
+  }
+
+  false
 }
 
 fn names(few: Few, class: Class) -> Bool { few.any(named => named == class) }
