@@ -30,7 +30,7 @@ fn RuleOrder.matches(self, rule: Size, classes: [Class], at: Size, edit trail: T
     and @side_matches(rule, :right, classes, at, edit trail)
 }
 
-fn RuleOrder.side_matches(
+inline fn RuleOrder.side_matches(
   self,
   rule: Size,
   side: Side,
@@ -41,7 +41,10 @@ fn RuleOrder.side_matches(
   steps = @list[rule].steps(side)
   var position = side.nearest(at)
   for index, step in steps {
-    position = @end_of_run(Place { rule, side, step: index }, classes, position, edit trail)
+    if @passes_over(rule, step, classes, position) {
+      position = @end_of_run(Place { rule, side, step: index }, classes, position, edit trail)
+    }
+
     class = classes.get(position) else {
       if side is :right { trail.has_hit_end = true }
       return steps[index..].all(rest => rest.accepts_edge)
@@ -60,7 +63,7 @@ fn RuleOrder.step(self, place: Place) -> read Step {
 }
 
 // The first position, going outward from `start`, that a step doesn't pass over.
-inline fn RuleOrder.end_of_run(
+fn RuleOrder.end_of_run(
   self,
   place: Place,
   classes: [Class],
@@ -74,19 +77,7 @@ inline fn RuleOrder.end_of_run(
     position += place.side.stride
   }
 
-  @end_of_long_run(place, classes, start, edit trail)
-}
-
-fn RuleOrder.end_of_long_run(
-  self,
-  place: Place,
-  classes: [Class],
-  start: Int,
-  edit trail: Trail,
-) -> Int {
-  step = @step(place)
   edit known = trail.runs.get_or_insert(place, Run { first: 0, last: -1 })
-  var position = start
   while @passes_over(place.rule, step, classes, position) {
     if known.first <= position <= known.last {
       position = if place.side is :left { known.first } else { known.last }
@@ -104,7 +95,13 @@ fn RuleOrder.end_of_long_run(
 }
 
 // Whether there's a symbol at this position, and the step goes by it without testing it.
-fn RuleOrder.passes_over(self, rule: Size, step: Step, classes: [Class], position: Int) -> Bool {
+inline fn RuleOrder.passes_over(
+  self,
+  rule: Size,
+  step: Step,
+  classes: [Class],
+  position: Int,
+) -> Bool {
   class = classes.get(position) else return false
   if step.skips and step.classes[class] { return true }
   @hides(rule, class) and position > 0 and @marks.follow[classes[position - 1]]
