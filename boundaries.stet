@@ -13,6 +13,8 @@ part parts/pairs
 part parts/scan
 part parts/stream
 part parts/splitting
+part parts/meaning
+part parts/proofs
 
 // What the rules know about a symbol. The user chooses the numbers.
 pub type Class = u8
@@ -28,6 +30,7 @@ pub fn Gap.is_boundary(self) -> Bool { @verdict != :must_not }
 
 // Rules that have been compiled. They never change, and can be a constant.
 pub type Rules { order: RuleOrder, pairs: PairTable }
+  claim @order.is_compiled_to(@pairs)
 
 // Why some rules were refused. Each case has the name of the rule that's at fault.
 pub type RuleError =
@@ -48,6 +51,23 @@ RuleError is Shown {
 // The first of the rules that matches a gap decides it. If none does, the gap gets the verdict
 // `otherwise`, from a last rule that has that name.
 pub fn Rules.new(rules: [Rule], otherwise: Verdict) -> Rules fails RuleError {
+  // The rules are kept as they were given, and the marks are those of the one rule for marks.
+  claim if succeeds {
+    list = result.order.list
+    last = list[list.size - 1]
+    list.size == rules.size + 1 and list[..rules.size] == rules and last.verdict == otherwise
+  }
+
+  claim if succeeds {
+    every index, rule in rules {
+      if rule.marks is some(marks) {
+        result.order.mark_rule == index and result.order.marks == marks
+      }
+    }
+  }
+
+  claim if succeeds and rules.all(rule => rule.marks is none) { result.order.marks == no_marks }
+
   mark_rule = rules.find_where(rule => rule.marks is not none) else rules.size
   for index, rule in rules {
     if index > mark_rule and rule.marks is not none { fail :second_mark_rule(rule.name) }
@@ -70,14 +90,26 @@ pub fn Rules.name_of(self, gap: Gap) -> Str {
 
 // Decides the gap before `classes[at]`. Returns none if there's no gap there.
 pub fn Rules.decide(self, classes: [Class], at: Int) -> Gap? {
+  claim if 0 < at < classes.size { result == @order.decision(classes, at) } else { result is none }
+
   if at < 1 or at >= classes.size { return none }
   var trail = Trail {}
   @decide_gap(classes, at, edit trail)
 }
 
 inline fn Rules.decide_gap(self, classes: [Class], at: Size, edit trail: Trail) -> Gap {
+  require 0 < at < classes.size
+  proved require @order.are_runs(trail.runs, classes)
+  claim @order.are_runs(trail.runs, classes)
+  claim result == @order.decision(classes, at)
+
   cell = @pairs.cell(classes[at - 1], classes[at])
-  for rule in cell.checks {
+  proof the_table_is_right(@order, @pairs, classes, at)
+  prove @order.is_cell_at(cell, classes, at)
+  for index, rule in cell.checks {
+    invariant @order.are_runs(trail.runs, classes)
+    invariant every earlier in cell.checks[..index] { not @order.is_match(earlier, classes, at) }
+
     if @order.matches(rule, classes, at, edit trail) {
       return Gap { at, verdict: @order.list[rule].verdict, rule }
     }

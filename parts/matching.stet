@@ -4,6 +4,9 @@ part of boundaries
 // The rules, in order. The last one has no context, so it matches every gap. Those after position
 // `mark_rule` treat `marks` as part of what they follow.
 type RuleOrder { list: List<Rule>, marks: Marks, mark_rule: Size }
+  claim @list.size > 0
+    and @list[@list.size - 1].left.is_empty()
+    and @list[@list.size - 1].right.is_empty()
 
 // Which step of which rule.
 type Place { rule: Size, side: Side, step: Size }
@@ -26,6 +29,11 @@ type Trail {
 const short_run = 8
 
 fn RuleOrder.matches(self, rule: Size, classes: [Class], at: Size, edit trail: Trail) -> Bool {
+  require rule < @list.size, 0 < at < classes.size
+  proved require @are_runs(trail.runs, classes)
+  claim @are_runs(trail.runs, classes)
+  claim result == @is_match(rule, classes, at)
+
   @side_matches(rule, :left, classes, at, edit trail)
     and @side_matches(rule, :right, classes, at, edit trail)
 }
@@ -38,11 +46,24 @@ inline fn RuleOrder.side_matches(
   at: Size,
   edit trail: Trail,
 ) -> Bool {
+  require rule < @list.size, 0 < at < classes.size
+  proved require @are_runs(trail.runs, classes)
+  spec whole = @walk(rule, side, 0, classes, side.nearest(at))
+  claim @are_runs(trail.runs, classes)
+  claim result == whole.is_match
+
   steps = @list[rule].steps(side)
   var position = side.nearest(at)
   for index, step in steps {
+    invariant @are_runs(trail.runs, classes)
+    invariant -1 <= position <= classes.size
+    invariant @walk(rule, side, index, classes, position) == whole
+
     if @passes_over(rule, step, classes, position) {
-      position = @end_of_run(Place { rule, side, step: index }, classes, position, edit trail)
+      place = Place { rule, side, step: index }
+      end = @end_of_run(place, classes, position, edit trail)
+      proof a_run_changes_nothing(self, place, classes, position, end)
+      position = end
     }
 
     class = classes.get(position) else {
@@ -70,15 +91,27 @@ fn RuleOrder.end_of_run(
   start: Int,
   edit trail: Trail,
 ) -> Int {
+  require place.rule < @list.size, place.step < @list[place.rule].steps(place.side).size
+  require 0 <= start < classes.size
+  proved require @are_runs(trail.runs, classes)
+  claim @are_runs(trail.runs, classes)
+  claim @passes_up_to(place, classes, start, result)
+  claim not @is_passed(place.rule, place.side, place.step, classes, result)
+
   step = @step(place)
   var position = start
   for _ in 0..short_run {
+    invariant @passes_up_to(place, classes, start, position)
+
     if not @passes_over(place.rule, step, classes, position) { return position }
     position += place.side.stride
   }
 
   edit known = trail.runs.get_or_insert(place, Run { first: 0, last: -1 })
   while @passes_over(place.rule, step, classes, position) {
+    invariant @passes_up_to(place, classes, start, position)
+    decreases symbols_ahead(place.side, classes, position)
+
     if known.first <= position <= known.last {
       position = if place.side is :left { known.first } else { known.last }
     }

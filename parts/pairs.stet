@@ -12,6 +12,8 @@ type Cell { checks: List<Size>, rule: Size, verdict: Verdict }
 type Outlook = yes | no | depends
 
 fn PairTable.new(order: RuleOrder) -> PairTable {
+  claim order.is_compiled_to(result)
+
   last_class = order.last_distinct_class()
   width = Int(last_class) + 1
   cells = List.filled_by(width * width, index => order.cell(u8(index / width), u8(index % width)))
@@ -25,6 +27,8 @@ fn PairTable.cell(self, before: Class, after: Class) -> read Cell {
 }
 
 fn RuleOrder.last_distinct_class(self) -> Class {
+  claim @is_level_from(result)
+
   var last = max(last_change(@marks.classes), last_change(@marks.follow))
   for rule in @list {
     for step in rule.left { last = max(last, last_change(step.classes)) }
@@ -36,15 +40,21 @@ fn RuleOrder.last_distinct_class(self) -> Class {
 
 // The class from which on the set either has them all or has none.
 fn last_change(set: ClassSet) -> Class {
+  claim is_level_from(set, result)
+
   var class: Class = 255
   while class > 0 and set[class - 1] == set[255] { class -= 1 }
   class
 }
 
 fn RuleOrder.cell(self, before: Class, after: Class) -> Cell {
+  claim @is_cell_for(result, before, after)
+
   var checks = List<Size>()
   last = @list.size - 1
   for rule in 0..last {
+    invariant @lists_candidates(checks, rule, before, after)
+
     match (@outlook(rule, :left, before), @outlook(rule, :right, after)) {
       (:no, _) | (_, :no) => {}
       (:yes, :yes) => return Cell { checks, rule, verdict: @list[rule].verdict }
@@ -57,11 +67,16 @@ fn RuleOrder.cell(self, before: Class, after: Class) -> Cell {
 
 // Judges one side of a rule by the symbol that's nearest to the gap.
 fn RuleOrder.outlook(self, rule: Size, side: Side, nearest: Class) -> Outlook {
+  require rule < @list.size
+  claim result == @side_outlook(rule, side, 0, nearest)
+
   steps = @list[rule].steps(side)
   for index, step in steps {
+    invariant @side_outlook(rule, side, index, nearest) == @side_outlook(rule, side, 0, nearest)
+
     if @hides(rule, nearest) { return :depends }
     if step.classes[nearest] {
-      return if index == steps.size - 1 { :yes } else { :depends }
+      return if index == steps.size - 1 and not step.skips { :yes } else { :depends }
     }
 
     if not step.skips { return :no }

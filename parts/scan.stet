@@ -38,6 +38,7 @@ pub type Scan {
   at: Int,
   trail: Trail = Trail {},
 }
+  claim @rules.order.are_runs(@trail.runs, @classes)
 
 pub Scan is Iterator {
   fn next(edit self) -> Gap? {

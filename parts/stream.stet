@@ -15,6 +15,7 @@ pub unique type Stream {
   trail: Trail = Trail {},
   trim_at_size: Int = trim_interval,
 }
+  claim @at > 0 and @rules.order.are_runs(@trail.runs, @kept)
 
 // Starts a stream that has its own copy of the rules.
 pub fn Rules.stream(self) -> Stream { Stream.new(Frozen.of(self)) }
