@@ -14,6 +14,7 @@ part parts/scan
 part parts/stream
 part parts/splitting
 part parts/meaning
+part parts/laws
 part parts/proofs
 
 // What the rules know about a symbol. The user chooses the numbers.

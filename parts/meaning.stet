@@ -89,3 +89,47 @@ spec fn RuleOrder.decision(self, classes: [Class], at: Size) -> Gap {
   rule = @first_match(classes, at, 0)
   Gap { at, verdict: @list[rule].verdict, rule }
 }
+
+spec fn RuleOrder.is_boundary(self, classes: [Class], at: Int) -> Bool {
+  0 < at < classes.size and @list[@first_match(classes, at, 0)].verdict is :must | :may
+}
+
+// All the boundaries that are before `end`, in order.
+spec fn RuleOrder.boundaries_before(self, classes: [Class], end: Int) -> [Gap] {
+  decreases max(end, 0)
+
+  if end <= 1 { return [] }
+  earlier = @boundaries_before(classes, end - 1)
+  if @is_boundary(classes, end - 1) and Size.of(end - 1) is some(at) {
+    earlier + [@decision(classes, at)]
+  } else {
+    earlier
+  }
+}
+
+// Whether `found` is the first boundary beyond `start` on one side, or none if there isn't one.
+spec fn RuleOrder.is_nearest(self, found: Gap?, classes: [Class], start: Int, side: Side) -> Bool {
+  gap = found else return match side {
+    :left => every at in 1..start { not @is_boundary(classes, at) }
+    :right => every at in start + 1..classes.size { not @is_boundary(classes, at) }
+  }
+
+  (if side is :left { gap.at < start } else { gap.at > start })
+    and @is_boundary(classes, gap.at)
+    and gap == @decision(classes, gap.at)
+    and @has_none_between(classes, start, gap.at)
+}
+
+spec fn RuleOrder.has_none_between(self, classes: [Class], one: Int, other: Int) -> Bool {
+  every at in min(one, other) + 1..max(one, other) { not @is_boundary(classes, at) }
+}
+
+spec fn Scan.is_over(self, rules: Rules, classes: [Class], toward: Side) -> Bool {
+  @rules.order == rules.order and @classes == classes and @toward == toward
+}
+
+spec fn are_in_order(gaps: [Gap]) -> Bool {
+  every i in 0..gaps.size {
+    every j in 0..i { gaps[j].at < gaps[i].at }
+  }
+}

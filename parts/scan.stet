@@ -3,30 +3,54 @@ part of boundaries
 
 // The nearest boundary that's after `at`, which can be any number.
 pub fn Rules.next(self, classes: [Class], at: Int) -> Gap? {
+  claim @order.is_nearest(result, classes, at, :right)
+
   var scan = @forward(classes, at)
   scan.next()
 }
 
 // The nearest boundary that's before `at`, which can be any number.
 pub fn Rules.previous(self, classes: [Class], at: Int) -> Gap? {
+  claim @order.is_nearest(result, classes, at, :left)
+
   var scan = @backward(classes, at)
   scan.next()
 }
 
 // All of the boundaries, in order.
 pub fn Rules.boundaries(self, classes: [Class]) -> List<Gap> {
-  var found = List<Gap>()
-  for gap in @forward(classes) { found.push(gap) }
+  claim result == @order.boundaries_before(classes, classes.size)
+
+  var found = List<Gap>(), scan = @forward(classes)
+  loop {
+    invariant scan.is_over(self, classes, :right) and scan.at > 0
+    invariant found == @order.boundaries_before(classes, scan.at)
+    decreases max(classes.size - scan.at, 0)
+
+    spec start = scan.at
+    gap = scan.next() else {
+      proof no_boundary_is_added(@order, classes, start, max(classes.size, start))
+      break
+    }
+
+    proof no_boundary_is_added(@order, classes, start, gap.at)
+    found.push(gap)
+  }
+
   found
 }
 
 // Goes through the boundaries that are after a position, nearest first.
 pub fn Rules.forward(self, classes: [Class], after: Int = 0) -> Scan {
+  claim result.is_over(self, classes, :right) and result.at == min(max(after, 0), classes.size) + 1
+
   Scan { rules: self, classes, toward: :right, at: after.clamp(0, classes.size) + 1 }
 }
 
 // Goes through the boundaries that are before a position, nearest first.
 pub fn Rules.backward(self, classes: [Class], before: Int = Int.max_value()) -> Scan {
+  claim result.is_over(self, classes, :left) and result.at == min(max(before, 0), classes.size) - 1
+
   Scan { rules: self, classes, toward: :left, at: before.clamp(0, classes.size) - 1 }
 }
 
@@ -39,10 +63,24 @@ pub type Scan {
   trail: Trail = Trail {},
 }
   claim @rules.order.are_runs(@trail.runs, @classes)
+  claim if @toward is :left { @at < @classes.size } else { @at > 0 }
 
 pub Scan is Iterator {
   fn next(edit self) -> Gap? {
+    spec start = old @at - old @toward.stride
+    claim @is_over(old @rules, old @classes, old @toward)
+    claim @rules.order.is_nearest(result, @classes, start, @toward)
+    claim if result is some(gap) {
+      @at == gap.at + @toward.stride
+    } else {
+      not (0 < @at < @classes.size)
+    }
+
     while 0 < @at < @classes.size {
+      invariant @rules.order.are_runs(@trail.runs, @classes)
+      invariant if @toward is :left { @at < start } else { @at > start }
+      invariant @rules.order.has_none_between(@classes, start, @at)
+
       gap = @rules.decide_gap(@classes, @at, edit @trail)
       @at += @toward.stride
       if gap.is_boundary() { return gap }
