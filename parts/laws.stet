@@ -19,3 +19,12 @@ pub proof fn a_jump_agrees_with_a_scan(rules: Rules, classes: [Class], at: Int) 
 
   what_boundaries_are_listed(rules.order, classes, classes.size)
 }
+
+// A mark is never split from what it follows, unless a rule before the one for marks says so.
+pub proof fn a_mark_stays_with_what_it_follows(rules: Rules, classes: [Class], at: Int) {
+  require rules.order.is_attached(classes, at)
+  claim rules.decide(classes, at) is some(gap)
+    and (gap.verdict is :must_not or gap.rule < rules.order.mark_rule)
+
+  the_mark_rule_matches(rules.order, classes, at)
+}

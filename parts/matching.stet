@@ -7,6 +7,7 @@ type RuleOrder { list: List<Rule>, marks: Marks, mark_rule: Size }
   claim @list.size > 0
     and @list[@list.size - 1].left.is_empty()
     and @list[@list.size - 1].right.is_empty()
+  claim @mark_rule < @list.size and (@list[@mark_rule].marks else no_marks) == @marks
 
 // Which step of which rule.
 type Place { rule: Size, side: Side, step: Size }

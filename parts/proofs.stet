@@ -215,3 +215,16 @@ proof fn what_boundaries_are_listed(order: RuleOrder, classes: [Class], end: Int
 
   if end > 1 { what_boundaries_are_listed(order, classes, end - 1) }
 }
+
+proof fn the_mark_rule_matches(order: RuleOrder, classes: [Class], at: Int) {
+  require order.is_attached(classes, at)
+  claim order.list[order.mark_rule].verdict is :must_not
+  claim order.is_match(order.mark_rule, classes, at)
+
+  spec rule = order.mark_rule
+  prove order.list[rule].marks is not none
+  prove order.steps_of(rule, :left) == [Step { classes: order.marks.follow }]
+  prove order.steps_of(rule, :right) == [Step { classes: order.marks.classes }]
+  prove order.walk(rule, :left, 1, classes, at - 2).is_match
+  prove order.walk(rule, :right, 1, classes, at + 1).is_match
+}

@@ -9,6 +9,11 @@ pub type Rule {
   right: List<Step>,
   marks: Marks? = none,
 }
+  claim if @marks is some(marks) {
+    @verdict is :must_not
+      and @left == [Step { classes: marks.follow }]
+      and @right == [Step { classes: marks.classes }]
+  }
 
 // A rule for the gaps that have `left` just before them and `right` just after. Write both in the
 // order of the sequence. A side that has no steps matches anything.
@@ -22,6 +27,10 @@ pub fn Rule.new(name: Str, left: [Step], verdict: Verdict, right: [Step]) -> Rul
 // A mark at the start, or right after one of `except_after`, has nothing to be part of. It's an
 // ordinary symbol of its own class, and further marks attach to it.
 pub fn Rule.marks(name: Str, marks: [Class], except_after: [Class] = []) -> Rule {
+  claim result.marks is some(kept) and every class: Class {
+    kept.classes[class] == marks.has(class) and kept.follow[class] != except_after.has(class)
+  }
+
   before = none_of(except_after)
   mark = one_of(marks)
   Rule {

@@ -10,10 +10,20 @@ const no_classes: ClassSet = [false; 256]
 pub type Step { classes: ClassSet, skips: Bool = false, accepts_edge: Bool = false }
 
 // One symbol, of any of these classes.
-pub fn one_of(classes: [Class]) -> Step { Step { classes: set_of(classes) } }
+pub fn one_of(classes: [Class]) -> Step {
+  claim every class: Class { result.classes[class] == classes.has(class) }
+  claim not result.skips and not result.accepts_edge
+
+  Step { classes: set_of(classes) }
+}
 
 // One symbol, of any other class. There has to be a symbol, unless you add `or_edge()`.
-pub fn none_of(classes: [Class]) -> Step { Step { classes: set_without(classes) } }
+pub fn none_of(classes: [Class]) -> Step {
+  claim every class: Class { result.classes[class] != classes.has(class) }
+  claim not result.skips and not result.accepts_edge
+
+  Step { classes: set_without(classes) }
+}
 
 // No symbol: the start of the sequence on a rule's left, or its end on the right.
 pub fn edge() -> Step { Step { classes: no_classes, accepts_edge: true } }
