@@ -15,7 +15,8 @@ part parts/stream
 part parts/splitting
 part parts/meaning
 part parts/laws
-part parts/proofs
+part parts/lemmas
+part parts/stream_lemmas
 
 // What the rules know about a symbol. The user chooses the numbers.
 pub type Class = u8
@@ -103,6 +104,7 @@ inline fn Rules.decide_gap(self, classes: [Class], at: Size, edit trail: Trail) 
   proved require @order.are_runs(trail.runs, classes)
   claim @order.are_runs(trail.runs, classes)
   claim result == @order.decision(classes, at)
+  claim trail.has_hit_end == (old trail.has_hit_end or not @order.is_final(classes, at))
 
   cell = @pairs.cell(classes[at - 1], classes[at])
   proof the_table_is_right(@order, @pairs, classes, at)
@@ -110,6 +112,9 @@ inline fn Rules.decide_gap(self, classes: [Class], at: Size, edit trail: Trail) 
   for index, rule in cell.checks {
     invariant @order.are_runs(trail.runs, classes)
     invariant every earlier in cell.checks[..index] { not @order.is_match(earlier, classes, at) }
+    invariant trail.has_hit_end
+      == (old trail.has_hit_end
+        or any earlier in cell.checks[..index] { @order.is_waiting(earlier, classes, at) })
 
     if @order.matches(rule, classes, at, edit trail) {
       return Gap { at, verdict: @order.list[rule].verdict, rule }

@@ -34,6 +34,7 @@ fn RuleOrder.matches(self, rule: Size, classes: [Class], at: Size, edit trail: T
   proved require @are_runs(trail.runs, classes)
   claim @are_runs(trail.runs, classes)
   claim result == @is_match(rule, classes, at)
+  claim trail.has_hit_end == (old trail.has_hit_end or @is_waiting(rule, classes, at))
 
   @side_matches(rule, :left, classes, at, edit trail)
     and @side_matches(rule, :right, classes, at, edit trail)
@@ -52,12 +53,13 @@ inline fn RuleOrder.side_matches(
   spec whole = @walk(rule, side, 0, classes, side.nearest(at))
   claim @are_runs(trail.runs, classes)
   claim result == whole.is_match
+  claim trail.has_hit_end == (old trail.has_hit_end or (side is :right and whole.runs_out))
 
   steps = @list[rule].steps(side)
   var position = side.nearest(at)
   for index, step in steps {
     invariant @are_runs(trail.runs, classes)
-    invariant -1 <= position <= classes.size
+    invariant -1 <= position <= classes.size and trail.has_hit_end == old trail.has_hit_end
     invariant @walk(rule, side, index, classes, position) == whole
 
     if @passes_over(rule, step, classes, position) {
@@ -96,6 +98,7 @@ fn RuleOrder.end_of_run(
   require 0 <= start < classes.size
   proved require @are_runs(trail.runs, classes)
   claim @are_runs(trail.runs, classes)
+  claim trail.has_hit_end == old trail.has_hit_end
   claim @passes_up_to(place, classes, start, result)
   claim not @is_passed(place.rule, place.side, place.step, classes, result)
 

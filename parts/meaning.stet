@@ -133,3 +133,17 @@ spec fn are_in_order(gaps: [Gap]) -> Bool {
     every j in 0..i { gaps[j].at < gaps[i].at }
   }
 }
+
+// Whether a rule's left side matches, and its right side wants a symbol that hasn't come.
+spec fn RuleOrder.is_waiting(self, rule: Int, classes: [Class], at: Int) -> Bool {
+  @walk(rule, :left, 0, classes, at - 1).is_match and @walk(rule, :right, 0, classes, at).runs_out
+}
+
+// Whether there's a gap here, and no rule that could decide it is waiting.
+spec fn RuleOrder.is_final(self, classes: [Class], at: Int) -> Bool {
+  0 < at < classes.size
+    and every rule in 0..=@first_match(classes, at, 0) { not @is_waiting(rule, classes, at) }
+}
+
+// All the boundaries that a stream has returned.
+spec fn Stream.output(self) -> [Gap] { @rules.order.boundaries_before(@input, @dropped + @at) }

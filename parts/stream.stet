@@ -14,11 +14,19 @@ pub unique type Stream {
   at: Size = 1,  // The first gap in `kept` that hasn't been decided.
   trail: Trail = Trail {},
   trim_at_size: Int = trim_interval,
+  input: ProofOnly<List<Class>> = proof_only([]),  // Every symbol that's been pushed.
 }
-  claim @at > 0 and @rules.order.are_runs(@trail.runs, @kept)
+  claim 0 < @at <= max(@kept.size, 1) and @rules.order.are_runs(@trail.runs, @kept)
+  claim is_window(@kept, @input, @dropped) and @dropped + @kept.size == @input.size
+  claim @dropped == 0 or @rules.order.has_left_context(@kept, @at)
+  claim @rules.order.is_final_before(@input, @dropped + @at)
 
 // Starts a stream that has its own copy of the rules.
-pub fn Rules.stream(self) -> Stream { Stream.new(Frozen.of(self)) }
+pub fn Rules.stream(self) -> Stream {
+  claim result.rules.order == @order and result.input.is_empty() and result.output().is_empty()
+
+  Stream.new(Frozen.of(self))
+}
 
 // Starts a stream that shares its rules, for when there are many.
 pub fn Stream.new(take rules: Frozen<Rules>) -> Stream { Stream { rules } }
@@ -27,27 +35,66 @@ pub fn Stream.new(take rules: Frozen<Rules>) -> Stream { Stream { rules } }
 // positions count from the start of the stream. A gap is held back, with those after it, for as
 // long as a rule that could decide it is waiting for a symbol.
 pub fn Stream.push(edit self, chunk: [Class]) -> List<Gap> {
+  claim @input == old @input + chunk and @rules.order == old @rules.order
+  claim @output() == (old self).output() + result
+  claim not @rules.order.is_final(@input, @dropped + @at)
+
   if @kept.size >= @trim_at_size { @trim() }
-  @kept.extend(chunk)
-  @settle(is_complete: false)
+  @append(chunk)
+  @settle()
 }
 
 // Ends the sequence, and returns the boundaries that were held back.
 pub fn Stream.finish(take self) -> List<Gap> {
-  var stream = take self
-  stream.settle(is_complete: true)
+  claim (old self).output() + result
+    == (old @rules.order).boundaries_before(old @input, old @input.size)
+
+  var found = List<Gap>(), trail = Trail {}
+  for at in @at..@kept.size {
+    invariant @rules.order.are_runs(trail.runs, @kept)
+    invariant @output() + found == @rules.order.boundaries_before(@input, @dropped + at)
+
+    gap = @rules.decide_gap(@kept, at, edit trail)
+    proof if @dropped > 0 { later_gaps_have_context(@rules.order, @kept, @at, at) }
+    proof a_window_agrees(@rules.order, @kept, @input, @dropped, at)
+    if gap.is_boundary() { found.push(Gap { ..gap, at: @dropped + at }) }
+  }
+
+  found
 }
 
 // Every boundary before this position has been returned.
 pub fn Stream.settled(self) -> Size { @dropped + @at }
 
-fn Stream.settle(edit self, is_complete: Bool) -> List<Gap> {
+fn Stream.append(edit self, chunk: [Class]) {
+  claim @input == old @input + chunk and @rules.order == old @rules.order
+  claim @output() == (old self).output()
+
+  @kept.extend(chunk)
+  @input = proof_only(@input + chunk)
+  proof final_gaps_stay(@rules.order, old @input, @input, @dropped + @at)
+  proof if @dropped > 0 { context_is_kept(@rules.order, old @kept, @kept, 0, @at) }
+}
+
+// Decides gaps until it comes to one that more input could change.
+fn Stream.settle(edit self) -> List<Gap> {
+  claim @input == old @input and @rules.order == old @rules.order
+  claim @output() == (old self).output() + result
+  claim not @rules.order.is_final(@input, @dropped + @at)
+
   var found = List<Gap>()
   while @at < @kept.size {
+    invariant 0 < @at <= max(@kept.size, 1) and @rules.order.are_runs(@trail.runs, @kept)
+    invariant @dropped == 0 or @rules.order.has_left_context(@kept, @at)
+    invariant @rules.order.is_final_before(@input, @dropped + @at)
+    invariant @rules.order.boundaries_before(@input, @dropped + @at) == (old self).output() + found
+
     @trail.has_hit_end = false
     gap = @rules.decide_gap(@kept, @at, edit @trail)
-    if @trail.has_hit_end and not is_complete { break }
-    if gap.is_boundary() { found.push(Gap { ..gap, at: @dropped + gap.at }) }
+    proof a_window_agrees(@rules.order, @kept, @input, @dropped, @at)
+    if @trail.has_hit_end { break }
+    if gap.is_boundary() { found.push(Gap { ..gap, at: @dropped + @at }) }
+    proof if @dropped > 0 { later_gaps_have_context(@rules.order, @kept, @at, @at + 1) }
     @at += 1
   }
 
@@ -56,11 +103,17 @@ fn Stream.settle(edit self, is_complete: Bool) -> List<Gap> {
 
 // Drops the symbols that no gap from here on can depend on.
 fn Stream.trim(edit self) {
+  claim @input == old @input and @rules.order == old @rules.order
+  claim @dropped + @at == old @dropped + old @at
+
   unneeded = @rules.order.first_needed(@kept, @at)
   @kept.remove_range(0, unneeded)
   @dropped += unneeded
   @at -= unneeded
   @trail = Trail {}
+  proof if unneeded > 0 {
+    context_is_kept(@rules.order, @kept, old @kept, unneeded, @at)
+  }
 
   // A trim may go through all that's kept, so waiting for that to double keeps the total linear.
   @trim_at_size = 2 * @kept.size + trim_interval
@@ -68,8 +121,18 @@ fn Stream.trim(edit self) {
 
 // The position of the first symbol that a rule could look at, from this gap or a later one.
 fn RuleOrder.first_needed(self, classes: [Class], at: Size) -> Size {
+  require 0 < at <= max(classes.size, 1)
+  claim result == 0
+    or (result < at - 1
+      and every rule in 0..@list.size { @reach(rule, 0, classes, at - 1) > result })
+
   var furthest = at - 1
-  for rule in 0..@list.size { furthest = min(furthest, @left_reach(rule, classes, at)) }
+  for rule in 0..@list.size {
+    invariant furthest < at
+      and every earlier in 0..rule { @reach(earlier, 0, classes, at - 1) >= furthest }
+
+    furthest = min(furthest, @left_reach(rule, classes, at))
+  }
 
   // It takes one more to tell whether that symbol is an attached mark.
   max(furthest - 1, 0)
@@ -78,9 +141,20 @@ fn RuleOrder.first_needed(self, classes: [Class], at: Size) -> Size {
 // Where the left side of a rule would end up if each of its tests passed. It can't stop at one that
 // fails, since from a later gap that step would be testing another symbol.
 fn RuleOrder.left_reach(self, rule: Size, classes: [Class], at: Size) -> Int {
+  require rule < @list.size
+  claim result == @reach(rule, 0, classes, at - 1)
+
   var position = at - 1
-  for step in @list[rule].left {
-    while @passes_over(rule, step, classes, position) { position -= 1 }
+  for index, step in @list[rule].left {
+    invariant @reach(rule, index, classes, position) == @reach(rule, 0, classes, at - 1)
+
+    while @passes_over(rule, step, classes, position) {
+      invariant @reach(rule, index, classes, position) == @reach(rule, 0, classes, at - 1)
+      decreases max(position + 1, 0)
+
+      position -= 1
+    }
+
     if not step.skips { position -= 1 }
   }
 

@@ -156,11 +156,14 @@ spec fn RuleOrder.is_cell_at(self, cell: Cell, classes: [Class], at: Int) -> Boo
   cell.rule < @list.size
     and cell.verdict == @list[cell.rule].verdict
     and @is_match(cell.rule, classes, at)
+    and not @is_waiting(cell.rule, classes, at)
     and (every rule in cell.checks { rule < cell.rule })
     and (every i in 0..cell.checks.size {
       every j in 0..i { cell.checks[j] < cell.checks[i] }
     })
-    and every rule in 0..cell.rule { cell.checks.has(rule) or not @is_match(rule, classes, at) }
+    and every rule in 0..cell.rule {
+      cell.checks.has(rule) or not (@is_match(rule, classes, at) or @is_waiting(rule, classes, at))
+    }
 }
 
 proof fn the_table_is_right(order: RuleOrder, pairs: PairTable, classes: [Class], at: Int) {
