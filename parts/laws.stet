@@ -28,3 +28,32 @@ pub proof fn a_mark_stays_with_what_it_follows(rules: Rules, classes: [Class], a
 
   the_mark_rule_matches(rules.order, classes, at)
 }
+
+// Whatever comes next, the boundaries that a stream has returned are the first ones of the whole.
+pub proof fn no_boundary_is_withdrawn(stream: Stream, whole: [Class]) {
+  require stream.input.is_prefix_of(whole)
+  claim stream.output().is_prefix_of(stream.rules.boundaries(whole))
+
+  spec settled = stream.dropped + stream.at
+  final_gaps_stay(stream.rules.order, stream.input, whole, settled)
+  boundaries_are_only_added(stream.rules.order, whole, settled, max(whole.size, 1))
+}
+
+// However a sequence is cut into chunks, a stream returns just the boundaries of the whole.
+fn boundaries_in_chunks(rules: Rules, classes: [Class], chunk_sizes: [Size]) -> List<Gap> {
+  claim result == rules.boundaries(classes)
+
+  var stream = rules.stream(), found = List<Gap>(), fed = 0
+  for size in chunk_sizes {
+    invariant 0 <= fed <= classes.size and stream.input == classes[..fed]
+    invariant stream.rules.order == rules.order and stream.output() == found
+
+    end = min(fed + size, classes.size)
+    found.append(stream.push(classes[fed..end]))
+    fed = end
+  }
+
+  found.append(stream.push(classes[fed..]))
+  prove stream.input == classes
+  found + stream.finish()
+}

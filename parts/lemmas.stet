@@ -231,3 +231,11 @@ proof fn the_mark_rule_matches(order: RuleOrder, classes: [Class], at: Int) {
   prove order.walk(rule, :left, 1, classes, at - 2).is_match
   prove order.walk(rule, :right, 1, classes, at + 1).is_match
 }
+
+proof fn boundaries_are_only_added(order: RuleOrder, classes: [Class], start: Int, end: Int) {
+  require start <= end
+  claim order.boundaries_before(classes, start).is_prefix_of(order.boundaries_before(classes, end))
+  decreases end - start
+
+  if start < end { boundaries_are_only_added(order, classes, start, end - 1) }
+}
