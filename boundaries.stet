@@ -6,6 +6,8 @@
 
 pub module
 
+must only panic explicitly
+
 part parts/steps
 part parts/rules
 part parts/matching
@@ -28,7 +30,11 @@ pub type Verdict = must | may | must_not
 // decided it, and `Rules.name_of` gives that rule's name.
 pub data Gap { at: Size, verdict: Verdict, rule: Size }
 
-pub fn Gap.is_boundary(self) -> Bool { @verdict != :must_not }
+pub fn Gap.is_boundary(self) -> Bool {
+  claim result == (@verdict is :must | :may)
+
+  @verdict != :must_not
+}
 
 // Rules that have been compiled. They never change, and can be a constant.
 pub type Rules { order: RuleOrder, pairs: PairTable }

@@ -83,6 +83,8 @@ inline fn RuleOrder.side_matches(
 }
 
 fn RuleOrder.step(self, place: Place) -> read Step {
+  require place.rule < @list.size, place.step < @list[place.rule].steps(place.side).size
+
   @list[place.rule].steps(place.side)[place.step]
 }
 

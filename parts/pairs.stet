@@ -21,6 +21,8 @@ fn PairTable.new(order: RuleOrder) -> PairTable {
 }
 
 fn PairTable.cell(self, before: Class, after: Class) -> read Cell {
+  require @cells.size == (Int(@last_class) + 1) * (Int(@last_class) + 1)
+
   row = Int(min(before, @last_class))
   column = Int(min(after, @last_class))
   @cells[row * (Int(@last_class) + 1) + column]

@@ -19,6 +19,7 @@ pub fn Rules.previous(self, classes: [Class], at: Int) -> Gap? {
 
 // All of the boundaries, in order.
 pub fn Rules.boundaries(self, classes: [Class]) -> List<Gap> {
+  claim terminates
   claim result == @order.boundaries_before(classes, classes.size)
 
   var found = List<Gap>(), scan = @forward(classes)
@@ -68,6 +69,7 @@ pub type Scan {
 pub Scan is Iterator {
   fn next(edit self) -> Gap? {
     spec start = old @at - old @toward.stride
+    claim terminates
     claim @is_over(old @rules, old @classes, old @toward)
     claim @rules.order.is_nearest(result, @classes, start, @toward)
     claim if result is some(gap) {
@@ -80,6 +82,7 @@ pub Scan is Iterator {
       invariant @rules.order.are_runs(@trail.runs, @classes)
       invariant if @toward is :left { @at < start } else { @at > start }
       invariant @rules.order.has_none_between(@classes, start, @at)
+      decreases symbols_ahead(@toward, @classes, @at)
 
       gap = @rules.decide_gap(@classes, @at, edit @trail)
       @at += @toward.stride

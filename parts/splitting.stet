@@ -11,7 +11,12 @@ pub fn Rules.split<Symbol>(
 
   classes = symbols.map(class_of)
   var pieces = List<[Symbol]>(), start = 0
-  for gap in @forward(classes) {
+  gaps = @boundaries(classes)
+  proof what_boundaries_are_listed(@order, classes, classes.size)
+  for index, gap in gaps {
+    invariant start == (if index == 0 { 0 } else { gaps[index - 1].at })
+    invariant pieces.size == index
+
     pieces.push(symbols[start..gap.at])
     start = gap.at
   }
@@ -22,20 +27,25 @@ pub fn Rules.split<Symbol>(
 
 // The boundaries between a text's characters. Each `at` is in bytes, so it can slice the text.
 pub fn Rules.text_boundaries(self, text: Str, class_of: fn(Char) -> Class) -> List<Gap> {
-  var classes = List<Class>()
-  for char in text.chars { classes.push(class_of(char)) }
+  claim are_in_order(result)
+  claim every gap in result { 0 < gap.at < text.size and text.is_boundary(gap.at) }
 
-  var gaps = @boundaries(classes), passed = 0, offset = 0
-  for edit gap in gaps {
-    while passed < gap.at {
-      offset += 1
-      if text.is_boundary(offset) { passed += 1 }
+  classes = text.chars.map(class_of)
+  var found = List<Gap>(), scan = @forward(classes), characters = 0
+  var upcoming = scan.next()
+  for offset in 1..text.size {
+    invariant are_in_order(found)
+    invariant every gap in found { 0 < gap.at < offset and text.is_boundary(gap.at) }
+
+    if not text.is_boundary(offset) { continue }
+    characters += 1
+    if upcoming is some(gap) and gap.at == characters {
+      found.push(Gap { ..gap, at: offset })
+      upcoming = scan.next()
     }
-
-    gap.at = offset
   }
 
-  gaps
+  found
 }
 
 // Cuts a text at every boundary. No piece is empty.
@@ -43,7 +53,10 @@ pub fn Rules.split_text(self, text: Str, class_of: fn(Char) -> Class) -> List<St
   from text
 
   var pieces = List<Str>(), start = 0
-  for gap in @text_boundaries(text, class_of) {
+  gaps = @text_boundaries(text, class_of)
+  for index, gap in gaps {
+    invariant start == (if index == 0 { 0 } else { gaps[index - 1].at })
+
     pieces.push(text[start..gap.at])
     start = gap.at
   }

@@ -4,6 +4,9 @@ part of boundaries
 // A stream takes in at least this many symbols between one trim and the next.
 const trim_interval = 64
 
+// A position has to fit in a Size. At a symbol each nanosecond, this would take over two years.
+const max_symbols = (1 << 56) - 1
+
 // A sequence that's still arriving. It only needs memory for the latest chunk and the symbols that
 // a rule could still look at. It's unique so that it can't be fed after it's been finished, which
 // could withdraw a boundary.
@@ -17,7 +20,7 @@ pub unique type Stream {
   input: ProofOnly<List<Class>> = proof_only([]),  // Every symbol that's been pushed.
 }
   claim 0 < @at <= max(@kept.size, 1) and @rules.order.are_runs(@trail.runs, @kept)
-  claim is_window(@kept, @input, @dropped) and @dropped + @kept.size == @input.size
+  claim is_window(@kept, @input, @dropped) and @dropped + @kept.size == @input.size <= max_symbols
   claim @dropped == 0 or @rules.order.has_left_context(@kept, @at)
   claim @rules.order.is_final_before(@input, @dropped + @at)
 
@@ -35,6 +38,7 @@ pub fn Stream.new(take rules: Frozen<Rules>) -> Stream { Stream { rules } }
 // positions count from the start of the stream. A gap is held back, with those after it, for as
 // long as a rule that could decide it is waiting for a symbol.
 pub fn Stream.push(edit self, chunk: [Class]) -> List<Gap> {
+  claim terminates
   claim @input == old @input + chunk and @rules.order == old @rules.order
   claim @output() == (old self).output() + result
   claim not @rules.order.is_final(@input, @dropped + @at)
@@ -46,6 +50,7 @@ pub fn Stream.push(edit self, chunk: [Class]) -> List<Gap> {
 
 // Ends the sequence, and returns the boundaries that were held back.
 pub fn Stream.finish(take self) -> List<Gap> {
+  claim terminates
   claim (old self).output() + result
     == (old @rules.order).boundaries_before(old @input, old @input.size)
 
@@ -70,6 +75,7 @@ fn Stream.append(edit self, chunk: [Class]) {
   claim @input == old @input + chunk and @rules.order == old @rules.order
   claim @output() == (old self).output()
 
+  if chunk.size > max_symbols - @dropped - @kept.size { panic("a stream has 2^56 symbols") }
   @kept.extend(chunk)
   @input = proof_only(@input + chunk)
   proof final_gaps_stay(@rules.order, old @input, @input, @dropped + @at)
@@ -135,7 +141,7 @@ fn RuleOrder.first_needed(self, classes: [Class], at: Size) -> Size {
   }
 
   // It takes one more to tell whether that symbol is an attached mark.
-  max(furthest - 1, 0)
+  max(furthest, 1) - 1
 }
 
 // Where the left side of a rule would end up if each of its tests passed. It can't stop at one that
