@@ -105,6 +105,7 @@ pub fn Rules.decide(self, classes: [Class], at: Int) -> Gap? {
   @decide_gap(classes, at, edit trail)
 }
 
+// The table settles most gaps by itself, and lists the rules to check for the rest.
 inline fn Rules.decide_gap(self, classes: [Class], at: Size, edit trail: Trail) -> Gap {
   require 0 < at < classes.size
   proved require @order.are_runs(trail.runs, classes)
@@ -114,9 +115,7 @@ inline fn Rules.decide_gap(self, classes: [Class], at: Size, edit trail: Trail) 
 
   cell = @pairs.cell(classes[at - 1], classes[at])
   proof the_table_is_right(@order, @pairs, classes, at)
-  prove @order.is_cell_at(cell, classes, at)
   for index, rule in cell.checks {
-    invariant @order.are_runs(trail.runs, classes)
     invariant every earlier in cell.checks[..index] { not @order.is_match(earlier, classes, at) }
     invariant trail.has_hit_end
       == (old trail.has_hit_end

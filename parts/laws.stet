@@ -45,7 +45,6 @@ fn boundaries_in_chunks(rules: Rules, classes: [Class], chunk_sizes: [Size]) -> 
 
   var stream = rules.stream(), found = List<Gap>(), fed = 0
   for size in chunk_sizes {
-    invariant 0 <= fed <= classes.size and stream.input == classes[..fed]
     invariant stream.rules.order == rules.order and stream.output() == found
 
     end = min(fed + size, classes.size)
@@ -54,6 +53,5 @@ fn boundaries_in_chunks(rules: Rules, classes: [Class], chunk_sizes: [Size]) -> 
   }
 
   found.append(stream.push(classes[fed..]))
-  prove stream.input == classes
   found + stream.finish()
 }

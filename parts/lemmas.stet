@@ -33,7 +33,6 @@ proof fn a_run_changes_nothing(
   decreases max(start - end, end - start)
 
   if start != end {
-    prove order.is_passed(place.rule, place.side, place.step, classes, start)
     a_run_changes_nothing(
       order,
       place,
@@ -137,7 +136,6 @@ proof fn high_classes_are_alike(
   decreases max(order.steps_of(rule, side).size - index, 0)
 
   if 0 <= index < order.steps_of(rule, side).size {
-    prove is_level_from(order.steps_of(rule, side)[index].classes, last)
     high_classes_are_alike(order, rule, side, index + 1, class, last)
   }
 }
@@ -175,9 +173,7 @@ proof fn the_table_is_right(order: RuleOrder, pairs: PairTable, classes: [Class]
   spec index = Int(row) * width + Int(column)
   claim index < pairs.cells.size and order.is_cell_at(pairs.cells[index], classes, at)
 
-  prove index < width * width and index / width == row and index % width == column
   spec cell = pairs.cells[index]
-  prove order.is_cell_for(cell, row, column)
   prove every rule in 0..=cell.rule {
     (order.side_outlook(rule, :left, 0, row) is :depends
         or order.walk(rule, :left, 0, classes, at - 1)
@@ -223,13 +219,6 @@ proof fn the_mark_rule_matches(order: RuleOrder, classes: [Class], at: Int) {
   require order.is_attached(classes, at)
   claim order.list[order.mark_rule].verdict is :must_not
   claim order.is_match(order.mark_rule, classes, at)
-
-  spec rule = order.mark_rule
-  prove order.list[rule].marks is not none
-  prove order.steps_of(rule, :left) == [Step { classes: order.marks.follow }]
-  prove order.steps_of(rule, :right) == [Step { classes: order.marks.classes }]
-  prove order.walk(rule, :left, 1, classes, at - 2).is_match
-  prove order.walk(rule, :right, 1, classes, at + 1).is_match
 }
 
 proof fn boundaries_are_only_added(order: RuleOrder, classes: [Class], start: Int, end: Int) {

@@ -58,8 +58,6 @@ inline fn RuleOrder.side_matches(
   steps = @list[rule].steps(side)
   var position = side.nearest(at)
   for index, step in steps {
-    invariant @are_runs(trail.runs, classes)
-    invariant -1 <= position <= classes.size and trail.has_hit_end == old trail.has_hit_end
     invariant @walk(rule, side, index, classes, position) == whole
 
     if @passes_over(rule, step, classes, position) {
@@ -107,8 +105,6 @@ fn RuleOrder.end_of_run(
   step = @step(place)
   var position = start
   for _ in 0..short_run {
-    invariant @passes_up_to(place, classes, start, position)
-
     if not @passes_over(place.rule, step, classes, position) { return position }
     position += place.side.stride
   }

@@ -55,8 +55,6 @@ fn RuleOrder.cell(self, before: Class, after: Class) -> Cell {
   var checks = List<Size>()
   last = @list.size - 1
   for rule in 0..last {
-    invariant @lists_candidates(checks, rule, before, after)
-
     match (@outlook(rule, :left, before), @outlook(rule, :right, after)) {
       (:no, _) | (_, :no) => {}
       (:yes, :yes) => return Cell { checks, rule, verdict: @list[rule].verdict }
@@ -74,8 +72,6 @@ fn RuleOrder.outlook(self, rule: Size, side: Side, nearest: Class) -> Outlook {
 
   steps = @list[rule].steps(side)
   for index, step in steps {
-    invariant @side_outlook(rule, side, index, nearest) == @side_outlook(rule, side, 0, nearest)
-
     if @hides(rule, nearest) { return :depends }
     if step.classes[nearest] {
       return if index == steps.size - 1 and not step.skips { :yes } else { :depends }

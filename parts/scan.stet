@@ -1,7 +1,8 @@
 // Finds boundaries in a whole sequence, in either direction and from any position.
 part of boundaries
 
-// The nearest boundary that's after `at`, which can be any number.
+// The nearest boundary that's after `at`, which can be any number. Each call starts afresh, so to
+// go through many boundaries use `forward`, which doesn't read a long run of filler again.
 pub fn Rules.next(self, classes: [Class], at: Int) -> Gap? {
   claim @order.is_nearest(result, classes, at, :right)
 
@@ -79,7 +80,6 @@ pub Scan is Iterator {
     }
 
     while 0 < @at < @classes.size {
-      invariant @rules.order.are_runs(@trail.runs, @classes)
       invariant if @toward is :left { @at < start } else { @at > start }
       invariant @rules.order.has_none_between(@classes, start, @at)
       decreases symbols_ahead(@toward, @classes, @at)

@@ -13,10 +13,7 @@ pub fn Rules.split<Symbol>(
   var pieces = List<[Symbol]>(), start = 0
   gaps = @boundaries(classes)
   proof what_boundaries_are_listed(@order, classes, classes.size)
-  for index, gap in gaps {
-    invariant start == (if index == 0 { 0 } else { gaps[index - 1].at })
-    invariant pieces.size == index
-
+  for gap in gaps {
     pieces.push(symbols[start..gap.at])
     start = gap.at
   }
@@ -34,7 +31,6 @@ pub fn Rules.text_boundaries(self, text: Str, class_of: fn(Char) -> Class) -> Li
   var found = List<Gap>(), scan = @forward(classes), characters = 0
   var upcoming = scan.next()
   for offset in 1..text.size {
-    invariant are_in_order(found)
     invariant every gap in found { 0 < gap.at < offset and text.is_boundary(gap.at) }
 
     if not text.is_boundary(offset) { continue }
@@ -54,9 +50,7 @@ pub fn Rules.split_text(self, text: Str, class_of: fn(Char) -> Class) -> List<St
 
   var pieces = List<Str>(), start = 0
   gaps = @text_boundaries(text, class_of)
-  for index, gap in gaps {
-    invariant start == (if index == 0 { 0 } else { gaps[index - 1].at })
-
+  for gap in gaps {
     pieces.push(text[start..gap.at])
     start = gap.at
   }

@@ -56,7 +56,6 @@ pub fn Stream.finish(take self) -> List<Gap> {
 
   var found = List<Gap>(), trail = Trail {}
   for at in @at..@kept.size {
-    invariant @rules.order.are_runs(trail.runs, @kept)
     invariant @output() + found == @rules.order.boundaries_before(@input, @dropped + at)
 
     gap = @rules.decide_gap(@kept, at, edit trail)
@@ -71,6 +70,7 @@ pub fn Stream.finish(take self) -> List<Gap> {
 // Every boundary before this position has been returned.
 pub fn Stream.settled(self) -> Size { @dropped + @at }
 
+// Takes in symbols, but decides nothing.
 fn Stream.append(edit self, chunk: [Class]) {
   claim @input == old @input + chunk and @rules.order == old @rules.order
   claim @output() == (old self).output()
@@ -90,9 +90,9 @@ fn Stream.settle(edit self) -> List<Gap> {
 
   var found = List<Gap>()
   while @at < @kept.size {
-    invariant 0 < @at <= max(@kept.size, 1) and @rules.order.are_runs(@trail.runs, @kept)
-    invariant @dropped == 0 or @rules.order.has_left_context(@kept, @at)
     invariant @rules.order.is_final_before(@input, @dropped + @at)
+
+    // What's been found is right for the whole input, and not just for the part that's kept.
     invariant @rules.order.boundaries_before(@input, @dropped + @at) == (old self).output() + found
 
     @trail.has_hit_end = false
@@ -133,12 +133,7 @@ fn RuleOrder.first_needed(self, classes: [Class], at: Size) -> Size {
       and every rule in 0..@list.size { @reach(rule, 0, classes, at - 1) > result })
 
   var furthest = at - 1
-  for rule in 0..@list.size {
-    invariant furthest < at
-      and every earlier in 0..rule { @reach(earlier, 0, classes, at - 1) >= furthest }
-
-    furthest = min(furthest, @left_reach(rule, classes, at))
-  }
+  for rule in 0..@list.size { furthest = min(furthest, @left_reach(rule, classes, at)) }
 
   // It takes one more to tell whether that symbol is an attached mark.
   max(furthest, 1) - 1

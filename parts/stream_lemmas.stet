@@ -76,24 +76,6 @@ proof fn later_gaps_have_context(order: RuleOrder, classes: [Class], at: Int, la
   }
 }
 
-proof fn a_window_passes_the_same(
-  order: RuleOrder,
-  rule: Int,
-  side: Side,
-  index: Int,
-  window: [Class],
-  whole: [Class],
-  offset: Int,
-  position: Int,
-) {
-  require is_window(window, whole, offset), position < window.size, offset == 0 or position > 0
-  claim order.is_passed(rule, side, index, window, position)
-    == order.is_passed(rule, side, index, whole, offset + position)
-
-  if position >= 0 { prove window[position] == whole[offset + position] }
-  if position > 0 { prove window[position - 1] == whole[offset + position - 1] }
-}
-
 proof fn a_window_reaches_as_far(
   order: RuleOrder,
   rule: Int,
@@ -113,7 +95,6 @@ proof fn a_window_reaches_as_far(
   decreases (max(steps.size - index, 0), max(position + 1, 0))
 
   if index < 0 or index >= steps.size { return }
-  a_window_passes_the_same(order, rule, :left, index, window, whole, offset, position)
   if order.is_passed(rule, :left, index, window, position) {
     a_window_reaches_as_far(order, rule, index, window, whole, offset, position - 1)
   } else {
@@ -166,8 +147,6 @@ proof fn a_window_walks_the_same(
   decreases (max(steps.size - index, 0), symbols_ahead(side, window, position))
 
   if index < 0 or index >= steps.size or position < 0 or position >= window.size { return }
-  a_window_passes_the_same(order, rule, side, index, window, whole, offset, position)
-  prove window[position] == whole[offset + position]
   onward = if side is :left { position - 1 } else { position + 1 }
   if order.is_passed(rule, side, index, window, position) {
     a_window_walks_the_same(order, rule, side, index, window, whole, offset, onward)
@@ -205,6 +184,5 @@ proof fn final_gaps_stay(order: RuleOrder, start: [Class], whole: [Class], end: 
 
   if end <= 1 { return }
   final_gaps_stay(order, start, whole, end - 1)
-  prove order.is_final(start, end - 1)
   a_window_agrees(order, start, whole, 0, end - 1)
 }
