@@ -39,6 +39,7 @@ pub fn Stream.new(take rules: Frozen<Rules>) -> Stream { Stream { rules } }
 // long as a rule that could decide it is waiting for a symbol.
 pub fn Stream.push(edit self, chunk: [Class]) -> List<Gap> {
   claim terminates
+  claim never panics except [Stream.append]
   claim @input == old @input + chunk and @rules.order == old @rules.order
   claim @output() == (old self).output() + result
   claim not @rules.order.is_final(@input, @dropped + @at)
@@ -148,6 +149,7 @@ fn RuleOrder.left_reach(self, rule: Size, classes: [Class], at: Size) -> Int {
   var position = at - 1
   for index, step in @list[rule].left {
     invariant @reach(rule, index, classes, position) == @reach(rule, 0, classes, at - 1)
+    invariant position >= -1 - index
 
     while @passes_over(rule, step, classes, position) {
       invariant @reach(rule, index, classes, position) == @reach(rule, 0, classes, at - 1)
