@@ -19,3 +19,10 @@
    end up with just the boundaries of the whole, in order and once each.
 5. A mark is never split from what it follows, unless an earlier rule of mine says so.
 6. No input makes a scan or a stream crash, or take more than linear time.
+
+## Other rules
+- Two rules may have the same name. `Gap.rule` tells them apart, and counts from 0.
+- If an earlier rule splits before a mark, the later rules still treat that mark as part of what it
+  follows when they look at other gaps.
+- A stream doesn't decide a gap until the symbol after it has come, even if the rule has no right
+  side, since until then it may turn out to be the end.
