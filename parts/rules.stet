@@ -18,6 +18,10 @@ pub type Rule {
 // A rule for the gaps that have `left` just before them and `right` just after. Write both in the
 // order of the sequence. A side that has no steps matches anything.
 pub fn Rule.new(name: Str, left: [Step], verdict: Verdict, right: [Step]) -> Rule {
+  claim result.name == name and result.verdict == verdict and result.marks is none
+  claim result.right == right and result.left.size == left.size
+  claim every index, step in left { result.left[left.size - 1 - index] == step }
+
   Rule { name, verdict, left: left.reversed(), right }
 }
 
@@ -27,6 +31,7 @@ pub fn Rule.new(name: Str, left: [Step], verdict: Verdict, right: [Step]) -> Rul
 // A mark at the start, or right after one of `except_after`, has nothing to be part of. It's an
 // ordinary symbol of its own class, and further marks attach to it.
 pub fn Rule.marks(name: Str, marks: [Class], except_after: [Class] = []) -> Rule {
+  claim result.name == name
   claim result.marks is some(kept) and every class: Class {
     kept.classes[class] == marks.has(class) and kept.follow[class] != except_after.has(class)
   }

@@ -8,6 +8,7 @@ const no_classes: ClassSet = [false; 256]
 // One step of a rule's context. It either tests one symbol against `classes`, or skips all the
 // symbols that are in them.
 pub type Step { classes: ClassSet, skips: Bool = false, accepts_edge: Bool = false }
+  claim if @skips { @accepts_edge }  // Filler may be missing, so an edge never stops it matching.
 
 // One symbol, of any of these classes.
 pub fn one_of(classes: [Class]) -> Step {
@@ -26,20 +27,33 @@ pub fn none_of(classes: [Class]) -> Step {
 }
 
 // No symbol: the start of the sequence on a rule's left, or its end on the right.
-pub fn edge() -> Step { Step { classes: no_classes, accepts_edge: true } }
+pub fn edge() -> Step {
+  claim every class: Class { not result.classes[class] }
+  claim not result.skips and result.accepts_edge
+
+  Step { classes: no_classes, accepts_edge: true }
+}
 
 // The same step, but it also matches where the sequence has run out.
-pub fn Step.or_edge(self) -> Step { Step { ..self, accepts_edge: true } }
+pub fn Step.or_edge(self) -> Step {
+  claim result.classes == @classes and result.skips == @skips and result.accepts_edge
+
+  Step { ..self, accepts_edge: true }
+}
 
 // Filler: all the symbols of these classes that come in a row, which may be none. Skipping goes
 // outward from the gap and never gives a symbol back, so the step beyond sees the first one that
 // isn't filler.
 pub fn skip(classes: [Class]) -> Step {
+  claim result.skips and every class: Class { result.classes[class] == classes.has(class) }
+
   Step { classes: set_of(classes), skips: true, accepts_edge: true }
 }
 
 // Filler that's made of all other classes, so the step beyond sees the nearest of these or an edge.
 pub fn skip_all_but(classes: [Class]) -> Step {
+  claim result.skips and every class: Class { result.classes[class] != classes.has(class) }
+
   Step { classes: set_without(classes), skips: true, accepts_edge: true }
 }
 

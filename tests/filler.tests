@@ -23,6 +23,12 @@ test "filler can run up to an edge" {
   expect sketch(Rules([indent, trailing], :may), "  a b  ") == "  a| |b  "
 }
 
+test "filler is still filler after `or_edge`" {
+  spaces = each(skip(" "), skip_all_but("(abc")).or_edge()
+  rule = Rule("after a bracket", [one_of("("), spaces], :must_not, [])
+  expect sketch(Rules([rule], :may), "(a(   b c") == "(a|(   b| |c"
+}
+
 test "skipping never gives a symbol back" {
   rule = Rule("then not x", [], :may, [skip(" "), none_of("x")])
   expect sketch(Rules([rule], :must_not), "a  x y") == "a  x| |y"

@@ -11,9 +11,9 @@ pub type PlainStep =
   | one_of(Few)
   | none_of(Few)
   | edge
-  | one_or_edge(Few)
   | skip(Few)
   | skip_all_but(Few)
+  | or_edge(PlainStep)
 
 pub type PlainSteps = List<PlainStep> where it.size <= 3
 
@@ -46,9 +46,9 @@ pub fn compiled_step(step: PlainStep) -> Step {
     :one_of(few) => boundaries.one_of(few.map(n => u8(n)))
     :none_of(few) => boundaries.none_of(few.map(n => u8(n)))
     :edge => boundaries.edge()
-    :one_or_edge(few) => boundaries.one_of(few.map(n => u8(n))).or_edge()
     :skip(few) => boundaries.skip(few.map(n => u8(n)))
     :skip_all_but(few) => boundaries.skip_all_but(few.map(n => u8(n)))
+    :or_edge(inner) => compiled_step(inner).or_edge()
   }
 }
 
@@ -101,9 +101,10 @@ fn begins_with(classes: [Class], steps: [PlainStep]) -> Bool {
 // Returns none if the step doesn't match.
 fn symbols_taken(step: PlainStep, rest: [Class]) -> Int? {
   match step {
-    :edge | :one_or_edge(_) if rest.is_empty() => 0
+    :edge | :or_edge(_) if rest.is_empty() => 0
     :edge => none
-    :one_of(few) | :one_or_edge(few) => if names(few, try rest.first()) { 1 } else { none }
+    :or_edge(inner) => symbols_taken(inner, rest)
+    :one_of(few) => if names(few, try rest.first()) { 1 } else { none }
     :none_of(few) => if names(few, try rest.first()) { none } else { 1 }
     :skip(few) => rest.find_where(class => not names(few, class)) else rest.size
     :skip_all_but(few) => rest.find_where(class => names(few, class)) else rest.size
@@ -115,12 +116,20 @@ pub fn is_starved(outward: [PlainStep]) -> Bool {
   classes: List<Class> = [0, 1, 2, 3, 4]
   for index in 1..outward.size {
     (filler, step) = (outward[index - 1], outward[index])
-    if filler is not :skip(_) | :skip_all_but(_) or step is :skip(_) | :skip_all_but(_) { continue }
+    if not is_filler(filler) or is_filler(step) { continue }
     wanted = classes.filter(class => symbols_taken(step, [class]) == 1)
     if wanted.size > 0 and wanted.all(class => symbols_taken(filler, [class]) == 1) { return true }
   }
 
   false
+}
+
+fn is_filler(step: PlainStep) -> Bool {
+  match step {
+    :skip(_) | :skip_all_but(_) => true
+    :or_edge(inner) => is_filler(inner)
+    :one_of(_) | :none_of(_) | :edge => false
+  }
 }
 
 fn names(few: Few, class: Class) -> Bool { few.any(named => named == class) }
