@@ -59,11 +59,27 @@ RuleError is Shown {
 // The first of the rules that matches a gap decides it. If none does, the gap gets the verdict
 // `otherwise`, from a last rule that has that name.
 pub fn Rules.new(rules: [Rule], otherwise: Verdict) -> Rules fails RuleError {
+  // Nothing else is refused, and a refusal names a rule that has that fault.
+  claim fails == any index in 0..rules.size {
+    is_second_for_marks(rules, index) or rules[index].is_starved()
+  }
+
+  claim if fails RuleError.second_mark_rule(name) {
+    any index, rule in rules { rule.name == name and is_second_for_marks(rules, index) }
+  }
+
+  claim if fails RuleError.starved_step(name) {
+    any rule in rules { rule.name == name and rule.is_starved() }
+  }
+
   // The rules are kept as they were given, and the marks are those of the one rule for marks.
   claim if succeeds {
     list = result.order.list
     last = list[list.size - 1]
-    list.size == rules.size + 1 and list[..rules.size] == rules and last.verdict == otherwise
+    list.size == rules.size + 1
+      and list[..rules.size] == rules
+      and last.verdict == otherwise
+      and last.name == "otherwise"
   }
 
   claim if succeeds {
@@ -92,6 +108,7 @@ pub fn Rules.new(rules: [Rule], otherwise: Verdict) -> Rules fails RuleError {
 pub fn Rules.name_of(self, gap: Gap) -> Str {
   from self
   require gap.rule < @order.list.size
+  claim result == @order.list[gap.rule].name
 
   @order.list[gap.rule].name
 }

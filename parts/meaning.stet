@@ -2,6 +2,25 @@
 // compiled, and it knows nothing of the pair table or of remembered runs.
 part of boundaries
 
+// Whether this is filler that leaves nothing for the step beyond it, though that asks for a symbol.
+spec fn Step.starves(self, beyond: Step) -> Bool {
+  @skips
+    and not beyond.skips
+    and (any class in 0..256 { beyond.classes[class] })
+    and every class in 0..256 { not beyond.classes[class] or @classes[class] }
+}
+
+spec fn Rule.is_starved(self) -> Bool {
+  (any index in 1..@left.size { @left[index - 1].starves(@left[index]) })
+    or any index in 1..@right.size { @right[index - 1].starves(@right[index]) }
+}
+
+spec fn is_second_for_marks(rules: [Rule], index: Int) -> Bool {
+  0 <= index < rules.size
+    and rules[index].marks is not none
+    and any earlier in 0..index { rules[earlier].marks is not none }
+}
+
 // Whether the symbol at this position is a mark that's part of what it follows.
 spec fn RuleOrder.is_attached(self, classes: [Class], position: Int) -> Bool {
   0 < position < classes.size

@@ -23,6 +23,12 @@ test "the first rule that matches decides, however specific a later one is" {
     == ["otherwise", "narrow", "otherwise", "wide"]
 }
 
+test "two rules may have the same name, and their positions tell them apart" {
+  rules = Rules([Rule("x", [one_of("a")], :must, []), Rule("x", [one_of("b")], :must, [])], :may)
+  expect deciders(rules, "bac") == ["x", "x"]
+  expect rules.boundaries("bac").map(gap => gap.rule) == [1, 0]
+}
+
 test "both sides are written in the order of the sequence" {
   rule = Rule("site", [one_of("a"), one_of("b")], :may, [one_of("c"), one_of("d")])
   expect sketch(Rules([rule], :must_not), "bacd abdc abcd abc") == "bacd abdc ab|cd abc"
