@@ -8,13 +8,25 @@ pub fn Rules.split<Symbol>(
   class_of: fn(Symbol) -> Class,
 ) -> List<[Symbol]> {
   from symbols
+  spec cuts = @order.boundaries_before(symbols.map(class_of), symbols.size)
+  claim never panics
+  claim is_cut_at(result, symbols, cuts)
+
+  // No symbol is lost, repeated or moved.
+  claim identical(result.flat_map(piece => piece), symbols)
+  claim every piece in result { not piece.is_empty() }
 
   classes = symbols.map(class_of)
   var pieces = List<[Symbol]>(), start = 0
   gaps = @boundaries(classes)
   proof what_boundaries_are_listed(@order, classes, classes.size)
-  for gap in gaps {
-    pieces.push(symbols[start..gap.at])
+  for index, gap in gaps {
+    invariant pieces.size == index and start == start_of_piece(gaps, index, symbols.size)
+    invariant are_first_pieces(pieces, symbols, gaps)
+    invariant identical(pieces.flat_map(piece => piece), symbols[..start])
+
+    piece = symbols.slice(start, gap.at) else panic("boundaries are in order, and in the sequence")
+    pieces.push(piece)
     start = gap.at
   }
 

@@ -1,4 +1,5 @@
 import boundaries { Class, Gap, Rule, Rules, one_of }
+import ./model { Grammar, Symbol, classes_of }
 
 fn after_class_one() -> Rules { Rules([Rule("one", [one_of([1])], :may, [])], :must_not) }
 
@@ -16,6 +17,18 @@ test "symbols of any type can be split" {
 
   phrases = after_class_one().split(tune, note => if note.beats > 2 { 1 } else { 0 })
   expect phrases.map(phrase => phrase.map(note => note.pitch).join("")) == ["CD", "EFG"]
+}
+
+test "a piece ends at each of the model's boundaries" (grammar: Grammar, symbols: List<Symbol>) {
+  var expected = List<List<Symbol>>()
+  gaps = grammar.boundaries(classes_of(symbols))
+  for at, symbol in symbols {
+    if at == 0 or gaps.any(gap => gap.at == at) { expected.push([]) }
+    expected[expected.size - 1].push(symbol)
+  }
+
+  pieces = grammar.compiled().split(symbols, symbol => u8(symbol))
+  expect pieces.map(piece => copy piece) == expected
 }
 
 test "a text's boundaries are given in bytes" {
