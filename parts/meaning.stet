@@ -171,6 +171,24 @@ spec fn start_of_piece(cuts: [Gap], index: Int, size: Int) -> Int {
   if index <= 0 { 0 } else if index <= cuts.size { cuts[index - 1].at } else { size }
 }
 
+// Whether the gaps are in order, and each is between two of a text's characters.
+spec fn are_places_to_cut(gaps: [Gap], text: Str) -> Bool {
+  are_in_order(gaps) and every gap in gaps { 0 < gap.at < text.size and text.is_boundary(gap.at) }
+}
+
+// Whether these are the same gaps as `by_character`, with their positions in a text's bytes.
+spec fn are_in_bytes(by_byte: [Gap], by_character: [Gap], text: [u8]) -> Bool {
+  by_byte.size == by_character.size
+    and every index, gap in by_byte { is_in_bytes(gap, by_character[index], text) }
+}
+
+spec fn is_in_bytes(by_byte: Gap, by_character: Gap, text: [u8]) -> Bool {
+  by_byte.verdict == by_character.verdict
+    and by_byte.rule == by_character.rule
+    and by_byte.at <= text.size
+    and text[..by_byte.at].char_count() == by_character.at
+}
+
 // Whether a rule's left side matches, and its right side wants a symbol that hasn't come.
 spec fn RuleOrder.is_waiting(self, rule: Int, classes: [Class], at: Int) -> Bool {
   @walk(rule, :left, 0, classes, at - 1).is_match and @walk(rule, :right, 0, classes, at).runs_out

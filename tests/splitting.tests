@@ -38,6 +38,31 @@ test "a text's boundaries are given in bytes" {
   expect after_class_one().split_text("é.日本。😀.", stop_class) == ["é.", "日本。", "😀."]
 }
 
+test "a text's boundaries name the rules that decided them" {
+  rules = Rules(
+    [Rule("inside", [one_of([0])], :must_not, []), Rule("between", [], :must, [one_of([1])])],
+    :may,
+  )
+  gaps = rules.text_boundaries("日。。é.a", stop_class)
+  expect gaps.map(gap => "{gap.at} {gap.verdict} {rules.name_of(gap)}")
+    == ["6 must between", "9 may otherwise", "12 may otherwise"]
+}
+
+// A character for each class, which between them have every size.
+const characters = ['a', 'é', '日', '😀', '\0']
+
+fn class_of_character(char: Char) -> Class { u8(characters.find(char) else panic("it's listed")) }
+
+test "a text has the model's boundaries, verdicts and rules" (
+  grammar: Grammar,
+  symbols: List<Symbol>,
+) {
+  pieces = symbols.map(symbol => "{characters[symbol]}")
+  expected = grammar.boundaries(classes_of(symbols))
+    .map(gap => Gap { ..gap, at: pieces[..gap.at].join("").size })
+  expect grammar.compiled().text_boundaries(pieces.join(""), class_of_character) == expected
+}
+
 test "nothing is split into no pieces" {
   expect after_class_one().split_text("", stop_class).is_empty()
   expect after_class_one().split(List<Char>(), stop_class).is_empty()
