@@ -115,6 +115,8 @@ pub fn Rules.name_of(self, gap: Gap) -> Str {
 
 // Decides the gap before `classes[at]`. Returns none if there's no gap there.
 pub fn Rules.decide(self, classes: [Class], at: Int) -> Gap? {
+  claim terminates
+  claim never panics
   claim if 0 < at < classes.size { result == @order.decision(classes, at) } else { result is none }
 
   if at < 1 or at >= classes.size { return none }

@@ -55,3 +55,11 @@ fn boundaries_in_chunks(rules: Rules, classes: [Class], chunk_sizes: [Size]) -> 
   found.append(stream.push(classes[fed..]))
   found + stream.finish()
 }
+
+// Only a stream that reaches 2^56 symbols can panic.
+fn push_within_the_limit(edit stream: Stream, chunk: [Class]) -> List<Gap> {
+  proved require stream.input.size + chunk.size < 1 << 56
+  claim never panics
+
+  stream.push(chunk)
+}

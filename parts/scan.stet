@@ -4,6 +4,8 @@ part of boundaries
 // The nearest boundary that's after `at`, which can be any number. Each call starts afresh, so to
 // go through many boundaries use `forward`, which doesn't read a long run of filler again.
 pub fn Rules.next(self, classes: [Class], at: Int) -> Gap? {
+  claim terminates
+  claim never panics
   claim @order.is_nearest(result, classes, at, :right)
 
   var scan = @forward(classes, at)
@@ -12,6 +14,8 @@ pub fn Rules.next(self, classes: [Class], at: Int) -> Gap? {
 
 // The nearest boundary that's before `at`, which can be any number.
 pub fn Rules.previous(self, classes: [Class], at: Int) -> Gap? {
+  claim terminates
+  claim never panics
   claim @order.is_nearest(result, classes, at, :left)
 
   var scan = @backward(classes, at)
@@ -21,6 +25,7 @@ pub fn Rules.previous(self, classes: [Class], at: Int) -> Gap? {
 // All of the boundaries, in order.
 pub fn Rules.boundaries(self, classes: [Class]) -> List<Gap> {
   claim terminates
+  claim never panics
   claim result == @order.boundaries_before(classes, classes.size)
 
   var found = List<Gap>(), scan = @forward(classes)
@@ -44,6 +49,7 @@ pub fn Rules.boundaries(self, classes: [Class]) -> List<Gap> {
 
 // Goes through the boundaries that are after a position, nearest first.
 pub fn Rules.forward(self, classes: [Class], after: Int = 0) -> Scan {
+  claim never panics
   claim result.is_over(self, classes, :right) and result.at == min(max(after, 0), classes.size) + 1
 
   Scan { rules: self, classes, toward: :right, at: after.clamp(0, classes.size) + 1 }
@@ -51,6 +57,7 @@ pub fn Rules.forward(self, classes: [Class], after: Int = 0) -> Scan {
 
 // Goes through the boundaries that are before a position, nearest first.
 pub fn Rules.backward(self, classes: [Class], before: Int = Int.max_value()) -> Scan {
+  claim never panics
   claim result.is_over(self, classes, :left) and result.at == min(max(before, 0), classes.size) - 1
 
   Scan { rules: self, classes, toward: :left, at: before.clamp(0, classes.size) - 1 }
@@ -71,6 +78,7 @@ pub Scan is Iterator {
   fn next(edit self) -> Gap? {
     spec start = old @at - old @toward.stride
     claim terminates
+    claim never panics
     claim @is_over(old @rules, old @classes, old @toward)
     claim @rules.order.is_nearest(result, @classes, start, @toward)
     claim if result is some(gap) {

@@ -32,7 +32,13 @@ pub fn Rules.stream(self) -> Stream {
 }
 
 // Starts a stream that shares its rules, for when there are many.
-pub fn Stream.new(take rules: Frozen<Rules>) -> Stream { Stream { rules } }
+pub fn Stream.new(take rules: Frozen<Rules>) -> Stream {
+  claim result.rules.order == (old rules).order
+    and result.input.is_empty()
+    and result.output().is_empty()
+
+  Stream { rules }
+}
 
 // Adds symbols, and returns the boundaries that no later input can change, in order. Their
 // positions count from the start of the stream. A gap is held back, with those after it, for as
@@ -42,7 +48,7 @@ pub fn Stream.push(edit self, chunk: [Class]) -> List<Gap> {
   claim never panics except [Stream.append]
   claim @input == old @input + chunk and @rules.order == old @rules.order
   claim @output() == (old self).output() + result
-  claim not @rules.order.is_final(@input, @dropped + @at)
+  claim not @rules.order.is_final(@input, @settled())
 
   if @kept.size >= @trim_at_size { @trim() }
   @append(chunk)
@@ -52,6 +58,7 @@ pub fn Stream.push(edit self, chunk: [Class]) -> List<Gap> {
 // Ends the sequence, and returns the boundaries that were held back.
 pub fn Stream.finish(take self) -> List<Gap> {
   claim terminates
+  claim never panics
   claim (old self).output() + result
     == (old @rules.order).boundaries_before(old @input, old @input.size)
 
@@ -69,7 +76,12 @@ pub fn Stream.finish(take self) -> List<Gap> {
 }
 
 // Every boundary before this position has been returned.
-pub fn Stream.settled(self) -> Size { @dropped + @at }
+pub fn Stream.settled(self) -> Size {
+  claim @output() == @rules.order.boundaries_before(@input, result)
+  claim result > 0 and @rules.order.is_final_before(@input, result)
+
+  @dropped + @at
+}
 
 // Takes in symbols, but decides nothing.
 fn Stream.append(edit self, chunk: [Class]) {
