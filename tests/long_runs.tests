@@ -1,4 +1,4 @@
-import boundaries { Rule, Rules, one_of, skip }
+import boundaries { Class, Rule, Rules, one_of, skip }
 import ./model { Grammar, Stretches, stretched }
 
 test "scans through long runs find the model's boundaries" (
@@ -39,4 +39,26 @@ test "so does a long run of marks that's beyond the filler" {
   text = "(" + "^".repeat(long) + " ".repeat(long) + "ab"
   expect rules.forward(text).map(gap => gap.at) == [text.size - 1]
   expect rules.backward(text).map(gap => gap.at) == [text.size - 1]
+}
+
+// Each trim of such a stream reads back through the whole run, and can drop none of it.
+test "so does a run that a stream has to keep" {
+  var stream = Rules(
+    [Rule.marks("mark", "^"), Rule("open", [one_of("("), skip(" ")], :must, [one_of("a")])],
+    :must_not,
+  ).stream()
+  filler = each(" ", "^")
+  size = 5 * long
+  expect stream.push("(").is_empty()
+  for _ in 0..size { expect stream.push(filler).is_empty() }
+  expect stream.push("a").map(gap => gap.at) == [size + 1]
+}
+
+fn own_class(char: Char) -> Class { u8(Int(char)) }
+
+test "so does cutting a long text into many pieces" {
+  rules = bracket_rules()
+  text = "é ".repeat(long / 2)
+  expect rules.split_text(text, own_class).size == long
+  expect rules.split(text.char_list(), own_class).size == long
 }
