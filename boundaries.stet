@@ -8,6 +8,8 @@ pub module
 
 must only panic explicitly
 
+import cost
+
 part parts/steps
 part parts/rules
 part parts/matching
@@ -19,6 +21,7 @@ part parts/meaning
 part parts/laws
 part parts/lemmas
 part parts/stream_lemmas
+part parts/work
 
 // What the rules know about a symbol. The user chooses the numbers.
 pub type Class = u8
@@ -115,22 +118,27 @@ pub fn Rules.name_of(self, gap: Gap) -> Str {
 
 // Decides the gap before `classes[at]`. Returns none if there's no gap there.
 pub fn Rules.decide(self, classes: [Class], at: Int) -> Gap? {
-  claim terminates
   claim never panics
+  claim cost.steps() <= @order.linear_time(classes.size)
   claim if 0 < at < classes.size { result == @order.decision(classes, at) } else { result is none }
 
   if at < 1 or at >= classes.size { return none }
   var trail = Trail {}
-  @decide_gap(classes, at, edit trail)
+  gap = @decide_gap(classes, at, edit trail)
+  proof progress_is_limited(@order, trail, classes, at)
+  gap
 }
 
 // The table settles most gaps by itself, and lists the rules to check for the rest.
 inline fn Rules.decide_gap(self, classes: [Class], at: Size, edit trail: Trail) -> Gap {
   require 0 < at < classes.size
-  proved require @order.are_runs(trail.runs, classes)
+  proved require @order.are_runs(trail.runs, classes) and @order.has_led_to(trail, classes, at)
   claim @order.are_runs(trail.runs, classes)
   claim result == @order.decision(classes, at)
   claim trail.has_hit_end == (old trail.has_hit_end or not @order.is_final(classes, at))
+  claim @order.has_led_to(trail, classes, at) and trail.toward == old trail.toward
+  claim cost.steps()
+    <= 51 * @order.weight() + trail.progress(classes.size) - (old trail).progress(classes.size)
 
   cell = @pairs.cell(classes[at - 1], classes[at])
   proof the_table_is_right(@order, @pairs, classes, at)
@@ -139,6 +147,12 @@ inline fn Rules.decide_gap(self, classes: [Class], at: Size, edit trail: Trail) 
     invariant trail.has_hit_end
       == (old trail.has_hit_end
         or any earlier in cell.checks[..index] { @order.is_waiting(earlier, classes, at) })
+    invariant @order.has_led_to(trail, classes, at) and trail.toward == old trail.toward
+    invariant index == 0 or index - 1 <= cell.checks[index - 1]
+    invariant cost.steps()
+      <= 51 * index * (longest_side(@order.list) + 1)
+        + trail.progress(classes.size)
+        - (old trail).progress(classes.size)
 
     if @order.matches(rule, classes, at, edit trail) {
       return Gap { at, verdict: @order.list[rule].verdict, rule }

@@ -20,6 +20,32 @@ pub proof fn a_jump_agrees_with_a_scan(rules: Rules, classes: [Class], at: Int) 
   what_boundaries_are_listed(rules.order, classes, classes.size)
 }
 
+// A whole scan backward finds that list in reverse, and takes linear time too.
+fn boundaries_in_reverse(rules: Rules, classes: [Class]) -> List<Gap> {
+  claim result.reversed() == rules.order.boundaries_before(classes, classes.size)
+  claim cost.steps() <= rules.order.linear_time(classes.size)
+
+  var found = List<Gap>(), scan = rules.backward(classes)
+  loop {
+    invariant scan.is_over(rules, classes, :left) and -1 <= scan.at < classes.size
+    invariant rules.order.boundaries_before(classes, scan.at + 1) + found.reversed()
+      == rules.order.boundaries_before(classes, classes.size)
+    invariant cost.steps() + scan.work_left()
+      <= 54 * rules.order.weight() * classes.size + 10 * (classes.size - 1 - scan.at)
+    decreases scan.at + 1
+
+    spec end = scan.at + 1
+    gap = scan.next() else {
+      proof no_boundary_is_added(rules.order, classes, 0, end)
+      return found
+    }
+
+    proof no_boundary_is_added(rules.order, classes, gap.at + 1, end)
+    proof reversed_join(found, [gap])
+    found.push(gap)
+  }
+}
+
 // A mark is never split from what it follows, unless a rule before the one for marks says so.
 pub proof fn a_mark_stays_with_what_it_follows(rules: Rules, classes: [Class], at: Int) {
   require rules.order.is_attached(classes, at)

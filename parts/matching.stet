@@ -24,6 +24,9 @@ type Trail {
 
   // Whether a rule has looked for a symbol after the last one, so that more input could change it.
   has_hit_end: Bool = false,
+
+  // Which way the scan is going.
+  toward: ProofOnly<Side> = proof_only(:right),
 }
 
 // It's quicker to go through a run that's this short than to look it up.
@@ -31,10 +34,15 @@ const short_run = 8
 
 fn RuleOrder.matches(self, rule: Size, classes: [Class], at: Size, edit trail: Trail) -> Bool {
   require rule < @list.size, 0 < at < classes.size
-  proved require @are_runs(trail.runs, classes)
+  proved require @are_runs(trail.runs, classes) and @has_led_to(trail, classes, at)
   claim @are_runs(trail.runs, classes)
   claim result == @is_match(rule, classes, at)
   claim trail.has_hit_end == (old trail.has_hit_end or @is_waiting(rule, classes, at))
+  claim @has_led_to(trail, classes, at) and trail.toward == old trail.toward
+  claim cost.steps()
+    <= 50 * (longest_side(@list) + 1)
+      + trail.progress(classes.size)
+      - (old trail).progress(classes.size)
 
   @side_matches(rule, :left, classes, at, edit trail)
     and @side_matches(rule, :right, classes, at, edit trail)
@@ -49,21 +57,31 @@ inline fn RuleOrder.side_matches(
   edit trail: Trail,
 ) -> Bool {
   require rule < @list.size, 0 < at < classes.size
-  proved require @are_runs(trail.runs, classes)
+  proved require @are_runs(trail.runs, classes) and @has_led_to(trail, classes, at)
   spec whole = @walk(rule, side, 0, classes, side.nearest(at))
   claim @are_runs(trail.runs, classes)
   claim result == whole.is_match
   claim trail.has_hit_end == (old trail.has_hit_end or (side is :right and whole.runs_out))
+  claim @has_led_to(trail, classes, at) and trail.toward == old trail.toward
+  claim cost.steps()
+    <= 24 * (@steps_of(rule, side).size + 1)
+      + trail.progress(classes.size)
+      - (old trail).progress(classes.size)
 
   steps = @list[rule].steps(side)
   var position = side.nearest(at)
   for index, step in steps {
     invariant @walk(rule, side, index, classes, position) == whole
+    invariant position == @start_of(rule, side, index, classes, at)
+    invariant @has_led_to(trail, classes, at) and trail.toward == old trail.toward
+    invariant cost.steps()
+      <= 22 * index + trail.progress(classes.size) - (old trail).progress(classes.size)
 
     if @passes_over(rule, step, classes, position) {
       place = Place { rule, side, step: index }
-      end = @end_of_run(place, classes, position, edit trail)
+      end = @end_of_run(place, classes, position, proof_only(at), edit trail)
       proof a_run_changes_nothing(self, place, classes, position, end)
+      proof a_run_ends_where_it_is_left(self, place, classes, position, end)
       position = end
     }
 
@@ -92,15 +110,19 @@ fn RuleOrder.end_of_run(
   place: Place,
   classes: [Class],
   start: Int,
+  at: ProofOnly<Int>,
   edit trail: Trail,
 ) -> Int {
   require place.rule < @list.size, place.step < @list[place.rule].steps(place.side).size
   require 0 <= start < classes.size
-  proved require @are_runs(trail.runs, classes)
+  proved require @are_runs(trail.runs, classes) and @has_led_to(trail, classes, at)
+  proved require start == @start_of(place.rule, place.side, place.step, classes, at)
   claim @are_runs(trail.runs, classes)
   claim trail.has_hit_end == old trail.has_hit_end
   claim @passes_up_to(place, classes, start, result)
   claim not @is_passed(place.rule, place.side, place.step, classes, result)
+  claim @has_led_to(trail, classes, at) and trail.toward == old trail.toward
+  claim cost.steps() <= 20 + trail.progress(classes.size) - (old trail).progress(classes.size)
 
   step = @step(place)
   var position = start
@@ -112,6 +134,12 @@ fn RuleOrder.end_of_run(
   edit known = trail.runs.get_or_insert(place, Run { first: 0, last: -1 })
   while @passes_over(place.rule, step, classes, position) {
     invariant @passes_up_to(place, classes, start, position)
+    invariant cost.steps()
+      <= 18 + match place.side {
+        :left => known.count_outside(position + 1, start) + Int(position < known.first)
+        :right => known.count_outside(start, position - 1) + Int(position > known.last)
+      }
+
     decreases symbols_ahead(place.side, classes, position)
 
     if known.first <= position <= known.last {

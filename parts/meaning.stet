@@ -189,6 +189,28 @@ spec fn is_in_bytes(by_byte: Gap, by_character: Gap, text: [u8]) -> Bool {
     and text[..by_byte.at].char_count() == by_character.at
 }
 
+// The measure of some rules that limits on time are given in: how many there are, times one more
+// than the most steps that any has on a side.
+spec fn RuleOrder.weight(self) -> Int {
+  opaque
+
+  claim result >= @list.size >= 1
+
+  @list.size * (longest_side(@list) + 1)
+}
+
+// The most steps that finding the boundaries in this many symbols may take.
+spec fn RuleOrder.linear_time(self, symbols: Int) -> Int { 100 * @weight() * (symbols + 1) }
+
+spec fn longest_side(rules: [Rule]) -> Int {
+  claim result >= 0
+    and every rule in rules { rule.left.size <= result and rule.right.size <= result }
+  decreases rules.size
+
+  last = rules.last() else return 0
+  max(longest_side(rules[..rules.size - 1]), max(last.left.size, last.right.size))
+}
+
 // Whether a rule's left side matches, and its right side wants a symbol that hasn't come.
 spec fn RuleOrder.is_waiting(self, rule: Int, classes: [Class], at: Int) -> Bool {
   @walk(rule, :left, 0, classes, at - 1).is_match and @walk(rule, :right, 0, classes, at).runs_out

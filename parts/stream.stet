@@ -20,6 +20,7 @@ pub unique type Stream {
   input: ProofOnly<List<Class>> = proof_only([]),  // Every symbol that's been pushed.
 }
   claim 0 < @at <= max(@kept.size, 1) and @rules.order.are_runs(@trail.runs, @kept)
+  claim @rules.order.has_led_to(@trail, @kept, @at) and @trail.toward is :right
   claim is_window(@kept, @input, @dropped) and @dropped + @kept.size == @input.size <= max_symbols
   claim @dropped == 0 or @rules.order.has_left_context(@kept, @at)
   claim @rules.order.is_final_before(@input, @dropped + @at)
@@ -65,8 +66,10 @@ pub fn Stream.finish(take self) -> List<Gap> {
   var found = List<Gap>(), trail = Trail {}
   for at in @at..@kept.size {
     invariant @output() + found == @rules.order.boundaries_before(@input, @dropped + at)
+    invariant @rules.order.has_led_to(trail, @kept, at) and trail.toward is :right
 
     gap = @rules.decide_gap(@kept, at, edit trail)
+    proof a_trail_leads_on(@rules.order, trail, @kept, at, at + 1)
     proof if @dropped > 0 { later_gaps_have_context(@rules.order, @kept, @at, at) }
     proof a_window_agrees(@rules.order, @kept, @input, @dropped, at)
     if gap.is_boundary() { found.push(Gap { ..gap, at: @dropped + at }) }
@@ -93,6 +96,7 @@ fn Stream.append(edit self, chunk: [Class]) {
   @input = proof_only(@input + chunk)
   proof final_gaps_stay(@rules.order, old @input, @input, @dropped + @at)
   proof if @dropped > 0 { context_is_kept(@rules.order, old @kept, @kept, 0, @at) }
+  proof a_trail_outlasts_new_symbols(@rules.order, @trail, old @kept, @kept, @at)
 }
 
 // Decides gaps until it comes to one that more input could change.
@@ -104,6 +108,7 @@ fn Stream.settle(edit self) -> List<Gap> {
   var found = List<Gap>()
   while @at < @kept.size {
     invariant @rules.order.is_final_before(@input, @dropped + @at)
+    invariant @rules.order.has_led_to(@trail, @kept, @at) and @trail.toward is :right
 
     // What's been found is right for the whole input, and not just for the part that's kept.
     invariant @rules.order.boundaries_before(@input, @dropped + @at) == (old self).output() + found
@@ -114,6 +119,7 @@ fn Stream.settle(edit self) -> List<Gap> {
     if @trail.has_hit_end { break }
     if gap.is_boundary() { found.push(Gap { ..gap, at: @dropped + @at }) }
     proof if @dropped > 0 { later_gaps_have_context(@rules.order, @kept, @at, @at + 1) }
+    proof a_trail_leads_on(@rules.order, @trail, @kept, @at, @at + 1)
     @at += 1
   }
 

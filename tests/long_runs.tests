@@ -54,6 +54,15 @@ test "so does a run that a stream has to keep" {
   expect stream.push("a").map(gap => gap.at) == [size + 1]
 }
 
+test "a jump reads no further than its rules reach, so many of them take linear time too" {
+  rules = bracket_rules()
+  text = "a ".repeat(long / 2)
+  for at in 1..long - 1 {
+    expect rules.decide(text, at)?.verdict == :may
+    expect rules.next(text, at)?.at == at + 1 and rules.previous(text, at + 1)?.at == at
+  }
+}
+
 fn own_class(char: Char) -> Class { u8(Int(char)) }
 
 test "so does cutting a long text into many pieces" {

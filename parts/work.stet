@@ -1,0 +1,273 @@
+// Why scans and streams take linear time.
+//
+// A gap takes a fixed number of steps, apart from going through long runs. Each step of a rule
+// remembers its latest run, and that only moves the way the scan does. So the time spent in runs is
+// paid for by how far they have moved, which is at most the size of the sequence for each step.
+part of boundaries
+
+// The first position, going outward from this one, that a step doesn't pass over.
+spec fn RuleOrder.past_run(
+  self,
+  rule: Int,
+  side: Side,
+  index: Int,
+  classes: [Class],
+  position: Int,
+) -> Int {
+  claim if side is :left { result <= position } else { result >= position }
+  decreases symbols_ahead(side, classes, position)
+
+  if not @is_passed(rule, side, index, classes, position) { return position }
+  @past_run(rule, side, index, classes, if side is :left { position - 1 } else { position + 1 })
+}
+
+// Where a step starts from a gap, if the steps before it match.
+spec fn RuleOrder.start_of(
+  self,
+  rule: Int,
+  side: Side,
+  index: Int,
+  classes: [Class],
+  at: Int,
+) -> Int {
+  decreases max(index, 0)
+
+  steps = @steps_of(rule, side)
+  if index <= 0 or index > steps.size {
+    return if side is :left { at - 1 } else { at }
+  }
+
+  end = @past_run(rule, side, index - 1, classes, @start_of(rule, side, index - 1, classes, at))
+  if steps[index - 1].skips { end } else if side is :left { end - 1 } else { end + 1 }
+}
+
+// Whether a run was found from this gap, or from one that a scan came to before it. A run that
+// faces back the way the scan came has to be whole, or it would be followed further each time.
+spec fn RuleOrder.is_found_by(
+  self,
+  place: Place,
+  run: Run,
+  toward: Side,
+  classes: [Class],
+  at: Int,
+) -> Bool {
+  start = @start_of(place.rule, place.side, place.step, classes, at)
+  found_from = if place.side is :left { run.last } else { run.first }
+  beyond = if place.side is :left { run.first - 1 } else { run.last + 1 }
+  place.step < @steps_of(place.rule, place.side).size
+    and 0 <= run.first <= run.last < classes.size
+    and (if toward is :left { found_from >= start } else { found_from <= start })
+    and (place.side == toward
+      or not @is_passed(place.rule, place.side, place.step, classes, beyond))
+}
+
+spec fn RuleOrder.has_led_to(self, trail: Trail, classes: [Class], at: Int) -> Bool {
+  every place, run in trail.runs { @is_found_by(place, run, trail.toward, classes, at) }
+}
+
+// How far a run's front is from where a scan could begin.
+spec fn Run.progress(self, toward: Side, size: Int) -> Int {
+  if toward is :left { size - @first } else { @last + 1 }
+}
+
+spec fn Trail.progress(self, size: Int) -> Int {
+  @runs.values().sum(run => run.progress(@toward, size))
+}
+
+// How many of the positions from `first` to `last` are outside a run.
+spec fn Run.count_outside(self, first: Int, last: Int) -> Int {
+  last + 1 - first - max(min(last, @last) + 1 - max(first, @first), 0)
+}
+
+proof fn a_run_ends_where_it_is_left(
+  order: RuleOrder,
+  place: Place,
+  classes: [Class],
+  start: Int,
+  end: Int,
+) {
+  require order.passes_up_to(place, classes, start, end)
+  require not order.is_passed(place.rule, place.side, place.step, classes, end)
+  claim order.past_run(place.rule, place.side, place.step, classes, start) == end
+  decreases max(start - end, end - start)
+
+  if start != end {
+    a_run_ends_where_it_is_left(
+      order,
+      place,
+      classes,
+      if place.side is :left { start - 1 } else { start + 1 },
+      end,
+    )
+  }
+}
+
+proof fn past_run_is_monotonic(
+  order: RuleOrder,
+  rule: Int,
+  side: Side,
+  index: Int,
+  classes: [Class],
+  low: Int,
+  high: Int,
+) {
+  require low <= high
+  claim order.past_run(rule, side, index, classes, low)
+    <= order.past_run(rule, side, index, classes, high)
+  decreases high - low
+
+  if low == high { return }
+  match side {
+    :left => past_run_is_monotonic(order, rule, side, index, classes, low, high - 1)
+    :right => past_run_is_monotonic(order, rule, side, index, classes, low + 1, high)
+  }
+}
+
+proof fn starts_are_monotonic(
+  order: RuleOrder,
+  rule: Int,
+  side: Side,
+  index: Int,
+  classes: [Class],
+  low: Int,
+  high: Int,
+) {
+  require low <= high
+  claim order.start_of(rule, side, index, classes, low)
+    <= order.start_of(rule, side, index, classes, high)
+  decreases max(index, 0)
+
+  if index <= 0 { return }
+  starts_are_monotonic(order, rule, side, index - 1, classes, low, high)
+  past_run_is_monotonic(
+    order,
+    rule,
+    side,
+    index - 1,
+    classes,
+    order.start_of(rule, side, index - 1, classes, low),
+    order.start_of(rule, side, index - 1, classes, high),
+  )
+}
+
+proof fn a_trail_leads_on(order: RuleOrder, trail: Trail, classes: [Class], at: Int, next: Int) {
+  require order.has_led_to(trail, classes, at),
+    if trail.toward is :left { next <= at } else { next >= at }
+  claim order.has_led_to(trail, classes, next)
+
+  prove every place, run in trail.runs {
+    order.is_found_by(place, run, trail.toward, classes, next)
+  } by {
+    starts_are_monotonic(
+      order,
+      place.rule,
+      place.side,
+      place.step,
+      classes,
+      min(at, next),
+      max(at, next),
+    )
+  }
+}
+
+proof fn new_symbols_only_lengthen_runs(
+  order: RuleOrder,
+  rule: Int,
+  side: Side,
+  index: Int,
+  start: [Class],
+  whole: [Class],
+  position: Int,
+) {
+  require is_window(start, whole, 0), side is :right or position < start.size
+
+  spec before = order.past_run(rule, side, index, start, position)
+  spec after = order.past_run(rule, side, index, whole, position)
+  claim if side is :left { before == after } else { before <= after }
+
+  decreases symbols_ahead(side, start, position)
+
+  if order.is_passed(rule, side, index, start, position) {
+    new_symbols_only_lengthen_runs(
+      order,
+      rule,
+      side,
+      index,
+      start,
+      whole,
+      if side is :left { position - 1 } else { position + 1 },
+    )
+  }
+}
+
+proof fn new_symbols_only_move_starts_on(
+  order: RuleOrder,
+  rule: Int,
+  side: Side,
+  index: Int,
+  start: [Class],
+  whole: [Class],
+  at: Int,
+) {
+  require is_window(start, whole, 0), at <= start.size
+
+  spec before = order.start_of(rule, side, index, start, at)
+  spec after = order.start_of(rule, side, index, whole, at)
+  claim if side is :left { before == after and before < at } else { before <= after }
+
+  decreases max(index, 0)
+
+  if index <= 0 { return }
+  spec earlier = order.start_of(rule, side, index - 1, start, at)
+  new_symbols_only_move_starts_on(order, rule, side, index - 1, start, whole, at)
+  new_symbols_only_lengthen_runs(order, rule, side, index - 1, start, whole, earlier)
+  past_run_is_monotonic(
+    order,
+    rule,
+    side,
+    index - 1,
+    whole,
+    earlier,
+    order.start_of(rule, side, index - 1, whole, at),
+  )
+}
+
+proof fn a_trail_outlasts_new_symbols(
+  order: RuleOrder,
+  trail: Trail,
+  start: [Class],
+  whole: [Class],
+  at: Int,
+) {
+  require is_window(start, whole, 0), at <= max(start.size, 1)
+  require order.has_led_to(trail, start, at), trail.toward is :right
+  claim order.has_led_to(trail, whole, at)
+
+  prove every place, run in trail.runs { order.is_found_by(place, run, :right, whole, at) } by {
+    new_symbols_only_move_starts_on(order, place.rule, place.side, place.step, start, whole, at)
+  }
+}
+
+// Each step has at most one run, and that can only cross the sequence once.
+proof fn progress_is_limited(order: RuleOrder, trail: Trail, classes: [Class], at: Int) {
+  require order.has_led_to(trail, classes, at)
+  claim 0 <= trail.progress(classes.size) <= 2 * order.weight() * classes.size
+
+  spec width = longest_side(order.list) + 1
+  spec places = trail.runs.keys()
+  prove every place in places { place.rule < order.list.size and place.step < width }
+  prove order.weight() == order.list.size * width
+  pigeonhole_in_range(
+    places,
+    place => 2 * (place.rule * width + place.step) + Int(place.side is :left),
+    0,
+    2 * order.weight(),
+  )
+  sum_bounds(trail.runs.values(), run => run.progress(trail.toward, classes.size), 0, classes.size)
+}
+
+// No less than the steps that a scan has still to take.
+spec fn Scan.work_left(self) -> Int {
+  gaps = if 0 < @at < @classes.size { symbols_ahead(@toward, @classes, @at) } else { 0 }
+  @rules.order.weight() * (52 * gaps + 2 * @classes.size) - @trail.progress(@classes.size)
+}
