@@ -89,3 +89,22 @@ fn push_within_the_limit(edit stream: Stream, chunk: [Class]) -> List<Gap> {
 
   stream.push(chunk)
 }
+
+// However the input is cut up, a stream takes time that's linear in its symbols and its chunks.
+fn stream_all(take rules: Frozen<Rules>, classes: [Class], chunk_sizes: [Size]) -> Int {
+  spec order = (old rules).order
+  claim cost.steps() <= 3 * order.linear_time(classes.size + chunk_sizes.size)
+
+  var stream = Stream(rules), fed = 0
+  for index, size in chunk_sizes {
+    invariant stream.rules.order == order and stream.input.size == fed <= classes.size
+    invariant cost.steps() + stream.work_left() <= 101 * order.weight() * (fed + index) + 1
+
+    end = min(fed + size, classes.size)
+    _ = stream.push(classes[fed..end])
+    fed = end
+  }
+
+  proof progress_is_limited(order, stream.trail, stream.kept, stream.at)
+  stream.finish().size
+}

@@ -271,3 +271,11 @@ spec fn Scan.work_left(self) -> Int {
   gaps = if 0 < @at < @classes.size { symbols_ahead(@toward, @classes, @at) } else { 0 }
   @rules.order.weight() * (52 * gaps + 2 * @classes.size) - @trail.progress(@classes.size)
 }
+
+// The steps that a stream has put by for the symbols that it has: to decide their gaps, to go
+// through their runs, and for the next trim, which reads what's kept and forgets the runs.
+spec fn Stream.work_left(self) -> Int {
+  since_trim = max(2 * @kept.size + trim_interval - @trim_at_size, 0)
+  @rules.order.weight() * (55 * (max(@kept.size, 1) - @at) + 2 * @kept.size + 15 * since_trim)
+    - @trail.progress(@kept.size)
+}
