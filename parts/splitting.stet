@@ -17,9 +17,19 @@ pub fn Rules.split<Symbol>(
   claim every piece in result { not piece.is_empty() }
 
   classes = symbols.map(class_of)
-  var pieces = List<[Symbol]>(), start = 0
-  gaps = @boundaries(classes)
   proof what_boundaries_are_listed(@order, classes, classes.size)
+  cut(symbols, @boundaries(classes))
+}
+
+fn cut<Symbol>(symbols: [Symbol], gaps: [Gap]) -> List<[Symbol]> {
+  from symbols
+  proved require are_in_order(gaps) and every gap in gaps { 0 < gap.at < symbols.size }
+  claim cost.steps() <= 10 * (gaps.size + 1)
+  claim is_cut_at(result, symbols, gaps)
+  claim identical(result.flat_map(piece => piece), symbols)
+  claim every piece in result { not piece.is_empty() }
+
+  var pieces = List<[Symbol]>(), start = 0
   for index, gap in gaps {
     invariant pieces.size == index and start == start_of_piece(gaps, index, symbols.size)
     invariant are_first_pieces(pieces, symbols, gaps)
@@ -52,6 +62,7 @@ pub fn Rules.text_boundaries(self, text: Str, class_of: fn(Char) -> Class) -> Li
 // Changes each position from a number of characters to a number of bytes.
 fn in_bytes(take gaps: List<Gap>, text: Str) -> List<Gap> {
   proved require are_in_order(gaps) and every gap in gaps { 0 < gap.at < text.bytes.char_count() }
+  claim cost.steps() <= text.size
   claim are_in_bytes(result, old gaps, text)
   claim are_places_to_cut(result, text)
 
@@ -100,6 +111,7 @@ pub fn Rules.split_text(self, text: Str, class_of: fn(Char) -> Class) -> List<St
 fn cut_text(text: Str, gaps: [Gap]) -> List<Str> {
   from text
   proved require are_places_to_cut(gaps, text)
+  claim cost.steps() <= 10 * (gaps.size + 1)
   claim is_cut_at(result.map(piece => piece.bytes), text.bytes, gaps)
   claim result.flat_map(piece => piece.bytes) == text.bytes
   claim every piece in result { not piece.is_empty() }
