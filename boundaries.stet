@@ -19,6 +19,7 @@ part parts/stream
 part parts/splitting
 part parts/meaning
 part parts/laws
+part parts/wording
 part parts/lemmas
 part parts/stream_lemmas
 part parts/work

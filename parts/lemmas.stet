@@ -228,3 +228,27 @@ proof fn boundaries_are_only_added(order: RuleOrder, classes: [Class], start: In
 
   if start < end { boundaries_are_only_added(order, classes, start, end - 1) }
 }
+
+proof fn each_step_takes_one_symbol(
+  order: RuleOrder,
+  rule: Int,
+  side: Side,
+  index: Int,
+  classes: [Class],
+  nearest: Int,
+) {
+  spec steps = order.steps_of(rule, side)
+
+  require rule <= order.mark_rule or order.marks == no_marks
+  require 0 <= nearest < classes.size, 0 <= index
+  require every step in steps { not step.skips }
+
+  claim order.walk(rule, side, index, classes, nearest + index * side.stride).is_match
+    == every rest in index..steps.size { steps[rest].fits(classes, nearest + rest * side.stride) }
+
+  decreases max(steps.size - index, 0)
+
+  if index < steps.size {
+    each_step_takes_one_symbol(order, rule, side, index + 1, classes, nearest)
+  }
+}

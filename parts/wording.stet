@@ -1,0 +1,94 @@
+// Laws that go from the words that a user writes to the answers that they get. Their claims don't
+// use the definitions in meaning.stet, so they'd notice a slip in those too.
+part of boundaries
+
+// A rule without filler decides a gap just if its steps fit the symbols there, in the order that
+// they were written, and no earlier rule has decided it. The gap gets its verdict and its name.
+pub proof fn a_rule_reads_in_the_order_of_the_sequence(
+  written: [Rule],
+  index: Size,
+  name: Str,
+  left: [Step],
+  verdict: Verdict,
+  right: [Step],
+  otherwise: Verdict,
+  classes: [Class],
+  at: Int,
+) {
+  require index < written.size and written[index] == Rule.new(name, left, verdict, right)
+  require (every step in left { not step.skips }) and every step in right { not step.skips }
+  require written[..index].all(rule => rule.marks is none), 0 < at < classes.size
+
+  spec fits = (every offset, step in left { step.fits(classes, at - left.size + offset) })
+    and every offset, step in right { step.fits(classes, at + offset) }
+
+  claim if Rules.new(written, otherwise) returns rules {
+    rules.decide(classes, at) is some(gap)
+      and (gap.rule < index or (gap.rule == index) == fits)
+      and if gap.rule == index { gap.verdict == verdict and rules.name_of(gap) == name }
+  }
+
+  if Rules.new(written, otherwise) returns rules {
+    each_step_takes_one_symbol(rules.order, index, :left, 0, classes, at - 1)
+    each_step_takes_one_symbol(rules.order, index, :right, 0, classes, at)
+  }
+}
+
+spec fn Step.fits(self, classes: [Class], position: Int) -> Bool {
+  if 0 <= position < classes.size { @classes[classes[position]] } else { @accepts_edge }
+}
+
+// Filler is passed over on both sides, however long it is, and the step beyond tests what ends it.
+pub proof fn filler_can_be_any_length(
+  before: [Class],
+  filler: [Class],
+  after: [Class],
+  classes: [Class],
+  first: Int,
+  at: Int,
+  last: Int,
+) {
+  require 0 <= first < at <= last < classes.size
+  require every position in first..=last {
+    filler.has(classes[position]) == (first < position < last)
+  }
+
+  spec rule = Rule.new("", [one_of(before), skip(filler)], :must, [skip(filler), one_of(after)])
+  claim if Rules.new([rule], :must_not) returns rules {
+    rules.decide(classes, at) is some(gap)
+      and gap.is_boundary() == (before.has(classes[first]) and after.has(classes[last]))
+  }
+
+  if Rules.new([rule], :must_not) returns rules {
+    prove rules.order.list[0] == rule and rules.order.marks == no_marks
+    prove rules.order.steps_of(0, :left) == [skip(filler), one_of(before)]
+    a_run_changes_nothing(
+      rules.order,
+      Place { rule: 0, side: :left, step: 0 },
+      classes,
+      at - 1,
+      first,
+    )
+    a_run_changes_nothing(rules.order, Place { rule: 0, side: :right, step: 0 }, classes, at, last)
+  }
+}
+
+// The classes that were named as marks stay with what they follow, unless an earlier rule decides.
+pub proof fn the_named_marks_are_not_split_off(
+  written: [Rule],
+  index: Size,
+  name: Str,
+  marks: [Class],
+  except_after: [Class],
+  otherwise: Verdict,
+  classes: [Class],
+  at: Int,
+) {
+  require index < written.size and written[index] == Rule.marks(name, marks, except_after)
+  require 0 < at < classes.size, marks.has(classes[at]), not except_after.has(classes[at - 1])
+  claim if Rules.new(written, otherwise) returns rules {
+    rules.decide(classes, at) is some(gap) and (gap.rule < index or not gap.is_boundary())
+  }
+
+  if Rules.new(written, otherwise) returns rules { the_mark_rule_matches(rules.order, classes, at) }
+}
