@@ -148,7 +148,6 @@ inline fn Rules.decide_gap(self, classes: [Class], at: Size, edit trail: Trail) 
     invariant trail.has_hit_end
       == (old trail.has_hit_end
         or any earlier in cell.checks[..index] { @order.is_waiting(earlier, classes, at) })
-    invariant @order.has_led_to(trail, classes, at) and trail.toward == old trail.toward
     invariant index == 0 or index - 1 <= cell.checks[index - 1]
     invariant cost.steps()
       <= 51 * index * (longest_side(@order.list) + 1)

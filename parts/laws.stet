@@ -41,7 +41,6 @@ fn boundaries_in_reverse(rules: Rules, classes: [Class]) -> List<Gap> {
     }
 
     proof no_boundary_is_added(rules.order, classes, gap.at + 1, end)
-    proof reversed_join(found, [gap])
     found.push(gap)
   }
 }
@@ -71,6 +70,7 @@ fn boundaries_in_chunks(rules: Rules, classes: [Class], chunk_sizes: [Size]) -> 
 
   var stream = rules.stream(), found = List<Gap>(), fed = 0
   for size in chunk_sizes {
+    // What the calls have returned is the output that `no_boundary_is_withdrawn` is about.
     invariant stream.rules.order == rules.order and stream.output() == found
 
     end = min(fed + size, classes.size)

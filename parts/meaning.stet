@@ -156,15 +156,11 @@ spec fn are_in_order(gaps: [Gap]) -> Bool {
 // Whether these are all the pieces that cutting at some gaps makes. Nothing has no pieces.
 spec fn is_cut_at<T: Exact>(pieces: [[T]], whole: [T], cuts: [Gap]) -> Bool {
   pieces.size == (if whole.is_empty() { 0 } else { cuts.size + 1 })
-    and are_first_pieces(pieces, whole, cuts)
-}
-
-spec fn are_first_pieces<T: Exact>(pieces: [[T]], whole: [T], cuts: [Gap]) -> Bool {
-  every index, piece in pieces {
-    start = start_of_piece(cuts, index, whole.size)
-    end = start_of_piece(cuts, index + 1, whole.size)
-    0 <= start <= end <= whole.size and identical(piece, whole[start..end])
-  }
+    and every index, piece in pieces {
+      start = start_of_piece(cuts, index, whole.size)
+      end = start_of_piece(cuts, index + 1, whole.size)
+      0 <= start <= end <= whole.size and identical(piece, whole[start..end])
+    }
 }
 
 spec fn start_of_piece(cuts: [Gap], index: Int, size: Int) -> Int {

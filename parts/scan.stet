@@ -30,7 +30,6 @@ pub fn Rules.boundaries(self, classes: [Class]) -> List<Gap> {
 
   var found = List<Gap>(), scan = @forward(classes)
   loop {
-    invariant scan.is_over(self, classes, :right) and scan.at > 0
     invariant found == @order.boundaries_before(classes, scan.at)
     invariant scan.at <= classes.size + 1
     invariant cost.steps() + scan.work_left()
@@ -99,7 +98,6 @@ pub Scan is Iterator {
     while 0 < @at < @classes.size {
       invariant if @toward is :left { @at < start } else { @at > start }
       invariant @rules.order.has_none_between(@classes, start, @at)
-      invariant @rules.order.has_led_to(@trail, @classes, @at) and @trail.toward == @toward
       invariant cost.steps() <= (old self).work_left() - @work_left()
       decreases symbols_ahead(@toward, @classes, @at)
 

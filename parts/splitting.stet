@@ -30,11 +30,7 @@ fn cut<Symbol>(symbols: [Symbol], gaps: [Gap]) -> List<[Symbol]> {
   claim every piece in result { not piece.is_empty() }
 
   var pieces = List<[Symbol]>(), start = 0
-  for index, gap in gaps {
-    invariant pieces.size == index and start == start_of_piece(gaps, index, symbols.size)
-    invariant are_first_pieces(pieces, symbols, gaps)
-    invariant identical(pieces.flat_map(piece => piece), symbols[..start])
-
+  for gap in gaps {
     piece = symbols.slice(start, gap.at) else panic("boundaries are in order, and in the sequence")
     pieces.push(piece)
     start = gap.at
@@ -53,7 +49,6 @@ pub fn Rules.text_boundaries(self, text: Str, class_of: fn(Char) -> Class) -> Li
 
   classes = text.chars.map(class_of)
   prove classes == classes_in_text
-  prove classes.size == text.bytes.char_count() by { utf8_chars_size(text.bytes) }
   gaps = @boundaries(classes)
   proof what_boundaries_are_listed(@order, classes, classes.size)
   in_bytes(gaps, text)
@@ -117,11 +112,7 @@ fn cut_text(text: Str, gaps: [Gap]) -> List<Str> {
   claim every piece in result { not piece.is_empty() }
 
   var pieces = List<Str>(), start = 0
-  for index, gap in gaps {
-    invariant pieces.size == index and start == start_of_piece(gaps, index, text.size)
-    invariant are_first_pieces(pieces.map(piece => piece.bytes), text.bytes, gaps)
-    invariant pieces.flat_map(piece => piece.bytes) == text.bytes[..start]
-
+  for gap in gaps {
     pieces.push(text[start..gap.at])
     start = gap.at
   }

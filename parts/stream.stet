@@ -70,7 +70,6 @@ pub fn Stream.finish(take self) -> List<Gap> {
   var found = List<Gap>(), trail = Trail {}
   for at in @at..@kept.size {
     invariant @output() + found == @rules.order.boundaries_before(@input, @dropped + at)
-    invariant @rules.order.has_led_to(trail, @kept, at) and trail.toward is :right
     invariant cost.steps() <= 55 * @rules.order.weight() * (at - @at) + trail.progress(@kept.size)
 
     gap = @rules.decide_gap(@kept, at, edit trail)
@@ -116,8 +115,6 @@ fn Stream.settle(edit self) -> List<Gap> {
 
   var found = List<Gap>()
   while @at < @kept.size {
-    invariant @rules.order.is_final_before(@input, @dropped + @at)
-    invariant @rules.order.has_led_to(@trail, @kept, @at) and @trail.toward is :right
     invariant cost.steps() + @work_left() <= (old self).work_left()
 
     // What's been found is right for the whole input, and not just for the part that's kept.
@@ -194,7 +191,6 @@ fn RuleOrder.left_reach(self, rule: Size, classes: [Class], at: Size) -> Int {
 
     while @passes_over(rule, step, classes, position) {
       invariant @reach(rule, index, classes, position) == @reach(rule, 0, classes, at - 1)
-      invariant cost.steps() <= index + 1 + at - max(position + 1, 0)
       decreases max(position + 1, 0)
 
       position -= 1

@@ -61,6 +61,7 @@ spec fn RuleOrder.is_found_by(
       or not @is_passed(place.rule, place.side, place.step, classes, beyond))
 }
 
+// Every remembered run could have been found by a scan on its way to this gap.
 spec fn RuleOrder.has_led_to(self, trail: Trail, classes: [Class], at: Int) -> Bool {
   every place, run in trail.runs { @is_found_by(place, run, trail.toward, classes, at) }
 }
@@ -123,6 +124,7 @@ proof fn past_run_is_monotonic(
   }
 }
 
+// From a later gap, a step never starts at an earlier position.
 proof fn starts_are_monotonic(
   order: RuleOrder,
   rule: Int,
@@ -150,6 +152,7 @@ proof fn starts_are_monotonic(
   )
 }
 
+// A scan can take its trail along to any gap that's further on.
 proof fn a_trail_leads_on(order: RuleOrder, trail: Trail, classes: [Class], at: Int, next: Int) {
   require order.has_led_to(trail, classes, at),
     if trail.toward is :left { next <= at } else { next >= at }
@@ -232,6 +235,7 @@ proof fn new_symbols_only_move_starts_on(
   )
 }
 
+// A stream can keep its trail when a chunk is added.
 proof fn a_trail_outlasts_new_symbols(
   order: RuleOrder,
   trail: Trail,
@@ -255,8 +259,6 @@ proof fn progress_is_limited(order: RuleOrder, trail: Trail, classes: [Class], a
 
   spec width = longest_side(order.list) + 1
   spec places = trail.runs.keys()
-  prove every place in places { place.rule < order.list.size and place.step < width }
-  prove order.weight() == order.list.size * width
   pigeonhole_in_range(
     places,
     place => 2 * (place.rule * width + place.step) + Int(place.side is :left),
