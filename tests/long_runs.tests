@@ -54,6 +54,12 @@ test "so does a run that a stream has to keep" {
   expect stream.push("a").map(gap => gap.at) == [size + 1]
 }
 
+test "so does finishing a stream that has held a whole run back" {
+  var stream = bracket_rules().stream()
+  expect stream.push(" ".repeat(long)).is_empty()
+  expect stream.finish().size == long - 1
+}
+
 test "a jump reads no further than its rules reach, so many of them take linear time too" {
   rules = bracket_rules()
   text = "a ".repeat(long / 2)
