@@ -27,6 +27,7 @@ pub unique type Stream {
 
 // Starts a stream that has its own copy of the rules.
 pub fn Rules.stream(self) -> Stream {
+  claim never panics
   claim result.rules.order == @order and result.input.is_empty() and result.output().is_empty()
   claim result.work_left() == 0
 
@@ -35,6 +36,7 @@ pub fn Rules.stream(self) -> Stream {
 
 // Starts a stream that shares its rules, for when there are many.
 pub fn Stream.new(take rules: Frozen<Rules>) -> Stream {
+  claim never panics
   claim result.rules.order == (old rules).order
     and result.input.is_empty()
     and result.output().is_empty()
@@ -85,6 +87,7 @@ pub fn Stream.finish(take self) -> List<Gap> {
 
 // Every boundary before this position has been returned.
 pub fn Stream.settled(self) -> Size {
+  claim never panics
   claim @output() == @rules.order.boundaries_before(@input, result)
   claim result > 0 and @rules.order.is_final_before(@input, result)
 
