@@ -85,20 +85,39 @@ A gap's position, `at`, is the number of symbols before it. A boundary is a gap 
 | `stream()` | A `Stream`. `push(chunk)` returns the boundaries that have become certain, `finish()` returns the rest, and `settled()` says how far it has got. `Stream(Frozen.of(rules))` lets streams share their rules |
 
 ## Cost
-Most gaps take one lookup in the table of class pairs, which has a row and a column for each class up to the highest that the rules name. Scans and streams take linear time. A single `decide`, `next` or `previous` reads only as far as the rules reach, but starts afresh, so use a scan to go through many boundaries. A stream only needs memory for its latest chunk and the symbols that a rule could still look at, which can include a whole run of filler or marks.
+Most gaps take one lookup in the table of class pairs, which has a row and a column for each class up to the highest that the rules name. Scans and streams take linear time. A single `decide`, `next` or `previous` reads only as far as the rules reach, but starts afresh, so use a scan to go through many boundaries. A stream's memory goes by its largest chunk, and by the most symbols that a rule could still look at, which can include a whole run of filler or marks. It reuses that memory, and gives it back when it's finished.
 
 On 100 million symbols, bench/main.stet measured about 6 ns a symbol for prose, and 45 ns for one long run of filler. To try it, run `stet build bench/main.stet -o tmp/bench && tmp/bench`.
 
 ## What's proved
-These hold for all rules and all sequences of classes. parts/meaning.stet defines what it means for a rule to match, and parts/laws.stet has the rules about several calls.
-- The first rule that matches a gap decides it, whether the answer comes from the table or not.
-- Scanning forward, scanning backward and jumping into the middle find the same boundaries, and never pass over one.
-- A boundary that a stream has returned is never withdrawn. However the input is cut into chunks, the stream returns just the boundaries of the whole, in order. It only holds a gap back while it, or an earlier gap, is waiting for a symbol.
+These hold for all rules and all sequences of classes. parts/meaning.stet defines what it means for a rule to match, parts/wording.stet goes from the words that you write to the answers, and parts/laws.stet has the rules about several calls.
+
+**Rules**
+- Each step and rule has just the classes, verdict and name that you gave it. `or_edge` only adds the edge, so filler stays filler.
+- `Rules(…)` refuses a starved step or a second rule for marks, names a rule with that fault, and refuses nothing else.
+- The first rule that matches a gap decides it, whether the answer comes from the table or not, and `name_of` gives that rule's name.
+- A rule that has no filler, and no rule for marks before it, matches just where its steps fit the symbols in the order that you wrote them.
 - A mark is never split from what it follows, unless an earlier rule says so.
-- Scans and streams end, and no index or sum fails in them. They panic only if a stream reaches 2^56 symbols, or memory runs out.
+
+**Boundaries**
+- Scanning forward, scanning backward and jumping into the middle find the same boundaries, and never pass over one.
+- A boundary that a stream has returned is never withdrawn. However the input is cut into chunks, the stream returns just the boundaries of the whole, in order. It only holds a gap back while it, or an earlier gap, is waiting for a symbol, and `settled` is the first gap that it hasn't decided.
+- `text_boundaries` gives just the boundaries of the text's characters, each with its verdict, its rule and its position in bytes.
+- `split` and `split_text` cut at just the boundaries. No piece is empty, and the pieces make up the whole.
+
+**Time and crashes**
+- A whole scan in either direction, or one `decide`, `next` or `previous`, takes time that's linear in the number of symbols. A whole stream is linear in its symbols and its chunks, though one `push` may be slow. The time for each symbol is at most in proportion to the number of rules times the most steps on a rule's side.
+- Scans, streams and splits don't panic, unless a stream reaches 2^56 symbols, your `class_of` panics or memory runs out.
+
+**Where the proofs stop**
+- Time is counted in Stet's model of steps, in which a lookup in a Map takes a fixed time. It leaves out compiling the rules, and the copy of them that `stream()` makes.
+- The proofs about `split`, `split_text` and `text_boundaries` are for a `class_of` that always gives a symbol the same class. `split` is proved with Int as its type of symbol.
+- Filler, and how later rules see through marks, are proved to work as parts/meaning.stet defines them. That this is what the page above says is proved for one shape of rule, a symbol and filler on each side, and otherwise only tested.
 
 ## What's only tested, or checked at run time
-- That the steps and rules that you write mean what this page says, and which ones are refused. Random rules are compared with a plain model, and Unicode's rules with 800 texts that ICU split.
-- The names, pieces and byte positions from `name_of`, `split`, `split_text` and `text_boundaries`, and the position from `settled`.
-- Linear time, and that a stream drops what it no longer needs.
+- That any mix of filler and marks means what this page says. Random rules are compared with a plain model, and Unicode's rules with 800 texts that ICU split.
+- That `split`, `split_text` and `text_boundaries` take linear time as a whole. Their scan and their cutting are proved to, but not their calls of `class_of`.
+- That one `decide`, `next` or `previous` reads no further than it has to, and that the table alone decides simple pairs.
+- That a stream drops the symbols that it no longer needs.
+- That a program which feeds a finished stream doesn't compile.
 - `name_of` checks at run time that the gap's rule exists, so only give it a gap from the same rules.

@@ -7,9 +7,9 @@ const trim_interval = 64
 // A position has to fit in a Size. At a symbol each nanosecond, this would take over two years.
 const max_symbols = (1 << 56) - 1
 
-// A sequence that's still arriving. It only needs memory for the latest chunk and the symbols that
-// a rule could still look at. It's unique so that it can't be fed after it's been finished, which
-// could withdraw a boundary.
+// A sequence that's still arriving. Its memory goes by its largest chunk, and by the most symbols
+// that a rule could still look at. It's unique so that it can't be fed after it's been finished,
+// which could withdraw a boundary.
 pub unique type Stream {
   rules: Frozen<Rules>,
   dropped: Size = 0,  // The number of symbols that came before `kept`.
