@@ -106,17 +106,18 @@ These hold for all rules and all sequences of classes. parts/meaning.stet define
 - `split` and `split_text` cut at just the boundaries. No piece is empty, and the pieces make up the whole.
 
 **Time and crashes**
-- A whole scan in either direction, or one `decide`, `next` or `previous`, takes time that's linear in the number of symbols. A whole stream is linear in its symbols and its chunks, though one `push` may be slow. The time for each symbol is at most in proportion to the number of rules times the most steps on a rule's side.
+- Scans and streams end.
+- The work of going through long runs of filler or marks is linear in the number of symbols, for a scan in either direction and from any position. With the work of dropping old symbols, it's linear in a stream's symbols and chunks over all of its pushes, though one `push` may be slow.
 - Scans, streams and splits don't panic, unless a stream reaches 2^56 symbols, your `class_of` panics or memory runs out.
 
 **Where the proofs stop**
-- Time is counted in Stet's model of steps, in which a lookup in a Map takes a fixed time. It leaves out compiling the rules, and the copy of them that `stream()` makes.
+- That work is a count which the code keeps for the proofs, in the two places where it reads further than the rules are long (parts/work.stet). It isn't time itself, and it leaves out `finish`.
 - The proofs about `split`, `split_text` and `text_boundaries` are for a `class_of` that always gives a symbol the same class. `split` is proved with Int as its type of symbol.
 - Filler, and how later rules see through marks, are proved to work as parts/meaning.stet defines them. That this is what the page above says is proved for one shape of rule, a symbol and filler on each side, and otherwise only tested.
 
 ## What's only tested, or checked at run time
 - That any mix of filler and marks means what this page says. Random rules are compared with a plain model, and Unicode's rules with 800 texts that ICU split.
-- That `split`, `split_text` and `text_boundaries` take linear time as a whole. Their scan and their cutting are proved to, but not their calls of `class_of`.
+- That whole calls take linear time, including `finish` and the splits. The tests give them 200,000 to a million symbols.
 - That one `decide`, `next` or `previous` reads no further than it has to, and that the table alone decides simple pairs.
 - That a stream drops the symbols that it no longer needs.
 - That a program which feeds a finished stream doesn't compile.

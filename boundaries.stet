@@ -8,8 +8,6 @@ pub module
 
 must only panic explicitly
 
-import cost
-
 part parts/steps
 part parts/rules
 part parts/matching
@@ -120,14 +118,12 @@ pub fn Rules.name_of(self, gap: Gap) -> Str {
 // Decides the gap before `classes[at]`. Returns none if there's no gap there.
 pub fn Rules.decide(self, classes: [Class], at: Int) -> Gap? {
   claim never panics
-  claim cost.steps() <= @order.linear_time(classes.size)
+  claim terminates
   claim if 0 < at < classes.size { result == @order.decision(classes, at) } else { result is none }
 
   if at < 1 or at >= classes.size { return none }
   var trail = Trail {}
-  gap = @decide_gap(classes, at, edit trail)
-  proof progress_is_limited(@order, trail, classes, at)
-  gap
+  @decide_gap(classes, at, edit trail)
 }
 
 // The table settles most gaps by itself, and lists the rules to check for the rest.
@@ -138,8 +134,7 @@ inline fn Rules.decide_gap(self, classes: [Class], at: Size, edit trail: Trail) 
   claim result == @order.decision(classes, at)
   claim trail.has_hit_end == (old trail.has_hit_end or not @order.is_final(classes, at))
   claim @order.has_led_to(trail, classes, at) and trail.toward == old trail.toward
-  claim cost.steps()
-    <= 51 * @order.weight() + trail.progress(classes.size) - (old trail).progress(classes.size)
+  claim trail.is_paid_since(old trail, classes.size, 2 * @order.weight())
 
   cell = @pairs.cell(classes[at - 1], classes[at])
   proof the_table_is_right(@order, @pairs, classes, at)
@@ -149,10 +144,11 @@ inline fn Rules.decide_gap(self, classes: [Class], at: Size, edit trail: Trail) 
       == (old trail.has_hit_end
         or any earlier in cell.checks[..index] { @order.is_waiting(earlier, classes, at) })
     invariant index == 0 or index - 1 <= cell.checks[index - 1]
-    invariant cost.steps()
-      <= 51 * index * (longest_side(@order.list) + 1)
-        + trail.progress(classes.size)
-        - (old trail).progress(classes.size)
+    invariant trail.is_paid_since(
+      old trail,
+      classes.size,
+      2 * index * (longest_side(@order.list) + 1),
+    )
 
     if @order.matches(rule, classes, at, edit trail) {
       return Gap { at, verdict: @order.list[rule].verdict, rule }

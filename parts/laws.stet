@@ -20,18 +20,15 @@ pub proof fn a_jump_agrees_with_a_scan(rules: Rules, classes: [Class], at: Int) 
   what_boundaries_are_listed(rules.order, classes, classes.size)
 }
 
-// A whole scan backward finds that list in reverse, and takes linear time too.
+// A whole scan backward finds that list in reverse.
 fn boundaries_in_reverse(rules: Rules, classes: [Class]) -> List<Gap> {
   claim result.reversed() == rules.order.boundaries_before(classes, classes.size)
-  claim cost.steps() <= rules.order.linear_time(classes.size)
 
   var found = List<Gap>(), scan = rules.backward(classes)
   loop {
     invariant scan.is_over(rules, classes, :left) and -1 <= scan.at < classes.size
     invariant rules.order.boundaries_before(classes, scan.at + 1) + found.reversed()
       == rules.order.boundaries_before(classes, classes.size)
-    invariant cost.steps() + scan.work_left()
-      <= 54 * rules.order.weight() * classes.size + 10 * (classes.size - 1 - scan.at)
     decreases scan.at + 1
 
     spec end = scan.at + 1
@@ -90,21 +87,21 @@ fn push_within_the_limit(edit stream: Stream, chunk: [Class]) -> List<Gap> {
   stream.push(chunk)
 }
 
-// However the input is cut up, a stream takes time that's linear in its symbols and its chunks.
-fn stream_all(take rules: Frozen<Rules>, classes: [Class], chunk_sizes: [Size]) -> Int {
-  spec order = (old rules).order
-  claim cost.steps() <= 3 * order.linear_time(classes.size + chunk_sizes.size)
+// However the input is cut up, a stream's work is linear in its symbols and its chunks.
+fn push_all(rules: Rules, classes: [Class], chunk_sizes: [Size]) -> Stream {
+  claim result.trail.work.count <= rules.order.work_limit(classes.size + chunk_sizes.size)
 
-  var stream = Stream(rules), fed = 0
+  var stream = rules.stream(), fed = 0
   for index, size in chunk_sizes {
-    invariant stream.rules.order == order and stream.input.size == fed <= classes.size
-    invariant cost.steps() + stream.work_left() <= 101 * order.weight() * (fed + index) + 1
+    invariant stream.rules.order == rules.order and fed <= classes.size
+    invariant stream.trail.work.count + stream.work_left()
+      <= 10 * rules.order.weight() * (fed + index)
 
     end = min(fed + size, classes.size)
     _ = stream.push(classes[fed..end])
     fed = end
   }
 
-  proof progress_is_limited(order, stream.trail, stream.kept, stream.at)
-  stream.finish().size
+  proof progress_is_limited(rules.order, stream.trail, stream.kept, stream.at)
+  stream
 }

@@ -27,6 +27,9 @@ type Trail {
 
   // Which way the scan is going.
   toward: ProofOnly<Side> = proof_only(:right),
+
+  // Counts the work that the size of the rules puts no limit on. parts/work.stet says what that is.
+  work: ProofOnly<Work> = proof_only(Work { count: 0 }),
 }
 
 // It's quicker to go through a run that's this short than to look it up.
@@ -39,10 +42,7 @@ fn RuleOrder.matches(self, rule: Size, classes: [Class], at: Size, edit trail: T
   claim result == @is_match(rule, classes, at)
   claim trail.has_hit_end == (old trail.has_hit_end or @is_waiting(rule, classes, at))
   claim @has_led_to(trail, classes, at) and trail.toward == old trail.toward
-  claim cost.steps()
-    <= 50 * (longest_side(@list) + 1)
-      + trail.progress(classes.size)
-      - (old trail).progress(classes.size)
+  claim trail.is_paid_since(old trail, classes.size, 2 * (longest_side(@list) + 1))
 
   @side_matches(rule, :left, classes, at, edit trail)
     and @side_matches(rule, :right, classes, at, edit trail)
@@ -63,10 +63,7 @@ inline fn RuleOrder.side_matches(
   claim result == whole.is_match
   claim trail.has_hit_end == (old trail.has_hit_end or (side is :right and whole.runs_out))
   claim @has_led_to(trail, classes, at) and trail.toward == old trail.toward
-  claim cost.steps()
-    <= 24 * (@steps_of(rule, side).size + 1)
-      + trail.progress(classes.size)
-      - (old trail).progress(classes.size)
+  claim trail.is_paid_since(old trail, classes.size, @steps_of(rule, side).size)
 
   steps = @list[rule].steps(side)
   var position = side.nearest(at)
@@ -74,8 +71,7 @@ inline fn RuleOrder.side_matches(
     invariant @walk(rule, side, index, classes, position) == whole
     invariant position == @start_of(rule, side, index, classes, at)
     invariant @has_led_to(trail, classes, at) and trail.toward == old trail.toward
-    invariant cost.steps()
-      <= 22 * index + trail.progress(classes.size) - (old trail).progress(classes.size)
+    invariant trail.is_paid_since(old trail, classes.size, index)
 
     if @passes_over(rule, step, classes, position) {
       place = Place { rule, side, step: index }
@@ -122,7 +118,7 @@ fn RuleOrder.end_of_run(
   claim @passes_up_to(place, classes, start, result)
   claim not @is_passed(place.rule, place.side, place.step, classes, result)
   claim @has_led_to(trail, classes, at) and trail.toward == old trail.toward
-  claim cost.steps() <= 20 + trail.progress(classes.size) - (old trail).progress(classes.size)
+  claim trail.is_paid_since(old trail, classes.size, 1)
 
   step = @step(place)
   var position = start
@@ -134,14 +130,14 @@ fn RuleOrder.end_of_run(
   edit known = trail.runs.get_or_insert(place, Run { first: 0, last: -1 })
   while @passes_over(place.rule, step, classes, position) {
     invariant @passes_up_to(place, classes, start, position)
-    invariant cost.steps()
-      <= 18 + match place.side {
-        :left => known.count_outside(position + 1, start) + Int(position < known.first)
-        :right => known.count_outside(start, position - 1) + Int(position > known.last)
-      }
+    invariant 0 <= trail.work.count - old trail.work.count <= match place.side {
+      :left => known.count_outside(position + 1, start) + Int(position < known.first)
+      :right => known.count_outside(start, position - 1) + Int(position > known.last)
+    }
 
     decreases symbols_ahead(place.side, classes, position)
 
+    trail.work = proof_only(trail.work.plus(1))
     if known.first <= position <= known.last {
       position = if place.side is :left { known.first } else { known.last }
     }

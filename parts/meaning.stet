@@ -185,7 +185,7 @@ spec fn is_in_bytes(by_byte: Gap, by_character: Gap, text: [u8]) -> Bool {
     and text[..by_byte.at].char_count() == by_character.at
 }
 
-// The measure of some rules that limits on time are given in: how many there are, times one more
+// The measure of some rules that limits on work are given in: how many there are, times one more
 // than the most steps that any has on a side.
 spec fn RuleOrder.weight(self) -> Int {
   opaque
@@ -195,8 +195,8 @@ spec fn RuleOrder.weight(self) -> Int {
   @list.size * (longest_side(@list) + 1)
 }
 
-// The most steps that finding the boundaries in this many symbols may take.
-spec fn RuleOrder.linear_time(self, symbols: Int) -> Int { 100 * @weight() * (symbols + 1) }
+// The most work that finding the boundaries in this many symbols may take.
+spec fn RuleOrder.work_limit(self, symbols: Int) -> Int { 10 * @weight() * (symbols + 1) }
 
 spec fn longest_side(rules: [Rule]) -> Int {
   claim result >= 0

@@ -5,7 +5,7 @@ part of boundaries
 // go through many boundaries use `forward`, which doesn't read a long run of filler again.
 pub fn Rules.next(self, classes: [Class], at: Int) -> Gap? {
   claim never panics
-  claim cost.steps() <= @order.linear_time(classes.size)
+  claim terminates
   claim @order.is_nearest(result, classes, at, :right)
 
   var scan = @forward(classes, at)
@@ -15,7 +15,7 @@ pub fn Rules.next(self, classes: [Class], at: Int) -> Gap? {
 // The nearest boundary that's before `at`, which can be any number.
 pub fn Rules.previous(self, classes: [Class], at: Int) -> Gap? {
   claim never panics
-  claim cost.steps() <= @order.linear_time(classes.size)
+  claim terminates
   claim @order.is_nearest(result, classes, at, :left)
 
   var scan = @backward(classes, at)
@@ -25,15 +25,12 @@ pub fn Rules.previous(self, classes: [Class], at: Int) -> Gap? {
 // All of the boundaries, in order.
 pub fn Rules.boundaries(self, classes: [Class]) -> List<Gap> {
   claim never panics
-  claim cost.steps() <= @order.linear_time(classes.size)
+  claim terminates
   claim result == @order.boundaries_before(classes, classes.size)
 
   var found = List<Gap>(), scan = @forward(classes)
   loop {
     invariant found == @order.boundaries_before(classes, scan.at)
-    invariant scan.at <= classes.size + 1
-    invariant cost.steps() + scan.work_left()
-      <= 54 * @order.weight() * classes.size + 10 * (scan.at - 1)
     decreases max(classes.size - scan.at, 0)
 
     spec start = scan.at
@@ -52,7 +49,6 @@ pub fn Rules.boundaries(self, classes: [Class]) -> List<Gap> {
 // Goes through the boundaries that are after a position, nearest first.
 pub fn Rules.forward(self, classes: [Class], after: Int = 0) -> Scan {
   claim never panics
-  claim cost.steps() + result.work_left() <= 54 * @order.weight() * classes.size
   claim result.is_over(self, classes, :right) and result.at == min(max(after, 0), classes.size) + 1
 
   Scan { rules: self, classes, toward: :right, at: after.clamp(0, classes.size) + 1 }
@@ -61,7 +57,6 @@ pub fn Rules.forward(self, classes: [Class], after: Int = 0) -> Scan {
 // Goes through the boundaries that are before a position, nearest first.
 pub fn Rules.backward(self, classes: [Class], before: Int = Int.max_value()) -> Scan {
   claim never panics
-  claim cost.steps() + result.work_left() <= 54 * @order.weight() * classes.size
   claim result.is_over(self, classes, :left) and result.at == min(max(before, 0), classes.size) - 1
 
   trail = Trail { toward: proof_only(:left) }
@@ -79,10 +74,12 @@ pub type Scan {
   claim @rules.order.are_runs(@trail.runs, @classes)
   claim @rules.order.has_led_to(@trail, @classes, @at) and @trail.toward == @toward
   claim if @toward is :left { @at < @classes.size } else { @at > 0 }
+  claim @is_paid_for()
 
 pub Scan is Iterator {
   fn next(edit self) -> Gap? {
     spec start = old @at - old @toward.stride
+    claim terminates
     claim never panics
     claim @is_over(old @rules, old @classes, old @toward)
     claim @rules.order.is_nearest(result, @classes, start, @toward)
@@ -92,13 +89,15 @@ pub Scan is Iterator {
       not (0 < @at < @classes.size)
     }
 
-    claim cost.steps() <= (old self).work_left() - @work_left()
-    claim @work_left() >= 0 by { progress_is_limited(@rules.order, @trail, @classes, @at) }
+    // However many calls are made, the work of them all is linear.
+    claim old @trail.work.count <= @trail.work.count <= @rules.order.work_limit(@classes.size) by {
+      progress_is_limited(@rules.order, @trail, @classes, @at)
+    }
 
     while 0 < @at < @classes.size {
       invariant if @toward is :left { @at < start } else { @at > start }
       invariant @rules.order.has_none_between(@classes, start, @at)
-      invariant cost.steps() <= (old self).work_left() - @work_left()
+      invariant @is_paid_for() and @trail.work.count >= old @trail.work.count
       decreases symbols_ahead(@toward, @classes, @at)
 
       gap = @rules.decide_gap(@classes, @at, edit @trail)

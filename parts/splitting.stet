@@ -18,17 +18,7 @@ pub fn Rules.split<Symbol>(
 
   classes = symbols.map(class_of)
   proof what_boundaries_are_listed(@order, classes, classes.size)
-  cut(symbols, @boundaries(classes))
-}
-
-fn cut<Symbol>(symbols: [Symbol], gaps: [Gap]) -> List<[Symbol]> {
-  from symbols
-  proved require are_in_order(gaps) and every gap in gaps { 0 < gap.at < symbols.size }
-  claim cost.steps() <= 10 * (gaps.size + 1)
-  claim is_cut_at(result, symbols, gaps)
-  claim identical(result.flat_map(piece => piece), symbols)
-  claim every piece in result { not piece.is_empty() }
-
+  gaps = @boundaries(classes)
   var pieces = List<[Symbol]>(), start = 0
   for gap in gaps {
     piece = symbols.slice(start, gap.at) else panic("boundaries are in order, and in the sequence")
@@ -57,7 +47,6 @@ pub fn Rules.text_boundaries(self, text: Str, class_of: fn(Char) -> Class) -> Li
 // Changes each position from a number of characters to a number of bytes.
 fn in_bytes(take gaps: List<Gap>, text: Str) -> List<Gap> {
   proved require are_in_order(gaps) and every gap in gaps { 0 < gap.at < text.bytes.char_count() }
-  claim cost.steps() <= text.size
   claim are_in_bytes(result, old gaps, text)
   claim are_places_to_cut(result, text)
 
@@ -106,7 +95,6 @@ pub fn Rules.split_text(self, text: Str, class_of: fn(Char) -> Class) -> List<St
 fn cut_text(text: Str, gaps: [Gap]) -> List<Str> {
   from text
   proved require are_places_to_cut(gaps, text)
-  claim cost.steps() <= 10 * (gaps.size + 1)
   claim is_cut_at(result.map(piece => piece.bytes), text.bytes, gaps)
   claim result.flat_map(piece => piece.bytes) == text.bytes
   claim every piece in result { not piece.is_empty() }

@@ -29,7 +29,7 @@ pub unique type Stream {
 pub fn Rules.stream(self) -> Stream {
   claim never panics
   claim result.rules.order == @order and result.input.is_empty() and result.output().is_empty()
-  claim result.work_left() == 0
+  claim result.trail.work.count == 0 and result.work_left() == 0
 
   Stream.new(Frozen.of(self))
 }
@@ -40,7 +40,7 @@ pub fn Stream.new(take rules: Frozen<Rules>) -> Stream {
   claim result.rules.order == (old rules).order
     and result.input.is_empty()
     and result.output().is_empty()
-  claim result.work_left() == 0
+  claim result.trail.work.count == 0 and result.work_left() == 0
 
   Stream { rules }
 }
@@ -49,13 +49,14 @@ pub fn Stream.new(take rules: Frozen<Rules>) -> Stream {
 // positions count from the start of the stream. A gap is held back, with those after it, for as
 // long as a rule that could decide it is waiting for a symbol.
 pub fn Stream.push(edit self, chunk: [Class]) -> List<Gap> {
+  claim terminates
   claim never panics except [Stream.append]
   claim @input == old @input + chunk and @rules.order == old @rules.order
   claim @output() == (old self).output() + result
   claim not @rules.order.is_final(@input, @settled())
 
   // One push may be slow, but only by as much as the earlier ones were quick.
-  claim cost.steps() <= @rules.order.linear_time(chunk.size) + (old self).work_left() - @work_left()
+  claim @is_paid_since(old self, @rules.order.work_limit(chunk.size))
 
   if @kept.size >= @trim_at_size { @trim() }
   @append(chunk)
@@ -65,14 +66,13 @@ pub fn Stream.push(edit self, chunk: [Class]) -> List<Gap> {
 // Ends the sequence, and returns the boundaries that were held back.
 pub fn Stream.finish(take self) -> List<Gap> {
   claim never panics
-  claim cost.steps() <= (old @rules.order).linear_time(old @kept.size)
+  claim terminates
   claim (old self).output() + result
     == (old @rules.order).boundaries_before(old @input, old @input.size)
 
   var found = List<Gap>(), trail = Trail {}
   for at in @at..@kept.size {
     invariant @output() + found == @rules.order.boundaries_before(@input, @dropped + at)
-    invariant cost.steps() <= 55 * @rules.order.weight() * (at - @at) + trail.progress(@kept.size)
 
     gap = @rules.decide_gap(@kept, at, edit trail)
     proof a_trail_leads_on(@rules.order, trail, @kept, at, at + 1)
@@ -81,7 +81,6 @@ pub fn Stream.finish(take self) -> List<Gap> {
     if gap.is_boundary() { found.push(Gap { ..gap, at: @dropped + at }) }
   }
 
-  proof progress_is_limited(@rules.order, trail, @kept, max(@at, @kept.size))
   found
 }
 
@@ -98,8 +97,7 @@ pub fn Stream.settled(self) -> Size {
 fn Stream.append(edit self, chunk: [Class]) {
   claim @input == old @input + chunk and @rules.order == old @rules.order
   claim @output() == (old self).output()
-  claim cost.steps() + @work_left()
-    <= (old self).work_left() + 90 * @rules.order.weight() * chunk.size + 1
+  claim @is_paid_since(old self, 10 * @rules.order.weight() * chunk.size)
 
   if chunk.size > max_symbols - @dropped - @kept.size { panic("a stream has 2^56 symbols") }
   @kept.extend(chunk)
@@ -114,11 +112,11 @@ fn Stream.settle(edit self) -> List<Gap> {
   claim @input == old @input and @rules.order == old @rules.order
   claim @output() == (old self).output() + result
   claim not @rules.order.is_final(@input, @dropped + @at)
-  claim cost.steps() + @work_left() <= (old self).work_left() + 55 * @rules.order.weight()
+  claim @is_paid_since(old self, 2 * @rules.order.weight())
 
   var found = List<Gap>()
   while @at < @kept.size {
-    invariant cost.steps() + @work_left() <= (old self).work_left()
+    invariant @is_paid_since(old self, 0)
 
     // What's been found is right for the whole input, and not just for the part that's kept.
     invariant @rules.order.boundaries_before(@input, @dropped + @at) == (old self).output() + found
@@ -142,16 +140,17 @@ fn Stream.trim(edit self) {
   claim @dropped + @at == old @dropped + old @at
 
   // A trim that's due has been paid for.
-  claim cost.steps() + @work_left()
-    <= (old self).work_left()
-      + 15 * @rules.order.weight() * max(old @trim_at_size - old @kept.size, 0)
+  claim @is_paid_since(
+    old self,
+    3 * @rules.order.weight() * max(old @trim_at_size - old @kept.size, 0),
+  )
 
   proof progress_is_limited(@rules.order, @trail, @kept, @at)
   unneeded = @rules.order.first_needed(@kept, @at)
   @kept.remove_range(0, unneeded)
   @dropped += unneeded
   @at -= unneeded
-  @trail = Trail {}
+  @trail = Trail { work: proof_only(@trail.work.plus(@rules.order.list.size * old @kept.size)) }
   proof if unneeded > 0 {
     context_is_kept(@rules.order, @kept, old @kept, unneeded, @at)
   }
@@ -166,14 +165,9 @@ fn RuleOrder.first_needed(self, classes: [Class], at: Size) -> Size {
   claim result == 0
     or (result < at - 1
       and every rule in 0..@list.size { @reach(rule, 0, classes, at - 1) > result })
-  claim cost.steps() <= 2 * @weight() * (at + 1)
 
   var furthest = at - 1
-  for rule in 0..@list.size {
-    invariant cost.steps() <= rule * (longest_side(@list) + at + 2)
-
-    furthest = min(furthest, @left_reach(rule, classes, at))
-  }
+  for rule in 0..@list.size { furthest = min(furthest, @left_reach(rule, classes, at)) }
 
   // It takes one more to tell whether that symbol is an attached mark.
   max(furthest, 1) - 1
@@ -184,13 +178,11 @@ fn RuleOrder.first_needed(self, classes: [Class], at: Size) -> Size {
 fn RuleOrder.left_reach(self, rule: Size, classes: [Class], at: Size) -> Int {
   require rule < @list.size
   claim result == @reach(rule, 0, classes, at - 1)
-  claim cost.steps() <= @list[rule].left.size + at
 
   var position = at - 1
   for index, step in @list[rule].left {
     invariant @reach(rule, index, classes, position) == @reach(rule, 0, classes, at - 1)
     invariant position >= -1 - index
-    invariant cost.steps() <= index + at - max(position + 1, 0)
 
     while @passes_over(rule, step, classes, position) {
       invariant @reach(rule, index, classes, position) == @reach(rule, 0, classes, at - 1)

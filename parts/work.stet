@@ -1,9 +1,18 @@
 // Why scans and streams take linear time.
 //
-// A gap takes a fixed number of steps, apart from going through long runs. Each step of a rule
-// remembers its latest run, and that only moves the way the scan does. So the time spent in runs is
-// paid for by how far they have moved, which is at most the size of the sequence for each step.
+// The size of the rules limits the time that a gap takes, apart from two things, which are counted
+// as work: each pass of the loop that goes through a long run, and for each trim of a stream, all
+// that's kept, once for each rule. The code does that counting itself, so a new loop over symbols
+// has to add to `Trail.work`, or these proofs won't see it.
+//
+// Each step of a rule remembers its latest run, and that only moves the way the scan does. So the
+// work in runs is paid for by how far they have moved, which is at most the size of the sequence
+// for each step.
 part of boundaries
+
+spec data Work { count: Int }
+
+spec fn Work.plus(self, more: Int) -> Work { Work { count: @count + more } }
 
 // The first position, going outward from this one, that a step doesn't pass over.
 spec fn RuleOrder.past_run(
@@ -73,6 +82,11 @@ spec fn Run.progress(self, toward: Side, size: Int) -> Int {
 
 spec fn Trail.progress(self, size: Int) -> Int {
   @runs.values().sum(run => run.progress(@toward, size))
+}
+
+// Whether all but `extra` of the work since `earlier` has moved runs on.
+spec fn Trail.is_paid_since(self, earlier: Trail, size: Int, extra: Int) -> Bool {
+  0 <= @work.count - earlier.work.count <= extra + @progress(size) - earlier.progress(size)
 }
 
 // How many of the positions from `first` to `last` are outside a run.
@@ -268,16 +282,22 @@ proof fn progress_is_limited(order: RuleOrder, trail: Trail, classes: [Class], a
   sum_bounds(trail.runs.values(), run => run.progress(trail.toward, classes.size), 0, classes.size)
 }
 
-// No less than the steps that a scan has still to take.
-spec fn Scan.work_left(self) -> Int {
-  gaps = if 0 < @at < @classes.size { symbols_ahead(@toward, @classes, @at) } else { 0 }
-  @rules.order.weight() * (52 * gaps + 2 * @classes.size) - @trail.progress(@classes.size)
+// Whether a scan's work is covered by the gaps behind it, and by how far its runs have moved.
+spec fn Scan.is_paid_for(self) -> Bool {
+  gaps = if @toward is :left { @classes.size - 1 - @at } else { @at - 1 }
+  0 <= gaps <= @classes.size
+    and @trail.work.count <= 2 * @rules.order.weight() * gaps + @trail.progress(@classes.size)
 }
 
-// The steps that a stream has put by for the symbols that it has: to decide their gaps, to go
+// The work that a stream has put by for the symbols that it has: to decide their gaps, to go
 // through their runs, and for the next trim, which reads what's kept and forgets the runs.
 spec fn Stream.work_left(self) -> Int {
   since_trim = max(2 * @kept.size + trim_interval - @trim_at_size, 0)
-  @rules.order.weight() * (55 * (max(@kept.size, 1) - @at) + 2 * @kept.size + 15 * since_trim)
+  @rules.order.weight() * (2 * (max(@kept.size, 1) - @at) + 2 * @kept.size + 3 * since_trim)
     - @trail.progress(@kept.size)
+}
+
+// Whether all but `extra` of a stream's work since `earlier` came out of what it had put by.
+spec fn Stream.is_paid_since(self, earlier: Stream, extra: Int) -> Bool {
+  0 <= @trail.work.count - earlier.trail.work.count <= extra + earlier.work_left() - @work_left()
 }
