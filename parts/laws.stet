@@ -26,7 +26,6 @@ fn boundaries_in_reverse(rules: Rules, classes: [Class]) -> List<Gap> {
 
   var found = List<Gap>(), scan = rules.backward(classes)
   loop {
-    invariant scan.is_over(rules, classes, :left) and -1 <= scan.at < classes.size
     invariant rules.order.boundaries_before(classes, scan.at + 1) + found.reversed()
       == rules.order.boundaries_before(classes, classes.size)
     decreases scan.at + 1
