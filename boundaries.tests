@@ -64,3 +64,9 @@ test "a stream keeps a run of filler for as long as a rule can see across it, an
   expect count == 19_999 and stream.settled() == 22_003
   expect stream.kept.size < 2 * trim_interval
 }
+
+test "it doesn't keep filler that has no step beyond it" {
+  var stream = Rules([Rule("after spaces", [skip([0]), one_of([0])], :may, [])], :must_not).stream()
+  for _ in 0..10_000 { _ = stream.push([0]) }
+  expect stream.kept.size < 100
+}

@@ -1,4 +1,4 @@
-import boundaries { Class, Gap, Rule, Rules, Stream, edge, one_of, skip }
+import boundaries { Class, Gap, Rule, Rules, Stream, edge, one_of, skip, skip_all_but }
 import ./model { Grammar, Stretches, Symbol, classes_of, stretched }
 
 fn positions(gaps: [Gap]) -> List<Int> { gaps.map(gap => Int(gap.at)) }
@@ -30,6 +30,14 @@ test "a gap is held back while filler could still lead either way" {
   (rest, expected) = each(("b", List<Int>()), ("B", [2]))
   expect positions(stream.push(rest)) == expected
   expect stream.settled() == 7
+}
+
+test "filler with no step beyond it holds nothing back, since it can't change the answer" {
+  filler = each(skip(" "), skip_all_but("\n"))
+  rule = Rule("before spaces", [one_of(".")], :must, [one_of(" "), filler])
+  var stream = Rules([rule], :must_not).stream()
+  expect positions(stream.push("a.  ")) == [2]
+  expect positions(stream.push("b. ")) == [6]
 }
 
 test "a mark in the next chunk still joins the symbol before it" {
