@@ -15,6 +15,10 @@ spec fn Rule.is_starved(self) -> Bool {
     or any index in 1..@right.size { @right[index - 1].starves(@right[index]) }
 }
 
+spec fn ends_in_a_test(outward: [Step]) -> Bool {
+  outward.is_empty() or not outward[outward.size - 1].skips
+}
+
 spec fn is_second_for_marks(rules: [Rule], index: Int) -> Bool {
   0 <= index < rules.size
     and rules[index].marks is not none

@@ -15,6 +15,9 @@ pub type Rule {
       and @right == [Step { classes: marks.classes }]
   }
 
+  // A run is only ever read, waited for or kept on the way to a step that tests what's beyond it.
+  claim ends_in_a_test(@left) and ends_in_a_test(@right)
+
 // A rule for the gaps that have `left` just before them and `right` just after. Write both in the
 // order of the sequence. A side that has no steps matches anything.
 pub fn Rule.new(name: Str, left: [Step], verdict: Verdict, right: [Step]) -> Rule {

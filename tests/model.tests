@@ -63,18 +63,48 @@ fn Grammar.gap(self, classes: [Class], at: Size) -> Gap {
   var matches = @early.map(rule => (rule.verdict, rule.fits(classes[..at], classes[at..])))
   if @marks is not none { matches.push((:must_not, @is_attached(classes, at))) }
 
-  // The late rules are given a sequence from which the attached marks have been deleted.
+  (before, after) = @without_marks(classes, at)
+  for rule in @late { matches.push((rule.verdict, rule.fits(before, after))) }
+  rule = matches.find_where(((_, fits)) => fits)
+    else return Gap { at, verdict: @otherwise, rule: matches.size }
+
+  Gap { at, verdict: matches[rule].0, rule }
+}
+
+// The late rules are given the two sides of a gap with the attached marks deleted.
+fn Grammar.without_marks(self, classes: [Class], at: Size) -> (List<Class>, List<Class>) {
   var before = List<Class>(), after = List<Class>()
   for index, class in classes {
     if @is_attached(classes, index) { continue }
     if index < at { before.push(class) } else { after.push(class) }
   }
 
-  for rule in @late { matches.push((rule.verdict, rule.fits(before, after))) }
-  rule = matches.find_where(((_, fits)) => fits)
-    else return Gap { at, verdict: @otherwise, rule: matches.size }
+  (before, after)
+}
 
-  Gap { at, verdict: matches[rule].0, rule }
+// Whether a stream that has had these symbols has reason to hold a gap back.
+pub fn Grammar.is_waiting(self, classes: [Class], at: Size) -> Bool {
+  if at >= classes.size { return true }
+
+  var waits = @early.map(rule => rule.is_waiting(classes[..at], classes[at..]))
+  if @marks is not none { waits.push(false) }
+  (before, after) = @without_marks(classes, at)
+  for rule in @late { waits.push(rule.is_waiting(before, after)) }
+  waits.first_items(@gap(classes, at).rule + 1).has(true)
+}
+
+// Whether the rule fits so far, and has a step left that tests a symbol which hasn't come.
+fn PlainRule.is_waiting(self, before: [Class], after: [Class]) -> Bool {
+  if not begins_with(before.reversed(), @left.reversed()) { return false }
+
+  var rest = after
+  for step in @right {
+    if rest.is_empty() and not is_filler(step) { return true }
+    taken = symbols_taken(step, rest) else return false
+    rest = rest[taken..]
+  }
+
+  false
 }
 
 fn Grammar.is_attached(self, classes: [Class], index: Size) -> Bool {

@@ -74,6 +74,7 @@ fn expect_same_as_whole(grammar: Grammar, classes: [Class], sizes: [ChunkSize]) 
     found.append(stream.push(chunk))
     expect found == expected.filter(gap => gap.at < stream.settled())
     rest = rest[chunk.size..]
+    expect grammar.is_waiting(classes[..classes.size - rest.size], stream.settled())
     turn += 1
   }
 
