@@ -26,3 +26,5 @@
   follows when they look at other gaps.
 - A stream doesn't decide a gap until the symbol after it has come, even if the rule has no right
   side, since until then it may turn out to be the end.
+- A stream waits for a rule's step even if every symbol would pass it, or every rule that's left
+  would give the same verdict.

@@ -64,7 +64,7 @@ Each side of a rule is a list of steps, in the order of the sequence. An empty s
 | `step.or_edge()` | Either of those, as in `none_of([letter]).or_edge()` for "no letter here" |
 | `skip(classes)`, `skip_all_but(classes)` | Filler: any number of symbols in a row, or none |
 
-- **Filler** is skipped outward from the gap, and is never given back. So for "one or more spaces", put the `one_of` nearer to the gap than the `skip`. `Rules(…)` fails with `:starved_step` if a step could only match what the step before it has just skipped.
+- **Filler** is skipped outward from the gap, and is never given back. So for "one or more spaces", put the `one_of` nearer to the gap than the `skip`. Filler that has no step beyond it changes nothing, and is left out. `Rules(…)` fails with `:starved_step` if a step could only match what the step before it has just skipped.
 - **Marks.** `Rule.marks(name, marks, except_after)` never splits before a mark, and the rules after it see only the symbol that the mark follows. The rules before it see every symbol. A mark at the start, or after one of `except_after`, is an ordinary symbol. A second such rule fails with `:second_mark_rule`.
 - Rules can't count, so they can't say "after every second symbol", as Unicode's rule for flags does.
 
@@ -82,7 +82,7 @@ A gap's position, `at`, is the number of symbols before it. A boundary is a gap 
 | `boundaries(classes)` | All of them, as a list |
 | `split(symbols, class_of)`, `split_text(text, class_of)` | The pieces between them |
 | `text_boundaries(text, class_of)` | A text's boundaries, with `at` in bytes |
-| `stream()` | A `Stream`. `push(chunk)` returns the boundaries that have become certain, `finish()` returns the rest, and `settled()` says how far it has got. `Stream(Frozen.of(rules))` lets streams share their rules |
+| `stream()` | A `Stream`. `push(chunk)` returns the boundaries up to the first gap where a rule is waiting to test a symbol, `finish()` returns the rest, and `settled()` says how far it has got. `Stream(Frozen.of(rules))` lets streams share their rules |
 
 ## Cost
 Most gaps take one lookup in the table of class pairs, which has a row and a column for each class up to the highest that the rules name. Scans and streams take linear time. A single `decide`, `next` or `previous` reads only as far as the rules reach, but starts afresh, so use a scan to go through many boundaries. A stream's memory goes by its largest chunk, and by the most symbols that a rule could still look at, which can include a whole run of filler or marks. It reuses that memory, and gives it back when it's finished.
@@ -93,7 +93,7 @@ On 100 million symbols, bench/main.stet measured about 6 ns a symbol for prose, 
 These hold for all rules and all sequences of classes. parts/meaning.stet defines what it means for a rule to match, parts/wording.stet goes from the words that you write to the answers, and parts/laws.stet has the rules about several calls.
 
 **Rules**
-- Each step and rule has just the classes, verdict and name that you gave it. `or_edge` only adds the edge, so filler stays filler.
+- Each step and rule has just the classes, verdict and name that you gave it. A rule has your steps in order, up to the last on each side that isn't filler. `or_edge` only adds the edge, so filler stays filler.
 - `Rules(…)` refuses a starved step or a second rule for marks, names a rule with that fault, and refuses nothing else.
 - The first rule that matches a gap decides it, whether the answer comes from the table or not, and `name_of` gives that rule's name.
 - A rule that has no filler, and no rule for marks before it, matches just where its steps fit the symbols in the order that you wrote them.

@@ -19,6 +19,13 @@ spec fn ends_in_a_test(outward: [Step]) -> Bool {
   outward.is_empty() or not outward[outward.size - 1].skips
 }
 
+// Whether `kept` has the written steps in order, apart from filler that has no step beyond it.
+spec fn lacks_only_outer_filler(kept: [Step], outward: [Step]) -> Bool {
+  kept.size <= outward.size and every index, step in outward {
+    if index < kept.size { kept[index] == step } else { step.skips }
+  }
+}
+
 spec fn is_second_for_marks(rules: [Rule], index: Int) -> Bool {
   0 <= index < rules.size
     and rules[index].marks is not none

@@ -19,13 +19,24 @@ pub type Rule {
   claim ends_in_a_test(@left) and ends_in_a_test(@right)
 
 // A rule for the gaps that have `left` just before them and `right` just after. Write both in the
-// order of the sequence. A side that has no steps matches anything.
+// order of the sequence. A side that has no steps matches anything, and so does filler that has no
+// step beyond it, which is left out.
 pub fn Rule.new(name: Str, left: [Step], verdict: Verdict, right: [Step]) -> Rule {
   claim result.name == name and result.verdict == verdict and result.marks is none
-  claim result.right == right and result.left.size == left.size
-  claim every index, step in left { result.left[left.size - 1 - index] == step }
+  claim lacks_only_outer_filler(result.left, left.reversed())
+  claim lacks_only_outer_filler(result.right, right)
 
-  Rule { name, verdict, left: left.reversed(), right }
+  Rule {
+    name,
+    verdict,
+    left: without_outer_filler(left.reversed()),
+    right: without_outer_filler(right),
+  }
+}
+
+fn without_outer_filler(outward: [Step]) -> List<Step> {
+  last_test = outward.find_last_where(step => not step.skips) else return []
+  copy outward[..last_test + 1]
 }
 
 // A rule that treats marks as part of the symbol that they follow. It never splits before a mark,

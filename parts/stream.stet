@@ -45,9 +45,10 @@ pub fn Stream.new(take rules: Frozen<Rules>) -> Stream {
   Stream { rules }
 }
 
-// Adds symbols, and returns the boundaries that no later input can change, in order. Their
-// positions count from the start of the stream. A gap is held back, with those after it, for as
-// long as a rule that could decide it is waiting for a symbol.
+// Adds symbols, and returns the boundaries that are now decided, in order. No later input can
+// change them. Their positions count from the start of the stream. A gap is held back, with those
+// after it, for as long as a rule that could decide it has a step left that tests a symbol yet to
+// come.
 pub fn Stream.push(edit self, chunk: [Class]) -> List<Gap> {
   claim terminates
   claim never panics except [Stream.append]

@@ -62,6 +62,7 @@ pub proof fn filler_can_be_any_length(
   if Rules.new([rule], :must_not) returns rules {
     prove rules.order.list[0] == rule and rules.order.marks == no_marks
     prove rules.order.steps_of(0, :left) == [skip(filler), one_of(before)]
+    prove rules.order.steps_of(0, :right) == [skip(filler), one_of(after)]
     a_run_changes_nothing(
       rules.order,
       Place { rule: 0, side: :left, step: 0 },
@@ -70,6 +71,8 @@ pub proof fn filler_can_be_any_length(
       first,
     )
     a_run_changes_nothing(rules.order, Place { rule: 0, side: :right, step: 0 }, classes, at, last)
+    prove rules.order.walk(0, :left, 0, classes, first).is_match == before.has(classes[first])
+    prove rules.order.walk(0, :right, 0, classes, last).is_match == after.has(classes[last])
   }
 }
 
