@@ -54,6 +54,13 @@ test "the end of a chunk isn't the edge, but the end of the stream is" {
 
 test "an empty stream has no boundaries" { expect Rules([], :must).stream().finish().is_empty() }
 
+test "a stream that has had no symbols has got to position 0" {
+  var stream = sentences().stream()
+  expect stream.settled() == 0
+  expect stream.push("").is_empty() and stream.settled() == 0
+  expect stream.push("a").is_empty() and stream.settled() == 1
+}
+
 const constant_rules = sentences()
 
 test "streams that share their rules don't affect each other" {
