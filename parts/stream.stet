@@ -89,7 +89,10 @@ pub fn Stream.finish(take self) -> List<Gap> {
 pub fn Stream.settled(self) -> Size {
   claim never panics
   claim @output() == @rules.order.boundaries_before(@input, result)
-  claim result > 0 and @rules.order.is_final_before(@input, result)
+  claim @rules.order.is_final_before(@input, result)
+
+  // It's a position in the input, so that can be cut there.
+  claim min(@input.size, 1) <= result <= @input.size
 
   @dropped + @at
 }
