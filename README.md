@@ -101,7 +101,7 @@ These hold for all rules and all sequences of classes. parts/meaning.stet define
 
 **Boundaries**
 - Scanning forward, scanning backward and jumping into the middle find the same boundaries, and never pass over one.
-- A boundary that a stream has returned is never withdrawn. However the input is cut into chunks, the stream returns just the boundaries of the whole, in order. It only holds a gap back while it, or an earlier gap, is waiting for a symbol, and `settled` is the first gap that it hasn't decided.
+- A boundary that a stream has returned is never withdrawn. However the input is cut into chunks, the stream returns just the boundaries of the whole, in order. It only holds a gap back while it, or an earlier gap, is waiting for a symbol, and `settled` is the first gap that it hasn't decided, or the end of its input if it has decided them all.
 - `text_boundaries` gives just the boundaries of the text's characters, each with its verdict, its rule and its position in bytes.
 - `split` and `split_text` cut at just the boundaries. No piece is empty, and the pieces make up the whole.
 

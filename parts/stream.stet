@@ -85,7 +85,7 @@ pub fn Stream.finish(take self) -> List<Gap> {
   found
 }
 
-// Every boundary before this position has been returned.
+// Every boundary before this position has been returned. It's 0 until a symbol has come.
 pub fn Stream.settled(self) -> Size {
   claim never panics
   claim @output() == @rules.order.boundaries_before(@input, result)
@@ -94,7 +94,7 @@ pub fn Stream.settled(self) -> Size {
   // It's a position in the input, so that can be cut there.
   claim min(@input.size, 1) <= result <= @input.size
 
-  @dropped + @at
+  @dropped + min(@at, @kept.size)
 }
 
 // Takes in symbols, but decides nothing.
