@@ -34,6 +34,18 @@ test "a long run of filler takes linear time" {
   expect rules.backward(text).count() == count
 }
 
+// The proofs count the work of one scan, so they wouldn't notice a call that began one at each gap.
+test "so does every other call that crosses one" {
+  rules = bracket_rules()
+  spaces = " ".repeat(long)
+  text = each("({spaces}a", "a{spaces})")
+  expect rules.boundaries(text).is_empty()
+  expect rules.next(text, 0) is none and rules.previous(text, text.size) is none
+  expect rules.text_boundaries(text, own_class).is_empty()
+  expect rules.split_text(text, own_class).size == 1
+  expect rules.split(text.char_list(), own_class).size == 1
+}
+
 test "so does a long run of marks that's beyond the filler" {
   rules = bracket_rules()
   text = "(" + "^".repeat(long) + " ".repeat(long) + "ab"
