@@ -105,13 +105,15 @@ These hold for all rules and all sequences of classes. parts/meaning.stet define
 - `text_boundaries` gives just the boundaries of the text's characters, each with its verdict, its rule and its position in bytes.
 - `split` and `split_text` cut at just the boundaries. No piece is empty, and the pieces make up the whole.
 
-**Time and crashes**
+**Time, memory and crashes**
 - Scans and streams end.
 - The work of going through long runs of filler or marks is linear in the number of symbols, for a scan in either direction and from any position. With the work of dropping old symbols, it's linear in a stream's symbols and chunks over all of its pushes, though one `push` may be slow.
+- A stream keeps no more than its latest chunk, twice the most symbols that it has needed at once, and 64 others. It needs them from one before the furthest that a rule could reach from the first undecided gap, if each of its tests passed. If the rules have no filler and no marks, and at most n steps on a side, it's never more than n symbols behind, and keeps at most 4n + 100 besides its largest chunk.
 - Scans, streams and splits don't panic, unless a stream reaches 2^56 symbols, your `class_of` panics or memory runs out.
 
 **Where the proofs stop**
 - That work is a count which the code keeps for the proofs, in the two places where it reads further than the rules are long (parts/work.stet). It isn't time itself, and it leaves out `finish`.
+- A stream's memory is counted in the symbols that it keeps, and not in bytes (parts/memory.stet). The first limit is proved a push at a time.
 - The proofs about `split`, `split_text` and `text_boundaries` are for a `class_of` that always gives a symbol the same class. `split` is proved with Int as its type of symbol.
 - Filler, and how later rules see through marks, are proved to work as parts/meaning.stet defines them. That this is what the page above says is proved for one shape of rule, a symbol and filler on each side, and otherwise only tested.
 
@@ -119,6 +121,5 @@ These hold for all rules and all sequences of classes. parts/meaning.stet define
 - That any mix of filler and marks means what this page says. Random rules are compared with a plain model, and Unicode's rules with 800 texts that ICU split.
 - That whole calls take linear time, including `finish` and the splits. The tests give them 200,000 to a million symbols.
 - That one `decide`, `next` or `previous` reads no further than it has to, and that the table alone decides simple pairs.
-- That a stream drops the symbols that it no longer needs.
 - That a program which feeds a finished stream doesn't compile.
 - `name_of` checks at run time that the gap's rule exists, so only give it a gap from the same rules.

@@ -21,6 +21,7 @@ part parts/wording
 part parts/lemmas
 part parts/stream_lemmas
 part parts/work
+part parts/memory
 
 // What the rules know about a symbol. The user chooses the numbers.
 pub type Class = u8

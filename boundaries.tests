@@ -62,7 +62,7 @@ test "a stream keeps a run of filler for as long as a rule can see across it, an
   var count = 0
   for _ in 0..10_000 { count += stream.push([3, 0]).size }
   expect count == 19_999 and stream.settled() == 22_003
-  expect stream.kept.size < 2 * trim_interval
+  expect stream.kept.size < 128
 }
 
 test "it doesn't keep filler that has no step beyond it" {

@@ -59,6 +59,10 @@ pub fn Stream.push(edit self, chunk: [Class]) -> List<Gap> {
   // One push may be slow, but only by as much as the earlier ones were quick.
   claim @is_paid_since(old self, @rules.order.work_limit(chunk.size))
 
+  // Apart from this chunk, what's kept goes by the most that the rules have needed.
+  claim @kept.size <= max(old @trim_at_size, (old self).symbols_needed()) + chunk.size
+  claim @trim_at_size <= max(old @trim_at_size, 2 * (old self).symbols_needed() + trim_interval)
+
   if @kept.size >= @trim_at_size { @trim() }
   @append(chunk)
   @settle()
@@ -142,6 +146,8 @@ fn Stream.settle(edit self) -> List<Gap> {
 fn Stream.trim(edit self) {
   claim @input == old @input and @rules.order == old @rules.order
   claim @dropped + @at == old @dropped + old @at
+  claim @kept.size <= (old self).symbols_needed()
+    and @trim_at_size <= 2 * @kept.size + trim_interval
 
   // A trim that's due has been paid for.
   claim @is_paid_since(
@@ -169,9 +175,14 @@ fn RuleOrder.first_needed(self, classes: [Class], at: Size) -> Size {
   claim result == 0
     or (result < at - 1
       and every rule in 0..@list.size { @reach(rule, 0, classes, at - 1) > result })
+  claim result >= @furthest_reach(@list.size, classes, at) - 1
 
   var furthest = at - 1
-  for rule in 0..@list.size { furthest = min(furthest, @left_reach(rule, classes, at)) }
+  for rule in 0..@list.size {
+    invariant furthest == @furthest_reach(rule, classes, at)
+
+    furthest = min(furthest, @left_reach(rule, classes, at))
+  }
 
   // It takes one more to tell whether that symbol is an attached mark.
   max(furthest, 1) - 1
