@@ -84,6 +84,8 @@ A gap's position, `at`, is the number of symbols before it. A boundary is a gap 
 | `text_boundaries(text, class_of)` | A text's boundaries, with `at` in bytes |
 | `stream()` | A `Stream`. `push(chunk)` returns the boundaries up to the first gap where a rule is waiting to test a symbol, `finish()` returns the rest, and `settled()` says how far it has got. `Stream(Frozen.of(rules))` lets streams share their rules |
 
+`class_of` is called once for each symbol, in order, so it can keep state, such as a count.
+
 ## Cost
 Most gaps take one lookup in the table of class pairs, which has a row and a column for each class up to the highest that the rules name. Scans and streams take linear time. A single `decide`, `next` or `previous` reads only as far as the rules reach, but starts afresh, so use a scan to go through many boundaries. A stream's memory goes by its largest chunk, and by the most symbols that a rule could still look at, which can include a whole run of filler or marks. It reuses that memory, and gives it back when it's finished.
 
@@ -121,5 +123,6 @@ These hold for all rules and all sequences of classes. parts/meaning.stet define
 - That any mix of filler and marks means what this page says. Random rules are compared with a plain model, and Unicode's rules with 800 texts that ICU split.
 - That whole calls take linear time, including `finish` and the splits. The tests give them 200,000 to a million symbols.
 - That one `decide`, `next` or `previous` reads no further than it has to, and that the table alone decides simple pairs.
+- That `class_of` is called once for each symbol, in order, and that one with state works.
 - That a program which feeds a finished stream doesn't compile.
 - `name_of` checks at run time that the gap's rule exists, so only give it a gap from the same rules.

@@ -27,6 +27,13 @@ test "a mark with nothing to follow is a symbol, and takes marks itself" {
   expect sketch(rules, "^~a^/^~a/~^a") == "^~!a^|/|^~!a|/|~^|a"
 }
 
+test "unless there are exceptions, a mark can follow any class" {
+  rules = Rules([Rule.marks("accent", "^")], :may)
+  for class in 0..256 {
+    expect rules.decide([u8(class), '^'], 1)?.verdict == :must_not
+  }
+}
+
 test "marks at the end don't hide the edge" {
   last = Rule("last", [], :must, [one_of("a"), edge()])
   expect sketch(Rules([accents(), last], :must_not), "aa^a^~") == "aa^!a^~"

@@ -68,6 +68,23 @@ test "nothing is split into no pieces" {
   expect after_class_one().split(List<Char>(), stop_class).is_empty()
 }
 
+// The proofs only cover a `class_of` that has no state.
+test "each symbol is classified once, in order" (text: Text) {
+  rules = after_class_one()
+  var by_split = List<Char>(), by_split_text = List<Char>()
+  pieces = rules.split(text.char_list(), char => next_in_turn(edit by_split, char)).size
+  texts = rules.split_text(text, char => next_in_turn(edit by_split_text, char))
+  expect by_split == text.char_list() and by_split_text == by_split
+  expect pieces == text.char_count().ceil_div(2) and texts.size == pieces
+  expect texts.join("") == text
+}
+
+// Every second symbol has class 1.
+fn next_in_turn(edit seen: List<Char>, char: Char) -> Class {
+  seen.push(char)
+  if seen.size % 2 == 0 { 1 } else { 0 }
+}
+
 fn by_parity(char: Char) -> Class { u8(Int(char) % 2) }
 
 test "the pieces make up the text, and are those of its characters" (text: Text) {
