@@ -64,7 +64,7 @@ Each side of a rule is a list of steps, in the order of the sequence. An empty s
 | `step.or_edge()` | Either of those, as in `none_of([letter]).or_edge()` for "no letter here" |
 | `skip(classes)`, `skip_all_but(classes)` | Filler: any number of symbols in a row, or none |
 
-- **Filler** is skipped outward from the gap, and is never given back. So for "one or more spaces", put the `one_of` nearer to the gap than the `skip`. Filler that has no step beyond it changes nothing, and is left out. `Rules(…)` fails with `:starved_step` if a step could only match what the step before it has just skipped.
+- **Filler** is skipped outward from the gap, and is never given back. So for "one or more spaces", put the `one_of` nearer to the gap than the `skip`. Filler that has no step beyond it changes nothing, and is left out. `Rules(…)` fails with `:starved_step` if the only symbols that a step could match are those that the step before it has just skipped. That goes for a step with `or_edge` too, so write `edge()` if that's what you mean.
 - **Marks.** `Rule.marks(name, marks, except_after)` never splits before a mark, and the rules after it see only the symbol that the mark follows. The rules before it see every symbol. A mark at the start, or after one of `except_after`, is an ordinary symbol. A second such rule fails with `:second_mark_rule`.
 - Rules can't count, so they can't say "after every second symbol", as Unicode's rule for flags does.
 
@@ -114,15 +114,15 @@ These hold for all rules and all sequences of classes. parts/meaning.stet define
 - Scans, streams and splits don't panic, unless a stream reaches 2^56 symbols, your `class_of` panics or memory runs out.
 
 **Where the proofs stop**
-- That work is a count which the code keeps for the proofs, in the two places where it reads further than the rules are long (parts/work.stet). It isn't time itself, and it leaves out `finish`.
+- That work is a count which the code keeps for the proofs, in the two places where it reads further than the rules are long (parts/work.stet). It isn't time itself. It covers one `forward` or `backward` iterator, or a stream's pushes, and leaves out `finish` and how the other calls use a scan.
 - A stream's memory is counted in the symbols that it keeps, and not in bytes (parts/memory.stet). The first limit is proved a push at a time.
 - The proofs about `split`, `split_text` and `text_boundaries` are for a `class_of` that always gives a symbol the same class. `split` is proved with Int as its type of symbol.
-- Filler, and how later rules see through marks, are proved to work as parts/meaning.stet defines them. That this is what the page above says is proved for one shape of rule, a symbol and filler on each side, and otherwise only tested.
+- Filler, how later rules see through marks, and when a rule is waiting, are proved to work as parts/meaning.stet defines them. That a match is what the page above says is proved for one shape of rule, a symbol and filler on each side, and the rest is only tested. It's also only tested that leaving out filler with no step beyond it changes no answer.
 
 ## What's only tested, or checked at run time
 - That any mix of filler and marks means what this page says. Random rules are compared with a plain model, and Unicode's rules with 800 texts that ICU split.
 - That whole calls take linear time, including `finish` and the splits. The tests give them 200,000 to a million symbols.
-- That one `decide`, `next` or `previous` reads no further than it has to, and that the table alone decides simple pairs.
+- That one `decide`, `next` or `previous` reads no further than its rules reach, and that the table alone decides simple pairs.
 - That `class_of` is called once for each symbol, in order, and that one with state works.
 - That a program which feeds a finished stream doesn't compile.
-- `name_of` checks at run time that the gap's rule exists, so only give it a gap from the same rules.
+- `name_of` checks at run time that the gap's rule exists, and no more. Only give it a gap from the same rules, or it may panic or give a wrong name.

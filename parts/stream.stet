@@ -61,7 +61,7 @@ pub fn Stream.push(edit self, chunk: [Class]) -> List<Gap> {
 
   // Apart from this chunk, what's kept goes by the most that the rules have needed.
   claim @kept.size <= max(old @trim_at_size, (old self).symbols_needed()) + chunk.size
-  claim @trim_at_size <= max(old @trim_at_size, 2 * (old self).symbols_needed() + trim_interval)
+  claim @trim_at_size <= max(old @trim_at_size, 2 * (old self).symbols_needed() + 64)
 
   if @kept.size >= @trim_at_size { @trim() }
   @append(chunk)

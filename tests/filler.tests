@@ -49,6 +49,14 @@ test "for one or more spaces, the one has to be nearer to the gap than the fille
   expect sketch(Rules([right], :must_not), "a.b. c.  d") == "a.b. !c.  !d"
 }
 
+test "a starved step is refused even if it could match an edge" {
+  wrong = Rule("wrong", [], :must, [skip_all_but("a"), none_of("a").or_edge()])
+  expect Rules([wrong], :must_not) fails :starved_step("wrong")
+
+  right = Rule("right", [], :must, [skip_all_but("a"), edge()])
+  expect sketch(Rules([right], :must_not), "bbabb") == "bba!b!b"
+}
+
 test "a rule is refused just when the model finds a starved step" (
   left: PlainSteps,
   right: PlainSteps,
