@@ -129,6 +129,7 @@ fn RuleOrder.end_of_run(
 
   edit known = trail.runs.get_or_insert(place, Run { first: 0, last: -1 })
   while @passes_over(place.rule, step, classes, position) {
+    // All that's been gone by is part of the run, even after a jump over the one that's known.
     invariant @passes_up_to(place, classes, start, position)
     invariant 0 <= trail.work.count - old trail.work.count <= match place.side {
       :left => known.count_outside(position + 1, start) + Int(position < known.first)

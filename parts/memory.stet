@@ -35,7 +35,6 @@ fn push_with_fixed_context(
 
   var stream = rules.stream(), fed = 0
   for size in chunk_sizes {
-    invariant stream.rules.order == rules.order and fed <= classes.size
     invariant stream.input.size - stream.settled() <= longest
     invariant stream.trim_at_size <= 4 * longest + 100
     invariant stream.kept.size <= largest + 4 * longest + 100

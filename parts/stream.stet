@@ -178,11 +178,7 @@ fn RuleOrder.first_needed(self, classes: [Class], at: Size) -> Size {
   claim result >= @furthest_reach(@list.size, classes, at) - 1
 
   var furthest = at - 1
-  for rule in 0..@list.size {
-    invariant furthest == @furthest_reach(rule, classes, at)
-
-    furthest = min(furthest, @left_reach(rule, classes, at))
-  }
+  for rule in 0..@list.size { furthest = min(furthest, @left_reach(rule, classes, at)) }
 
   // It takes one more to tell whether that symbol is an attached mark.
   max(furthest, 1) - 1
