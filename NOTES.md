@@ -1,24 +1,7 @@
 # Notes
 
 ## Open questions about the spec
-- **Are the two ends of a sequence boundaries?** The spec speaks of each gap *between* symbols, so
-  they aren't: no rule decides them and no call returns them. A rule can still ask for an end as
-  part of its context.
-- **What decides a gap that no rule matches?** The user has to give a verdict for that, which
-  becomes a last rule named "otherwise".
-- **Does filler count toward "bounded context"?** It doesn't, and nor do marks. A rule has a fixed
-  number of steps, but passes over a run of any length. So no rule can count, as Unicode's rule for
-  pairing up flag letters does.
-- **May a stream's memory grow with a run?** It does. With `[one_of([opener]), skip_all_but(…)]` on
-  a rule's left, a stream that has no brackets keeps every symbol, at a byte each. It could keep
-  just where each such rule has got to, but that would be a second matcher.
-- **Should a loop over `next` or `previous` take linear time?** It doesn't if a rule looks across a
-  long run that has many boundaries in it, since each call starts afresh: 40,000 spaces take 2 s.
-  `forward` and `backward` are linear. The alternative is to offer only those.
-- **Should `skip(x), one_of(x).or_edge()` be refused?** It is, as the same slip as without
-  `or_edge`, though it could match at an edge. The alternative is to let it mean `edge()`.
-- **Should every rule that can never decide a gap be refused?** Only a starved step is. A rule that
-  has `edge()` next to the gap, or comes after one that matches all that it does, is accepted.
+None.
 
 ## Rules that must always hold
 1. The first rule that matches a gap decides it, and is the rule that's named. The table of class
@@ -28,15 +11,51 @@
 4. A boundary that a stream has given me is never withdrawn. However I cut the input into chunks, I
    end up with just the boundaries of the whole, in order and once each.
 5. A mark is never split from what it follows, unless an earlier rule of mine says so.
-6. No input makes a scan or a stream crash, or take more than linear time.
-7. A stream only holds a boundary back while a rule is waiting to test a symbol, and its memory goes
-   by what the rules could still look at. It never says that it has got beyond its input.
+6. No input makes a scan or a stream crash, or take more than linear time, whatever the group size
+   of a count.
+7. A stream only holds a boundary back while a rule is waiting to test a symbol or for a counted run
+   to end, and its memory goes by what the rules could still look at. It never says that it has got
+   beyond its input.
+8. A count is exact, however long the run. A row of flag letters is split after every second one and
+   nowhere else, wherever I start, whichever way I scan and however I cut the input into chunks.
+9. A rule matches as all of its written steps do.
 
 ## Other rules
+**Gaps and rules**
+- The two ends of a sequence aren't boundaries. No rule decides them and no call returns them.
+- I give the verdict for a gap that no rule matches. It becomes a last rule named "otherwise".
+- Runs and marks don't count toward "bounded context". A rule has a fixed number of steps, but
+  passes over a run of any length.
 - Two rules may have the same name. `Gap.rule` tells them apart, and counts from 0.
+- Naming a gap that came from other rules is my mistake. It may panic or give a wrong name.
+- A single `decide`, `next` or `previous` may read a run again, so a loop over them can be quadratic.
+
+**Counting steps**
+- A counting step goes outward over all the symbols in a row that it counts or passes over, and
+  gives none back. A class that's in both sets is counted.
+- It matches if the number counted, divided by the group size, leaves the remainder. It's a test
+  even with no step beyond it.
+- An empty run counts 0, also where the sequence has run out. `or_edge` changes nothing.
+- Rules after the rule for marks neither count an attached mark nor stop at it.
+
+**Marks**
+- Only one rule attaches marks.
 - If an earlier rule splits before a mark, the later rules still treat that mark as part of what it
   follows when they look at other gaps.
+
+**Refusals**
+- A group size below 2 is refused, and so is a remainder that's negative or not below the size.
+  There's no upper limit on the size.
+- A step that tests one symbol is starved if the filler or the counted run just before it takes all
+  of its classes. It's refused even if it allows the edge. A counting step is never starved.
+- Other useless rules are accepted, such as one that has `edge()` next to the gap.
+- The first rule that has a fault is the one named. If it has both a bad count and a starved step,
+  it's refused for the count.
+
+**Streams**
 - A stream doesn't decide a gap until the symbol after it has come, even if the rule has no right
   side, since until then it may turn out to be the end.
 - A stream waits for a rule's step even if every symbol would pass it, or every rule that's left
-  would give the same verdict.
+  would give the same verdict. It holds a gap back until a counted run on its right has ended.
+- A stream may keep a whole run on a rule's left, whether it's filler or counted, and the room of its
+  largest chunk. If the run takes every class, as a count of quotes does, it keeps all of its input.
