@@ -98,6 +98,7 @@ These hold for all rules and all sequences of classes. parts/meaning.stet define
 - Each step and rule has just the classes, verdict and name that you gave it. A rule has your steps in order, up to the last on each side that isn't filler. `or_edge` only adds the edge, so filler stays filler.
 - `Rules(…)` refuses a starved step or a second rule for marks, names a rule with that fault, and refuses nothing else.
 - The first rule that matches a gap decides it, whether the answer comes from the table or not, and `name_of` gives that rule's name.
+- A rule matches just where all of its written steps do, in any mix, including the filler that's left out. If it comes after the rule for marks, they're matched against the symbols without the attached marks.
 - A rule that has no filler, and no rule for marks before it, matches just where its steps fit the symbols in the order that you wrote them.
 - A mark is never split from what it follows, unless an earlier rule says so.
 
@@ -117,10 +118,10 @@ These hold for all rules and all sequences of classes. parts/meaning.stet define
 - That work is a count which the code keeps for the proofs, in the two places where it reads further than the rules are long (parts/work.stet). It isn't time itself. It covers one `forward` or `backward` iterator, or a stream's pushes, and leaves out `finish` and how the other calls use a scan.
 - A stream's memory is counted in the symbols that it keeps, and not in bytes (parts/memory.stet). The first limit is proved a push at a time.
 - The proofs about `split`, `split_text` and `text_boundaries` are for a `class_of` that always gives a symbol the same class. `split` is proved with Int as its type of symbol.
-- Filler, how later rules see through marks, and when a rule is waiting, are proved to work as parts/meaning.stet defines them. That a match is what the page above says is proved for one shape of rule, a symbol and filler on each side, and the rest is only tested. It's also only tested that leaving out filler with no step beyond it changes no answer.
+- When a rule is waiting is proved to be as parts/meaning.stet defines it. That this is what the page above says is only tested.
 
 ## What's only tested, or checked at run time
-- That any mix of filler and marks means what this page says. Random rules are compared with a plain model, and Unicode's rules with 800 texts that ICU split.
+- That a stream waits just when this page says, and that Unicode's rules can be written. Random rules are compared with a plain model, and Unicode's rules with 800 texts that ICU split.
 - That whole calls take linear time, including `finish` and the splits. The tests give them 200,000 to a million symbols.
 - That one `decide`, `next` or `previous` reads no further than its rules reach, and that the table alone decides simple pairs.
 - That `class_of` is called once for each symbol, in order, and that one with state works.

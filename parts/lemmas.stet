@@ -252,3 +252,61 @@ proof fn each_step_takes_one_symbol(
     each_step_takes_one_symbol(order, rule, side, index + 1, classes, nearest)
   }
 }
+
+spec fn RuleOrder.marks_hidden_from(self, rule: Int) -> Marks {
+  if rule > @mark_rule { @marks } else { no_marks }
+}
+
+proof fn filler_matches_anything(symbols: [Class], outward: [Step]) {
+  require every step in outward { step.skips }
+  claim begins_with(symbols, outward)
+  decreases outward.size
+
+  if outward.first() is some(step) {
+    filler_matches_anything(symbols[step.run_size(symbols)..], outward[1..])
+  }
+}
+
+proof fn what_matches_at_an_edge(outward: [Step]) {
+  claim begins_with([], outward) == every step in outward { step.accepts_edge }
+  decreases outward.size
+
+  if not outward.is_empty() { what_matches_at_an_edge(outward[1..]) }
+}
+
+proof fn a_walk_follows_the_written_steps(
+  order: RuleOrder,
+  rule: Int,
+  side: Side,
+  outward: [Step],
+  index: Int,
+  classes: [Class],
+  position: Int,
+) {
+  spec steps = order.steps_of(rule, side)
+  spec seen = seen_from(classes, position, side, order.marks_hidden_from(rule))
+
+  require lacks_only_outer_filler(steps, outward), 0 <= index <= steps.size
+
+  claim order.walk(rule, side, index, classes, position).is_match
+    == begins_with(seen, outward[index..])
+
+  decreases (steps.size - index, symbols_ahead(side, classes, position))
+
+  onward = if side is :left { position - 1 } else { position + 1 }
+  if index == steps.size {
+    filler_matches_anything(seen, outward[index..])
+  } else if position < 0 or position >= classes.size {
+    what_matches_at_an_edge(outward[index..])
+  } else if order.is_passed(rule, side, index, classes, position) {
+    a_walk_follows_the_written_steps(order, rule, side, outward, index, classes, onward)
+  } else if steps[index].skips {
+    prove outward[index..][1..] == outward[index + 1..]
+    prove seen.size > 0 and seen[0] == classes[position]
+    prove steps[index].run_size(seen) == 0
+    prove seen[0..] == seen
+    a_walk_follows_the_written_steps(order, rule, side, outward, index + 1, classes, position)
+  } else {
+    a_walk_follows_the_written_steps(order, rule, side, outward, index + 1, classes, onward)
+  }
+}

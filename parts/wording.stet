@@ -2,6 +2,72 @@
 // use the definitions in meaning.stet, so they'd notice a slip in those too.
 part of boundaries
 
+// A rule decides a gap just if all of its steps match as they were written, and no earlier rule has
+// decided it. That includes the filler that `Rule.new` leaves out.
+pub proof fn a_rule_matches_as_its_written_steps_do(
+  written: [Rule],
+  index: Size,
+  name: Str,
+  left: [Step],
+  verdict: Verdict,
+  right: [Step],
+  otherwise: Verdict,
+  classes: [Class],
+  at: Int,
+) {
+  require index < written.size and written[index] == Rule.new(name, left, verdict, right)
+  require 0 < at < classes.size
+
+  spec marks = written[..index].first_where(rule => rule.marks is not none)?.marks else no_marks
+  spec fits = begins_with(seen_from(classes, at - 1, :left, marks), left.reversed())
+    and begins_with(seen_from(classes, at, :right, marks), right)
+
+  claim if Rules.new(written, otherwise) returns rules {
+    rules.decide(classes, at) is some(gap)
+      and (gap.rule < index or (gap.rule == index) == fits)
+      and if gap.rule == index { gap.verdict == verdict and rules.name_of(gap) == name }
+  }
+
+  if Rules.new(written, otherwise) returns rules {
+    prove rules.order.list[index] == written[index]
+    prove marks == rules.order.marks_hidden_from(index)
+    a_walk_follows_the_written_steps(rules.order, index, :left, left.reversed(), 0, classes, at - 1)
+    a_walk_follows_the_written_steps(rules.order, index, :right, right, 0, classes, at)
+  }
+}
+
+// The symbols from a position outward, without the marks that are attached.
+spec fn seen_from(classes: [Class], position: Int, side: Side, marks: Marks) -> [Class] {
+  decreases max(if side is :left { position + 1 } else { classes.size - position }, 0)
+
+  if position < 0 or position >= classes.size { return [] }
+  beyond = seen_from(classes, if side is :left { position - 1 } else { position + 1 }, side, marks)
+  class = classes[position]
+  is_attached = position > 0 and marks.classes[class] and marks.follow[classes[position - 1]]
+  if is_attached { beyond } else { [class] + beyond }
+}
+
+// Whether each step matches in turn, and leaves the rest of the symbols to the next.
+spec fn begins_with(symbols: [Class], outward: [Step]) -> Bool {
+  decreases outward.size
+
+  step = outward.first() else return true
+  if step.skips {
+    return begins_with(symbols[step.run_size(symbols)..], outward[1..])
+  }
+
+  class = symbols.first() else return step.accepts_edge and begins_with(symbols, outward[1..])
+  step.classes[class] and begins_with(symbols[1..], outward[1..])
+}
+
+// How many symbols in a row are of a step's classes.
+spec fn Step.run_size(self, symbols: [Class]) -> Int {
+  claim 0 <= result <= symbols.size
+  decreases symbols.size
+
+  if symbols.first() is some(class) and @classes[class] { 1 + @run_size(symbols[1..]) } else { 0 }
+}
+
 // A rule without filler decides a gap just if its steps fit the symbols there, in the order that
 // they were written, and no earlier rule has decided it. The gap gets its verdict and its name.
 pub proof fn a_rule_reads_in_the_order_of_the_sequence(
