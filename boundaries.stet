@@ -9,6 +9,7 @@ pub module
 must only panic explicitly
 
 part parts/steps
+part parts/counting
 part parts/rules
 part parts/matching
 part parts/pairs
@@ -47,14 +48,19 @@ pub type Rules { order: RuleOrder, pairs: PairTable }
 pub type RuleError =
   // There's already a rule from `Rule.marks`. One rule's marks could be the other's exceptions.
   | second_mark_rule(Text)
-  // A step can never get a symbol, since the filler before it takes all of its classes.
+  // A step can never get a symbol, since the filler or the count before it takes all of its
+  // classes.
   | starved_step(Text)
+  // A count's group size is below 2, or its remainder is negative or not below that size.
+  | bad_count(Text)
 
 RuleError is Shown {
   fn text(self) -> Text {
     match self {
       :second_mark_rule(name) => "only one rule can attach marks, and \"{name}\" is a second"
       :starved_step(name) => "\"{name}\" tests for symbols that it has just skipped as filler"
+      :bad_count(name) =>
+        "\"{name}\" needs a group size of 2 or more, and a remainder from 0 to one below that"
     }
   }
 }
@@ -64,7 +70,7 @@ RuleError is Shown {
 pub fn Rules.new(rules: [Rule], otherwise: Verdict) -> Rules fails RuleError {
   // Nothing else is refused, and a refusal names a rule that has that fault.
   claim fails == any index in 0..rules.size {
-    is_second_for_marks(rules, index) or rules[index].is_starved()
+    is_second_for_marks(rules, index) or rules[index].is_starved() or rules[index].has_bad_count()
   }
 
   claim if fails RuleError.second_mark_rule(name) {
@@ -73,6 +79,10 @@ pub fn Rules.new(rules: [Rule], otherwise: Verdict) -> Rules fails RuleError {
 
   claim if fails RuleError.starved_step(name) {
     any rule in rules { rule.name == name and rule.is_starved() }
+  }
+
+  claim if fails RuleError.bad_count(name) {
+    any rule in rules { rule.name == name and rule.has_bad_count() }
   }
 
   // The rules are kept as they were given, and the marks are those of the one rule for marks.
@@ -98,6 +108,7 @@ pub fn Rules.new(rules: [Rule], otherwise: Verdict) -> Rules fails RuleError {
   mark_rule = rules.find_where(rule => rule.marks is not none) else rules.size
   for index, rule in rules {
     if index > mark_rule and rule.marks is not none { fail :second_mark_rule(rule.name) }
+    if has_bad_count(rule.left) or has_bad_count(rule.right) { fail :bad_count(rule.name) }
     if has_starved_step(rule.left) or has_starved_step(rule.right) { fail :starved_step(rule.name) }
   }
 

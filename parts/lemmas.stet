@@ -28,8 +28,8 @@ proof fn a_run_changes_nothing(
   end: Int,
 ) {
   require order.passes_up_to(place, classes, start, end)
-  claim order.walk(place.rule, place.side, place.step, classes, start)
-    == order.walk(place.rule, place.side, place.step, classes, end)
+  claim order.walk(place.rule, place.side, place.step, classes, start, 0)
+    == order.walk(place.rule, place.side, place.step, classes, end, 0)
   decreases max(start - end, end - start)
 
   if start != end {
@@ -55,7 +55,7 @@ spec fn RuleOrder.side_outlook(self, rule: Int, side: Side, index: Int, nearest:
     return if index == steps.size - 1 and not step.skips { :yes } else { :depends }
   }
 
-  if step.skips { @side_outlook(rule, side, index + 1, nearest) } else { :no }
+  if step.skips and step.allows(0) { @side_outlook(rule, side, index + 1, nearest) } else { :no }
 }
 
 proof fn outlook_is_sound(
@@ -70,7 +70,7 @@ proof fn outlook_is_sound(
 
   spec outlook = order.side_outlook(rule, side, index, classes[position])
   claim outlook is :depends
-    or order.walk(rule, side, index, classes, position)
+    or order.walk(rule, side, index, classes, position, 0)
       == Walk { is_match: outlook is :yes, runs_out: false }
 
   decreases max(order.steps_of(rule, side).size - index, 0)
@@ -176,10 +176,10 @@ proof fn the_table_is_right(order: RuleOrder, pairs: PairTable, classes: [Class]
   spec cell = pairs.cells[index]
   prove every rule in 0..=cell.rule {
     (order.side_outlook(rule, :left, 0, row) is :depends
-        or order.walk(rule, :left, 0, classes, at - 1)
+        or order.walk(rule, :left, 0, classes, at - 1, 0)
           == Walk { is_match: order.side_outlook(rule, :left, 0, row) is :yes, runs_out: false })
       and (order.side_outlook(rule, :right, 0, column) is :depends
-        or order.walk(rule, :right, 0, classes, at) == Walk {
+        or order.walk(rule, :right, 0, classes, at, 0) == Walk {
           is_match: order.side_outlook(rule, :right, 0, column) is :yes,
           runs_out: false,
         })
@@ -243,7 +243,7 @@ proof fn each_step_takes_one_symbol(
   require 0 <= nearest < classes.size, 0 <= index
   require every step in steps { not step.skips }
 
-  claim order.walk(rule, side, index, classes, nearest + index * side.stride).is_match
+  claim order.walk(rule, side, index, classes, nearest + index * side.stride, 0).is_match
     == every rest in index..steps.size { steps[rest].fits(classes, nearest + rest * side.stride) }
 
   decreases max(steps.size - index, 0)
@@ -288,7 +288,7 @@ proof fn a_walk_follows_the_written_steps(
 
   require lacks_only_outer_filler(steps, outward), 0 <= index <= steps.size
 
-  claim order.walk(rule, side, index, classes, position).is_match
+  claim order.walk(rule, side, index, classes, position, 0).is_match
     == begins_with(seen, outward[index..])
 
   decreases (steps.size - index, symbols_ahead(side, classes, position))

@@ -8,6 +8,7 @@ type RuleOrder { list: List<Rule>, marks: Marks, mark_rule: Size }
     and @list[@list.size - 1].left.is_empty()
     and @list[@list.size - 1].right.is_empty()
   claim @mark_rule < @list.size and (@list[@mark_rule].marks else no_marks) == @marks
+  claim every rule in @list { not rule.has_bad_count() }
 
 // Which step of which rule.
 type Place { rule: Size, side: Side, step: Size }
@@ -58,7 +59,7 @@ inline fn RuleOrder.side_matches(
 ) -> Bool {
   require rule < @list.size, 0 < at < classes.size
   proved require @are_runs(trail.runs, classes) and @has_led_to(trail, classes, at)
-  spec whole = @walk(rule, side, 0, classes, side.nearest(at))
+  spec whole = @walk(rule, side, 0, classes, side.nearest(at), 0)
   claim @are_runs(trail.runs, classes)
   claim result == whole.is_match
   claim trail.has_hit_end == (old trail.has_hit_end or (side is :right and whole.runs_out))
@@ -68,27 +69,38 @@ inline fn RuleOrder.side_matches(
   steps = @list[rule].steps(side)
   var position = side.nearest(at)
   for index, step in steps {
-    invariant @walk(rule, side, index, classes, position) == whole
+    invariant @walk(rule, side, index, classes, position, 0) == whole
     invariant position == @start_of(rule, side, index, classes, at)
     invariant @has_led_to(trail, classes, at) and trail.toward == old trail.toward
     invariant trail.is_paid_since(old trail, classes.size, index)
 
+    var counted = 0
     if @passes_over(rule, step, classes, position) {
       place = Place { rule, side, step: index }
       end = @end_of_run(place, classes, position, proof_only(at), edit trail)
       proof a_run_changes_nothing(self, place, classes, position, end)
       proof a_run_ends_where_it_is_left(self, place, classes, position, end)
+      while step.count is not none and position != end {
+        counted += Int(@counts(rule, step, classes, position))
+        position += side.stride
+      }
+
       position = end
     }
 
     class = classes.get(position) else {
       if side is :right { trail.has_hit_end = true }
-      return steps[index..].all(rest => rest.accepts_edge)
+      return step.accepts_edge
+        and step.accepts_count(counted)
+        and steps[index + 1..].all(rest => rest.accepts_edge and rest.accepts_count(0))
     }
 
-    if step.skips { continue }
-    if not step.classes[class] { return false }
-    position += side.stride
+    if step.skips {
+      if not step.accepts_count(counted) { return false }
+    } else {
+      if not step.classes[class] { return false }
+      position += side.stride
+    }
   }
 
   true
@@ -163,8 +175,14 @@ inline fn RuleOrder.passes_over(
   position: Int,
 ) -> Bool {
   class = classes.get(position) else return false
-  if step.skips and step.classes[class] { return true }
-  @hides(rule, class) and position > 0 and @marks.follow[classes[position - 1]]
+  (step.skips and step.classes[class]) or @is_hidden(rule, classes, position)
+}
+
+// Whether the symbol at this position is an attached mark that a rule doesn't see.
+inline fn RuleOrder.is_hidden(self, rule: Size, classes: [Class], position: Int) -> Bool {
+  require 0 <= position < classes.size
+
+  @hides(rule, classes[position]) and position > 0 and @marks.follow[classes[position - 1]]
 }
 
 // Whether a symbol of this class is hidden from a rule when it's attached to another.

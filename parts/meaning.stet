@@ -2,7 +2,30 @@
 // compiled, and it knows nothing of the pair table or of remembered runs.
 part of boundaries
 
-// Whether this is filler that leaves nothing for the step beyond it, though that asks for a symbol.
+spec fn Classes.has(self, class: Class) -> Bool {
+  match self {
+    :only(classes) => classes.has(class)
+    :all_but(classes) => not classes.has(class)
+  }
+}
+
+spec fn Step.is_filler(self) -> Bool { @skips and @count is none }
+
+spec fn Step.has_bad_count(self) -> Bool {
+  @count is some(count) and (count.size < 2 or count.remainder < 0 or count.remainder >= count.size)
+}
+
+spec fn Rule.has_bad_count(self) -> Bool {
+  (any step in @left { step.has_bad_count() }) or any step in @right { step.has_bad_count() }
+}
+
+// Whether this number leaves the step's remainder, if it has one.
+spec fn Step.allows(self, counted: Int) -> Bool {
+  count = @count else return true
+  count.size > 0 and counted % count.size == count.remainder
+}
+
+// Whether a step's run leaves nothing for the step beyond it, though that asks for a symbol.
 spec fn Step.starves(self, beyond: Step) -> Bool {
   @skips
     and not beyond.skips
@@ -16,13 +39,13 @@ spec fn Rule.is_starved(self) -> Bool {
 }
 
 spec fn ends_in_a_test(outward: [Step]) -> Bool {
-  outward.is_empty() or not outward[outward.size - 1].skips
+  outward.is_empty() or not outward[outward.size - 1].is_filler()
 }
 
 // Whether `kept` has the written steps in order, apart from filler that has no step beyond it.
 spec fn lacks_only_outer_filler(kept: [Step], outward: [Step]) -> Bool {
   kept.size <= outward.size and every index, step in outward {
-    if index < kept.size { kept[index] == step } else { step.skips }
+    if index < kept.size { kept[index] == step } else { step.is_filler() }
   }
 }
 
@@ -44,7 +67,7 @@ spec fn RuleOrder.steps_of(self, rule: Int, side: Side) -> [Step] {
   if side is :left { @list[rule].left } else { @list[rule].right }
 }
 
-// Whether a step goes by a symbol, because that's its filler or a mark that its rule doesn't see.
+// Whether a step goes by a symbol, because that's in its run or a mark that its rule doesn't see.
 spec fn RuleOrder.is_passed(
   self,
   rule: Int,
@@ -60,10 +83,28 @@ spec fn RuleOrder.is_passed(
       or (rule > @mark_rule and @is_attached(classes, position)))
 }
 
+// Whether a step counts a symbol, because that's of a class that it counts and its rule sees it.
+spec fn RuleOrder.is_counted(
+  self,
+  rule: Int,
+  side: Side,
+  index: Int,
+  classes: [Class],
+  position: Int,
+) -> Bool {
+  steps = @steps_of(rule, side)
+  0 <= index < steps.size
+    and 0 <= position < classes.size
+    and steps[index].count is some(count)
+    and count.classes[classes[position]]
+    and not (rule > @mark_rule and @is_attached(classes, position))
+}
+
 // How one side of a rule turns out, and whether it reaches an edge on the way.
 spec data Walk { is_match: Bool, runs_out: Bool }
 
-// Follows a side's steps from `index` on, going outward from `position` a symbol at a time.
+// Follows a side's steps from `index` on, going outward from `position` a symbol at a time. The
+// first of them has already counted `counted`.
 spec fn RuleOrder.walk(
   self,
   rule: Int,
@@ -71,6 +112,7 @@ spec fn RuleOrder.walk(
   index: Int,
   classes: [Class],
   position: Int,
+  counted: Int,
 ) -> Walk {
   decreases (max(@steps_of(rule, side).size - index, 0), symbols_ahead(side, classes, position))
 
@@ -78,18 +120,21 @@ spec fn RuleOrder.walk(
   if index < 0 or index >= steps.size { return Walk { is_match: true, runs_out: false } }
   if position < 0 or position >= classes.size {
     return Walk {
-      is_match: every rest in index..steps.size { steps[rest].accepts_edge },
+      is_match: every rest in index..steps.size {
+        steps[rest].accepts_edge and steps[rest].allows(if rest == index { counted } else { 0 })
+      },
       runs_out: true,
     }
   }
 
   onward = if side is :left { position - 1 } else { position + 1 }
   if @is_passed(rule, side, index, classes, position) {
-    @walk(rule, side, index, classes, onward)
-  } else if steps[index].skips {
-    @walk(rule, side, index + 1, classes, position)
-  } else if steps[index].classes[classes[position]] {
-    @walk(rule, side, index + 1, classes, onward)
+    more = Int(@is_counted(rule, side, index, classes, position))
+    @walk(rule, side, index, classes, onward, counted + more)
+  } else if steps[index].skips and steps[index].allows(counted) {
+    @walk(rule, side, index + 1, classes, position, 0)
+  } else if not steps[index].skips and steps[index].classes[classes[position]] {
+    @walk(rule, side, index + 1, classes, onward, 0)
   } else {
     Walk { is_match: false, runs_out: false }
   }
@@ -100,7 +145,8 @@ spec fn symbols_ahead(side: Side, classes: [Class], position: Int) -> Int {
 }
 
 spec fn RuleOrder.is_match(self, rule: Int, classes: [Class], at: Int) -> Bool {
-  @walk(rule, :left, 0, classes, at - 1).is_match and @walk(rule, :right, 0, classes, at).is_match
+  @walk(rule, :left, 0, classes, at - 1, 0).is_match
+    and @walk(rule, :right, 0, classes, at, 0).is_match
 }
 
 // The first rule from `rule` on that matches a gap. The last one always does.
@@ -220,7 +266,8 @@ spec fn longest_side(rules: [Rule]) -> Int {
 
 // Whether a rule's left side matches, and its right side wants a symbol that hasn't come.
 spec fn RuleOrder.is_waiting(self, rule: Int, classes: [Class], at: Int) -> Bool {
-  @walk(rule, :left, 0, classes, at - 1).is_match and @walk(rule, :right, 0, classes, at).runs_out
+  @walk(rule, :left, 0, classes, at - 1, 0).is_match
+    and @walk(rule, :right, 0, classes, at, 0).runs_out
 }
 
 // Whether there's a gap here, and no rule that could decide it is waiting.

@@ -89,7 +89,7 @@ proof fn a_fixed_rule_has_room(
 
   require order.has_fixed_context(), index >= 0, 0 <= position <= classes.size - steps_left
 
-  claim not order.walk(rule, :right, index, classes, position).runs_out
+  claim not order.walk(rule, :right, index, classes, position, 0).runs_out
 
   decreases steps_left
 

@@ -77,7 +77,8 @@ fn RuleOrder.outlook(self, rule: Size, side: Side, nearest: Class) -> Outlook {
       return if index == steps.size - 1 and not step.skips { :yes } else { :depends }
     }
 
-    if not step.skips { return :no }
+    // If the step takes a run, then that's empty.
+    if not step.skips or not step.accepts_count(0) { return :no }
   }
 
   :yes

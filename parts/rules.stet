@@ -15,7 +15,7 @@ pub type Rule {
       and @right == [Step { classes: marks.classes }]
   }
 
-  // A run is only ever read, waited for or kept on the way to a step that tests what's beyond it.
+  // Filler is only ever read, waited for or kept on the way to a step that tests what's beyond it.
   claim ends_in_a_test(@left) and ends_in_a_test(@right)
 
 // A rule for the gaps that have `left` just before them and `right` just after. Write both in the
@@ -35,7 +35,8 @@ pub fn Rule.new(name: Str, left: [Step], verdict: Verdict, right: [Step]) -> Rul
 }
 
 fn without_outer_filler(outward: [Step]) -> List<Step> {
-  last_test = outward.find_last_where(step => not step.skips) else return []
+  last_test =
+    outward.find_last_where(step => not step.skips or step.count is not none) else return []
   copy outward[..last_test + 1]
 }
 

@@ -6,9 +6,16 @@ type ClassSet = [Bool; 256]
 const no_classes: ClassSet = [false; 256]
 
 // One step of a rule's context. It either tests one symbol against `classes`, or skips all the
-// symbols that are in them.
-pub type Step { classes: ClassSet, skips: Bool = false, accepts_edge: Bool = false }
-  claim if @skips { @accepts_edge }  // Filler may be missing, so an edge never stops it matching.
+// symbols that are in them. A step that skips is filler, unless it has a `count` to test them by.
+pub type Step {
+  classes: ClassSet,
+  skips: Bool = false,
+  accepts_edge: Bool = false,
+  count: Count? = none,
+}
+  // A run may be empty, so an edge alone never stops it matching.
+  claim if @skips { @accepts_edge }
+  claim @skips or @count is none
 
 // One symbol, of any of these classes.
 pub fn one_of(classes: [Class]) -> Step {
@@ -34,9 +41,11 @@ pub fn edge() -> Step {
   Step { classes: no_classes, accepts_edge: true }
 }
 
-// The same step, but it also matches where the sequence has run out.
+// The same step, but it also matches where the sequence has run out. It changes nothing for filler
+// or a count.
 pub fn Step.or_edge(self) -> Step {
   claim result.classes == @classes and result.skips == @skips and result.accepts_edge
+  claim result.count == @count
 
   Step { ..self, accepts_edge: true }
 }
@@ -45,14 +54,14 @@ pub fn Step.or_edge(self) -> Step {
 // outward from the gap and never gives a symbol back, so the step beyond sees the first one that
 // isn't filler.
 pub fn skip(classes: [Class]) -> Step {
-  claim result.skips and every class: Class { result.classes[class] == classes.has(class) }
+  claim result.is_filler() and every class: Class { result.classes[class] == classes.has(class) }
 
   Step { classes: set_of(classes), skips: true, accepts_edge: true }
 }
 
 // Filler that's made of all other classes, so the step beyond sees the nearest of these or an edge.
 pub fn skip_all_but(classes: [Class]) -> Step {
-  claim result.skips and every class: Class { result.classes[class] != classes.has(class) }
+  claim result.is_filler() and every class: Class { result.classes[class] != classes.has(class) }
 
   Step { classes: set_without(classes), skips: true, accepts_edge: true }
 }
@@ -63,10 +72,10 @@ fn has_starved_step(outward: [Step]) -> Bool {
   claim result == any index in 1..outward.size { outward[index - 1].starves(outward[index]) }
 
   for index in 1..outward.size {
-    filler = outward[index - 1]
+    run = outward[index - 1]
     step = outward[index]
-    if not filler.skips or step.skips or step.classes == no_classes { continue }
-    if is_subset(step.classes, filler.classes) { return true }
+    if not run.skips or step.skips or step.classes == no_classes { continue }
+    if is_subset(step.classes, run.classes) { return true }
   }
 
   false
@@ -78,6 +87,15 @@ fn is_subset(some_classes: ClassSet, others: ClassSet) -> Bool {
   }
 
   true
+}
+
+fn union(some_classes: ClassSet, others: ClassSet) -> ClassSet {
+  var set = some_classes
+  for class, is_member in others {
+    if is_member { set[class] = true }
+  }
+
+  set
 }
 
 fn set_of(classes: [Class]) -> ClassSet {

@@ -132,7 +132,7 @@ proof fn a_window_walks_the_same(
   offset: Int,
   position: Int,
 ) {
-  spec walk = order.walk(rule, side, index, window, position)
+  spec walk = order.walk(rule, side, index, window, position, 0)
 
   require is_window(window, whole, offset)
   require if side is :left {
@@ -141,7 +141,7 @@ proof fn a_window_walks_the_same(
     position > 0 and (offset + window.size == whole.size or not walk.runs_out)
   }
 
-  claim walk == order.walk(rule, side, index, whole, offset + position)
+  claim walk == order.walk(rule, side, index, whole, offset + position, 0)
   spec steps = order.steps_of(rule, side)
 
   decreases (max(steps.size - index, 0), symbols_ahead(side, window, position))
@@ -169,7 +169,7 @@ proof fn a_window_agrees(order: RuleOrder, window: [Class], whole: [Class], offs
       and order.is_waiting(rule, window, at) == order.is_waiting(rule, whole, offset + at)
   } by {
     a_window_walks_the_same(order, rule, :left, 0, window, whole, offset, at - 1)
-    if order.walk(rule, :left, 0, window, at - 1).is_match {
+    if order.walk(rule, :left, 0, window, at - 1, 0).is_match {
       a_window_walks_the_same(order, rule, :right, 0, window, whole, offset, at)
     }
   }

@@ -137,8 +137,8 @@ pub proof fn filler_can_be_any_length(
       first,
     )
     a_run_changes_nothing(rules.order, Place { rule: 0, side: :right, step: 0 }, classes, at, last)
-    prove rules.order.walk(0, :left, 0, classes, first).is_match == before.has(classes[first])
-    prove rules.order.walk(0, :right, 0, classes, last).is_match == after.has(classes[last])
+    prove rules.order.walk(0, :left, 0, classes, first, 0).is_match == before.has(classes[first])
+    prove rules.order.walk(0, :right, 0, classes, last, 0).is_match == after.has(classes[last])
   }
 }
 
