@@ -1,5 +1,5 @@
 // Tests of what callers can't see. The others are in tests/.
-import ./tests/model { Grammar, Stretches, Symbol, classes_of, stretched }
+import ./tests/model { Counting, Grammar, Stretches, Symbol, classes_of, stretched }
 
 fn sample_rules() -> Rules {
   Rules(
@@ -51,6 +51,18 @@ test "a trim after every symbol changes no boundary" (grammar: Grammar, symbols:
 
 test "nor does it in long runs" (grammar: Grammar, stretches: Stretches) {
   expect_trims_to_be_harmless(grammar, stretched(stretches))
+}
+
+test "nor in counted runs" (counting: Counting, stretches: Stretches) {
+  expect_trims_to_be_harmless(counting.grammar(), stretched(stretches))
+}
+
+test "a stream drops a counted run once it has ended" {
+  flag = Rule("flag", [count_of(:only([1]), 2, 1)], :must_not, [one_of([1])])
+  var stream = Rules([flag], :may).stream()
+  for _ in 0..1000 { _ = stream.push([1]) }
+  for _ in 0..10_000 { _ = stream.push([0, 1, 1, 1]) }
+  expect stream.kept.size < 128
 }
 
 test "a stream keeps a run of filler for as long as a rule can see across it, and no longer" {

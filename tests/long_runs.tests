@@ -1,15 +1,22 @@
 import boundaries { Class, Rule, Rules, one_of, skip }
-import ./model { Grammar, Stretches, stretched }
+import ./model { Counting, Grammar, Stretches, stretched }
+
+fn expect_scans_to_agree(grammar: Grammar, classes: [Class]) {
+  rules = grammar.compiled()
+  expected = grammar.boundaries(classes)
+  expect rules.boundaries(classes) == expected
+  expect rules.backward(classes).list() == expected.reversed()
+}
 
 test "scans through long runs find the model's boundaries" (
   grammar: Grammar,
   stretches: Stretches,
 ) {
-  rules = grammar.compiled()
-  classes = stretched(stretches)
-  expected = grammar.boundaries(classes)
-  expect rules.boundaries(classes) == expected
-  expect rules.backward(classes).list() == expected.reversed()
+  expect_scans_to_agree(grammar, stretched(stretches))
+}
+
+test "so do scans that count them" (counting: Counting, stretches: Stretches) {
+  expect_scans_to_agree(counting.grammar(), stretched(stretches))
 }
 
 // In quadratic time, a run of this length would take the tests far past their time limit.

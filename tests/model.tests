@@ -1,11 +1,22 @@
 // A slow, plain reading of the spec, and rules in a form that tests can generate. Only `compiled`
 // calls the package.
-import boundaries { Class, Gap, Rule, Rules, Step, Verdict }
+import boundaries { Class, Classes, Gap, Rule, Rules, Step, Verdict }
 
 // With few classes, random rules often match. No rule names class 4.
 pub type Symbol = u8 where it <= 4
 pub type Named = u8 where it <= 3
 pub type Few = List<Named> where it.size <= 4
+
+pub type PlainClasses = only(Few) | all_but(Few)
+pub type GroupSize = Int where 2 <= it <= 4
+pub type Remainder = Int where 0 <= it <= 3
+
+pub data PlainCount {
+  counted: PlainClasses,
+  size: GroupSize,
+  remainder: Remainder,
+  passing: PlainClasses,
+} where remainder < size
 
 pub type PlainStep =
   | one_of(Few)
@@ -13,6 +24,7 @@ pub type PlainStep =
   | edge
   | skip(Few)
   | skip_all_but(Few)
+  | count(PlainCount)
   | or_edge(PlainStep)
 
 pub type PlainSteps = List<PlainStep> where it.size <= 3
@@ -48,7 +60,24 @@ pub fn compiled_step(step: PlainStep) -> Step {
     :edge => boundaries.edge()
     :skip(few) => boundaries.skip(few.map(n => u8(n)))
     :skip_all_but(few) => boundaries.skip_all_but(few.map(n => u8(n)))
+    :count(count) => compiled_count(count)
     :or_edge(inner) => compiled_step(inner).or_edge()
+  }
+}
+
+fn compiled_count(count: PlainCount) -> Step {
+  (counted, passing) = (count.counted.listed(), count.passing.listed())
+  boundaries.count_of(
+    if count.counted is :only(_) { Classes.only(counted) } else { Classes.all_but(counted) },
+    count.size,
+    count.remainder,
+    if count.passing is :only(_) { Classes.only(passing) } else { Classes.all_but(passing) },
+  )
+}
+
+fn PlainClasses.listed(self) -> List<Class> {
+  match self {
+    :only(few) | :all_but(few) => few.map(n => u8(n))
   }
 }
 
@@ -93,13 +122,15 @@ pub fn Grammar.is_waiting(self, classes: [Class], at: Size) -> Bool {
   waits.first_items(@gap(classes, at).rule + 1).has(true)
 }
 
-// Whether the rule fits so far, and has a step left that tests a symbol which hasn't come.
+// Whether the rule fits so far, and has a step left that tests a symbol which hasn't come, or that
+// counts a run which hasn't ended.
 fn PlainRule.is_waiting(self, before: [Class], after: [Class]) -> Bool {
   if not begins_with(before.reversed(), @left.reversed()) { return false }
 
   var rest = after
   for step in @right {
     if rest.is_empty() and not is_filler(step) { return true }
+    if count_in(step) is some(count) and rest.all(class => count.takes(class)) { return true }
     taken = symbols_taken(step, rest) else return false
     rest = rest[taken..]
   }
@@ -131,34 +162,61 @@ fn begins_with(classes: [Class], steps: [PlainStep]) -> Bool {
 // Returns none if the step doesn't match.
 fn symbols_taken(step: PlainStep, rest: [Class]) -> Int? {
   match step {
-    :edge | :or_edge(_) if rest.is_empty() => 0
+    :edge | :or_edge(_) if rest.is_empty() and count_in(step) is none => 0
     :edge => none
     :or_edge(inner) => symbols_taken(inner, rest)
     :one_of(few) => if names(few, try rest.first()) { 1 } else { none }
     :none_of(few) => if names(few, try rest.first()) { none } else { 1 }
     :skip(few) => rest.find_where(class => not names(few, class)) else rest.size
     :skip_all_but(few) => rest.find_where(class => names(few, class)) else rest.size
+    :count(count) => {
+      run = rest.first_items(rest.find_where(class => not count.takes(class)) else rest.size)
+      counted = run.count(class => count.counted.has(class))
+      if counted % count.size == count.remainder { run.size } else { none }
+    }
   }
 }
 
-// Whether some step takes only symbols that the filler before it would have taken first.
+fn count_in(step: PlainStep) -> PlainCount? {
+  match step {
+    :count(count) => count
+    :or_edge(inner) => count_in(inner)
+    :one_of(_) | :none_of(_) | :edge | :skip(_) | :skip_all_but(_) => none
+  }
+}
+
+fn PlainCount.takes(self, class: Class) -> Bool { @counted.has(class) or @passing.has(class) }
+
+fn PlainClasses.has(self, class: Class) -> Bool {
+  match self {
+    :only(few) => names(few, class)
+    :all_but(few) => not names(few, class)
+  }
+}
+
+// Whether some step takes only symbols that the filler or count before it would have taken first.
 pub fn is_starved(outward: [PlainStep]) -> Bool {
   classes: List<Class> = [0, 1, 2, 3, 4]
   for index in 1..outward.size {
-    (filler, step) = (outward[index - 1], outward[index])
-    if not is_filler(filler) or is_filler(step) { continue }
+    (run, step) = (outward[index - 1], outward[index])
+    if is_filler(step) or count_in(step) is not none { continue }
     wanted = classes.filter(class => symbols_taken(step, [class]) == 1)
-    if wanted.size > 0 and wanted.all(class => symbols_taken(filler, [class]) == 1) { return true }
+    if wanted.size > 0 and wanted.all(class => runs_over(run, class)) { return true }
   }
 
   false
+}
+
+fn runs_over(step: PlainStep, class: Class) -> Bool {
+  if count_in(step) is some(count) { return count.takes(class) }
+  is_filler(step) and symbols_taken(step, [class]) == 1
 }
 
 fn is_filler(step: PlainStep) -> Bool {
   match step {
     :skip(_) | :skip_all_but(_) => true
     :or_edge(inner) => is_filler(inner)
-    :one_of(_) | :none_of(_) | :edge => false
+    :one_of(_) | :none_of(_) | :edge | :count(_) => false
   }
 }
 
@@ -166,6 +224,22 @@ fn names(few: Few, class: Class) -> Bool { few.any(named => named == class) }
 
 pub fn Grammar.boundaries(self, classes: [Class]) -> List<Gap> {
   @gaps(classes).filter(gap => gap.verdict is :must | :may)
+}
+
+// Rules in which a count always has a say, since in random ones it's often never reached.
+pub data Counting { count: PlainCount, is_on_left: Bool, nearer: PlainStep?, marks: PlainMarks? }
+
+pub fn Counting.grammar(self) -> Grammar {
+  var steps = List<PlainStep>()
+  if @nearer is some(step) { steps.push(step) }
+  steps.push(:count(@count))
+  rule = if @is_on_left {
+    PlainRule { left: steps.reversed(), verdict: :must, right: [] }
+  } else {
+    PlainRule { left: [], verdict: :must, right: steps }
+  }
+
+  Grammar { early: [], marks: @marks, late: [rule], otherwise: :must_not }
 }
 
 // Symbols that are each repeated, since random ones seldom make a long run.

@@ -1,5 +1,5 @@
 import boundaries { Class, Gap, Rule, Rules, Stream, edge, one_of, skip, skip_all_but }
-import ./model { Grammar, Stretches, Symbol, classes_of, stretched }
+import ./model { Counting, Grammar, Stretches, Symbol, classes_of, stretched }
 
 fn positions(gaps: [Gap]) -> List<Int> { gaps.map(gap => Int(gap.at)) }
 
@@ -98,6 +98,14 @@ test "any chunks give the model's boundaries" (
 
 test "so do chunks of long runs" (grammar: Grammar, stretches: Stretches, sizes: List<ChunkSize>) {
   expect_same_as_whole(grammar, stretched(stretches), sizes)
+}
+
+test "so do chunks of counted runs" (
+  counting: Counting,
+  stretches: Stretches,
+  sizes: List<ChunkSize>,
+) {
+  expect_same_as_whole(counting.grammar(), stretched(stretches), sizes)
 }
 
 test "filler that arrives a symbol at a time takes linear time" {
