@@ -55,3 +55,56 @@ inline fn RuleOrder.counts(self, rule: Size, step: Step, classes: [Class], posit
   class = classes.get(position) else return false
   count.classes[class] and not @is_hidden(rule, classes, position)
 }
+
+// The first position beyond a counting step's run, or none if the step doesn't match.
+fn RuleOrder.past_count(
+  self,
+  place: Place,
+  classes: [Class],
+  start: Int,
+  at: ProofOnly<Int>,
+  edit trail: Trail,
+) -> Int? {
+  hint.no_inline()  // Inside `side_matches`, this would slow down the rules that don't count.
+  end = @end_of_run(place, classes, start, at, edit trail)
+  if end.position >= classes.size { trail.has_hit_end = true }
+  if @step(place).accepts_count(end.counted) { end.position } else { none }
+}
+
+// How many symbols a step counts in a run. If that overlaps the last run that it counted, this only
+// reads the symbols that are in one and not the other.
+fn RuleOrder.count_run(
+  self,
+  place: Place,
+  classes: [Class],
+  run: Run,
+  known: Run,
+  edit work: ProofOnly<Work>,
+) -> Int {
+  if known.counted is some(counted) and run.first <= known.last and known.first <= run.last {
+    counted
+      + @count_between(place, classes, run.first, known.first, edit work)
+      + @count_between(place, classes, known.last + 1, run.last + 1, edit work)
+  } else {
+    @count_between(place, classes, run.first, run.last + 1, edit work)
+  }
+}
+
+// How many symbols a step counts between two gaps. That's negated if `end` is before `start`.
+fn RuleOrder.count_between(
+  self,
+  place: Place,
+  classes: [Class],
+  start: Int,
+  end: Int,
+  edit work: ProofOnly<Work>,
+) -> Int {
+  step = @step(place)
+  var counted = 0
+  for position in min(start, end)..max(start, end) {
+    work = proof_only(work.plus(1))
+    if @counts(place.rule, step, classes, position) { counted += 1 }
+  }
+
+  if start <= end { counted } else { -counted }
+}

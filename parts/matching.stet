@@ -13,14 +13,18 @@ type RuleOrder { list: List<Rule>, marks: Marks, mark_rule: Size }
 // Which step of which rule.
 type Place { rule: Size, side: Side, step: Size }
 
-// The positions from `first` to `last`, which a step passes over.
-type Run { first: Int, last: Int }
+// The positions from `first` to `last`, which a step passes over. If that step counts, `counted` is
+// how many of them it counts.
+type Run { first: Int, last: Int, counted: Int? = none }
+
+// The first position beyond a run, and how many symbols a step has counted on the way there.
+type RunEnd { position: Int, counted: Int }
 
 // What matching has learned about a sequence so far.
 type Trail {
   // The latest long run that each step has passed over. Without this, every gap in or beyond a run
-  // of filler would go through it again, and a scan would take quadratic time. One run for each
-  // step is enough, since a scan moves one way and so do the positions where a step starts.
+  // would go through it again, and a scan would take quadratic time. One run for each step is
+  // enough, since a scan moves one way and so do the positions where a step starts.
   runs: Map<Place, Run> = Map(),
 
   // Whether a rule has looked for a symbol after the last one, so that more input could change it.
@@ -74,33 +78,25 @@ inline fn RuleOrder.side_matches(
     invariant @has_led_to(trail, classes, at) and trail.toward == old trail.toward
     invariant trail.is_paid_since(old trail, classes.size, index)
 
-    var counted = 0
-    if @passes_over(rule, step, classes, position) {
-      place = Place { rule, side, step: index }
-      end = @end_of_run(place, classes, position, proof_only(at), edit trail)
+    place = Place { rule, side, step: index }
+    if step.count is not none {
+      position = @past_count(place, classes, position, proof_only(at), edit trail) else return false
+    } else if @passes_over(rule, step, classes, position) {
+      end = @end_of_run(place, classes, position, proof_only(at), edit trail).position
       proof a_run_changes_nothing(self, place, classes, position, end)
       proof a_run_ends_where_it_is_left(self, place, classes, position, end)
-      while step.count is not none and position != end {
-        counted += Int(@counts(rule, step, classes, position))
-        position += side.stride
-      }
-
       position = end
     }
 
     class = classes.get(position) else {
       if side is :right { trail.has_hit_end = true }
       return step.accepts_edge
-        and step.accepts_count(counted)
         and steps[index + 1..].all(rest => rest.accepts_edge and rest.accepts_count(0))
     }
 
-    if step.skips {
-      if not step.accepts_count(counted) { return false }
-    } else {
-      if not step.classes[class] { return false }
-      position += side.stride
-    }
+    if step.skips { continue }
+    if not step.classes[class] { return false }
+    position += side.stride
   }
 
   true
@@ -112,30 +108,30 @@ fn RuleOrder.step(self, place: Place) -> read Step {
   @list[place.rule].steps(place.side)[place.step]
 }
 
-// The first position, going outward from `start`, that a step doesn't pass over.
-fn RuleOrder.end_of_run(
+// Goes outward from `start` to the first position that a step doesn't pass over.
+inline fn RuleOrder.end_of_run(
   self,
   place: Place,
   classes: [Class],
   start: Int,
   at: ProofOnly<Int>,
   edit trail: Trail,
-) -> Int {
+) -> RunEnd {
   require place.rule < @list.size, place.step < @list[place.rule].steps(place.side).size
-  require 0 <= start < classes.size
   proved require @are_runs(trail.runs, classes) and @has_led_to(trail, classes, at)
   proved require start == @start_of(place.rule, place.side, place.step, classes, at)
   claim @are_runs(trail.runs, classes)
   claim trail.has_hit_end == old trail.has_hit_end
-  claim @passes_up_to(place, classes, start, result)
-  claim not @is_passed(place.rule, place.side, place.step, classes, result)
+  claim @passes_up_to(place, classes, start, result.position)
+  claim not @is_passed(place.rule, place.side, place.step, classes, result.position)
   claim @has_led_to(trail, classes, at) and trail.toward == old trail.toward
   claim trail.is_paid_since(old trail, classes.size, 1)
 
   step = @step(place)
-  var position = start
+  var position = start, counted = 0
   for _ in 0..short_run {
-    if not @passes_over(place.rule, step, classes, position) { return position }
+    if not @passes_over(place.rule, step, classes, position) { return RunEnd { position, counted } }
+    if @counts(place.rule, step, classes, position) { counted += 1 }
     position += place.side.stride
   }
 
@@ -158,12 +154,17 @@ fn RuleOrder.end_of_run(
     position += place.side.stride
   }
 
-  known = match place.side {
+  var run = match place.side {
     :left => Run { first: position + 1, last: start }
     :right => Run { first: start, last: position - 1 }
   }
 
-  position
+  if step.count is not none {
+    run.counted = @count_run(place, classes, run, known, edit trail.work)
+  }
+
+  known = run
+  RunEnd { position, counted: run.counted else 0 }
 }
 
 // Whether there's a symbol at this position, and the step goes by it without testing it.

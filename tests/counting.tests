@@ -1,7 +1,7 @@
 import boundaries { Classes, Rule, RuleError, Rules, Step, count_of, edge, one_of, skip }
 import ./sketch { sketch }
 
-pub const digits = "0123456789"
+const digits = "0123456789"
 
 pub fn flag() -> Rule {
   Rule("flag", [count_of(:only("F"), size: 2, remainder: 1)], :must_not, [one_of("F")])

@@ -1,4 +1,5 @@
-import boundaries { Class, Rule, Rules, one_of, skip }
+import boundaries { Class, Gap, Rule, Rules, count_of, one_of, skip }
+import ./counting { fields, flag, thousands }
 import ./model { Counting, Grammar, Stretches, stretched }
 
 fn expect_scans_to_agree(grammar: Grammar, classes: [Class]) {
@@ -95,4 +96,49 @@ test "so does cutting a long text into many pieces" {
   text = "é ".repeat(long / 2)
   expect rules.split_text(text, own_class).size == long
   expect rules.split(text.char_list(), own_class).size == long
+}
+
+// The boundaries' positions, once they've been found to be the same forward, backward and from a
+// stream that's fed a symbol at a time.
+fn positions_every_way(rules: Rules, classes: [Class]) -> List<Int> {
+  gaps = rules.boundaries(classes)
+  expect rules.backward(classes).list() == gaps.reversed()
+
+  var stream = rules.stream(), found = List<Gap>()
+  for class in classes { found.append(stream.push([class])) }
+  expect found + stream.finish() == gaps
+  gaps.map(gap => Int(gap.at))
+}
+
+test "a million flag letters with marks are paired exactly, in linear time" {
+  rules = Rules([Rule.marks("mark", "^"), flag()], :may)
+  expect positions_every_way(rules, "F^".repeat(1_000_000))
+    == List.filled_by(499_999, index => 4 * index + 4)
+}
+
+test "so are a million digits grouped" {
+  expect positions_every_way(thousands(), "1".repeat(1_000_000))
+    == List.filled_by(333_333, index => 3 * index + 1)
+}
+
+test "so are quotes counted from the start of a long text" {
+  expect positions_every_way(fields(), `"a,b",`.repeat(long / 5))
+    == List.filled_by(long / 5 - 1, index => 6 * index + 6)
+}
+
+test "a large group takes linear time too, on either side" {
+  count = count_of(:only("x"), size: long / 2, remainder: 7)
+  (rule, expected) = each(
+    (Rule("left", [count], :may, []), [7, long / 2 + 7]),
+    (Rule("right", [], :may, [count]), [long / 2 - 7, long - 7]),
+  )
+  expect positions_every_way(Rules([rule], :must_not), "x".repeat(long)) == expected
+}
+
+test "so does a counted run that's beyond a long run of filler" {
+  even = count_of(:only("x"), size: 2, remainder: 0)
+  rules = Rules([Rule("even", [even, skip(" ")], :must_not, [skip(" "), even])], :may)
+  text = "x".repeat(long) + " ".repeat(long) + "x".repeat(long)
+  gaps = positions_every_way(rules, text)
+  expect gaps.size == long and gaps.all(at => at % 2 == 1 and not (long <= at <= 2 * long))
 }
