@@ -26,6 +26,8 @@ pub fn count_of(counted: Classes, size: Int, remainder: Int, passing: Classes = 
 }
 
 fn Classes.set(self) -> ClassSet {
+  claim every class: Class { result[class] == @has(class) }
+
   match self {
     :only(classes) => set_of(classes)
     :all_but(classes) => set_without(classes)
@@ -42,7 +44,7 @@ fn has_bad_count(steps: [Step]) -> Bool {
 
 // Whether a step accepts a run in which it has counted this many. Filler accepts any.
 fn Step.accepts_count(self, counted: Int) -> Bool {
-  proved require not @has_bad_count() and counted >= 0
+  proved require not @has_bad_count()
   claim result == @allows(counted)
 
   count = @count else return true
@@ -65,8 +67,37 @@ fn RuleOrder.past_count(
   at: ProofOnly<Int>,
   edit trail: Trail,
 ) -> Int? {
+  require place.rule < @list.size, place.step < @list[place.rule].steps(place.side).size
+  proved require @counts_at(place)
+  proved require if place.side is :left {
+    -1 <= start < classes.size
+  } else {
+    0 <= start <= classes.size
+  }
+
+  proved require @are_runs(trail.runs, classes) and @has_led_to(trail, classes, at)
+  proved require start == @start_of(place.rule, place.side, place.step, classes, at)
+  spec whole = @walk(place.rule, place.side, place.step, classes, start, 0)
+  spec beyond = @past_run(place.rule, place.side, place.step, classes, start)
+  spec runs_out = beyond < 0 or beyond >= classes.size
+  claim @are_runs(trail.runs, classes)
+  claim trail.has_hit_end == (old trail.has_hit_end or (place.side is :right and runs_out))
+  claim if result is some(position) {
+    rest = @walk(place.rule, place.side, place.step + 1, classes, position, 0)
+    position == beyond
+      and -1 <= position <= classes.size
+      and whole == Walk { is_match: rest.is_match, runs_out: runs_out or rest.runs_out }
+  } else {
+    whole == Walk { is_match: false, runs_out }
+  }
+
+  claim @has_led_to(trail, classes, at) and trail.toward == old trail.toward
+  claim trail.is_paid_since(old trail, classes.size, 1)
+
   hint.no_inline()  // Inside `side_matches`, this would slow down the rules that don't count.
   end = @end_of_run(place, classes, start, at, edit trail)
+  proof a_run_only_adds_its_count(self, place, classes, start, end.position)
+  proof a_run_ends_where_it_is_left(self, place, classes, start, end.position)
   if end.position >= classes.size { trail.has_hit_end = true }
   if @step(place).accepts_count(end.counted) { end.position } else { none }
 }
@@ -81,7 +112,19 @@ fn RuleOrder.count_run(
   known: Run,
   edit work: ProofOnly<Work>,
 ) -> Int {
-  if known.counted is some(counted) and run.first <= known.last and known.first <= run.last {
+  require place.rule < @list.size, place.step < @list[place.rule].steps(place.side).size
+  proved require 0 <= run.first <= run.last < classes.size
+  proved require known.counted is none
+    or (0 <= known.first <= known.last < classes.size and @has_its_count(place, classes, known))
+  claim result == @count_from(place, classes, run.first, run.last + 1)
+  claim work.count - (old work).count
+    == if known.counted is not none and run.overlaps(known) {
+      (run.first - known.first).abs() + (run.last - known.last).abs()
+    } else {
+      run.last + 1 - run.first
+    }
+
+  if known.counted is some(counted) and run.overlaps(known) {
     counted
       + @count_between(place, classes, run.first, known.first, edit work)
       + @count_between(place, classes, known.last + 1, run.last + 1, edit work)
@@ -89,6 +132,8 @@ fn RuleOrder.count_run(
     @count_between(place, classes, run.first, run.last + 1, edit work)
   }
 }
+
+fn Run.overlaps(self, other: Run) -> Bool { @first <= other.last and other.first <= @last }
 
 // How many symbols a step counts between two gaps. That's negated if `end` is before `start`.
 fn RuleOrder.count_between(
@@ -99,9 +144,17 @@ fn RuleOrder.count_between(
   end: Int,
   edit work: ProofOnly<Work>,
 ) -> Int {
+  require place.rule < @list.size, place.step < @list[place.rule].steps(place.side).size
+  proved require 0 <= start <= classes.size and 0 <= end <= classes.size
+  claim result == @count_from(place, classes, start, end)
+  claim work.count - (old work).count == (end - start).abs()
+
   step = @step(place)
   var counted = 0
   for position in min(start, end)..max(start, end) {
+    invariant counted == @count_from(place, classes, min(start, end), position)
+    invariant work.count - (old work).count == position - min(start, end)
+
     work = proof_only(work.plus(1))
     if @counts(place.rule, step, classes, position) { counted += 1 }
   }

@@ -1,9 +1,11 @@
 // Lemmas, and the definitions that only they and private claims use.
 part of boundaries
 
-// Every remembered run really is one.
+// Every remembered run really is one, and has the right count.
 spec fn RuleOrder.are_runs(self, runs: Map<Place, Run>, classes: [Class]) -> Bool {
-  every place, run in runs { @is_run(place, classes, run.first, run.last) }
+  every place, run in runs {
+    @is_run(place, classes, run.first, run.last) and @has_its_count(place, classes, run)
+  }
 }
 
 spec fn RuleOrder.is_run(self, place: Place, classes: [Class], first: Int, last: Int) -> Bool {
@@ -20,7 +22,40 @@ spec fn RuleOrder.passes_up_to(self, place: Place, classes: [Class], start: Int,
   }
 }
 
-proof fn a_run_changes_nothing(
+spec fn RuleOrder.counts_at(self, place: Place) -> Bool {
+  steps = @steps_of(place.rule, place.side)
+  place.step < steps.size and steps[place.step].count is not none
+}
+
+// How many of the symbols before `end` a step would count.
+spec fn RuleOrder.count_before(self, place: Place, classes: [Class], end: Int) -> Int {
+  claim 0 <= result <= max(end, 0)
+  claim @counts_at(place) or result == 0
+  decreases max(end, 0)
+
+  if end <= 0 { return 0 }
+  @count_before(place, classes, end - 1)
+    + Int(@is_counted(place.rule, place.side, place.step, classes, end - 1))
+}
+
+spec fn RuleOrder.count_from(self, place: Place, classes: [Class], start: Int, end: Int) -> Int {
+  @count_before(place, classes, end) - @count_before(place, classes, start)
+}
+
+// How many a step counts as it goes outward from `start`, and stops short of `end`.
+spec fn RuleOrder.count_up_to(self, place: Place, classes: [Class], start: Int, end: Int) -> Int {
+  match place.side {
+    :left => @count_from(place, classes, end + 1, start + 1)
+    :right => @count_from(place, classes, start, end)
+  }
+}
+
+spec fn RuleOrder.has_its_count(self, place: Place, classes: [Class], run: Run) -> Bool {
+  counted = run.counted else return not @counts_at(place)
+  @counts_at(place) and counted == @count_from(place, classes, run.first, run.last + 1)
+}
+
+proof fn a_run_only_adds_its_count(
   order: RuleOrder,
   place: Place,
   classes: [Class],
@@ -28,18 +63,16 @@ proof fn a_run_changes_nothing(
   end: Int,
 ) {
   require order.passes_up_to(place, classes, start, end)
+
+  spec counted = order.count_up_to(place, classes, start, end)
   claim order.walk(place.rule, place.side, place.step, classes, start, 0)
-    == order.walk(place.rule, place.side, place.step, classes, end, 0)
+    == order.walk(place.rule, place.side, place.step, classes, end, counted)
+
   decreases max(start - end, end - start)
 
   if start != end {
-    a_run_changes_nothing(
-      order,
-      place,
-      classes,
-      if place.side is :left { start - 1 } else { start + 1 },
-      end,
-    )
+    nearer = if place.side is :left { end + 1 } else { end - 1 }
+    a_run_only_adds_its_count(order, place, classes, start, nearer)
   }
 }
 
@@ -258,7 +291,7 @@ spec fn RuleOrder.marks_hidden_from(self, rule: Int) -> Marks {
 }
 
 proof fn filler_matches_anything(symbols: [Class], outward: [Step]) {
-  require every step in outward { step.skips }
+  require every step in outward { step.is_filler() }
   claim begins_with(symbols, outward)
   decreases outward.size
 
@@ -268,10 +301,20 @@ proof fn filler_matches_anything(symbols: [Class], outward: [Step]) {
 }
 
 proof fn what_matches_at_an_edge(outward: [Step]) {
-  claim begins_with([], outward) == every step in outward { step.accepts_edge }
+  claim begins_with([], outward) == every step in outward { step.accepts_edge and step.allows(0) }
   decreases outward.size
 
   if not outward.is_empty() { what_matches_at_an_edge(outward[1..]) }
+}
+
+// Like `begins_with`, but the first step is partway through its run, and has counted this many.
+spec fn goes_on_with(symbols: [Class], outward: [Step], counted: Int) -> Bool {
+  if outward.first() is some(step) and step.skips {
+    step.allows(counted + step.count_in_run(symbols))
+      and begins_with(symbols[step.run_size(symbols)..], outward[1..])
+  } else {
+    begins_with(symbols, outward)
+  }
 }
 
 proof fn a_walk_follows_the_written_steps(
@@ -282,14 +325,15 @@ proof fn a_walk_follows_the_written_steps(
   index: Int,
   classes: [Class],
   position: Int,
+  counted: Int,
 ) {
   spec steps = order.steps_of(rule, side)
   spec seen = seen_from(classes, position, side, order.marks_hidden_from(rule))
 
   require lacks_only_outer_filler(steps, outward), 0 <= index <= steps.size
 
-  claim order.walk(rule, side, index, classes, position, 0).is_match
-    == begins_with(seen, outward[index..])
+  claim order.walk(rule, side, index, classes, position, counted).is_match
+    == goes_on_with(seen, outward[index..], counted)
 
   decreases (steps.size - index, symbols_ahead(side, classes, position))
 
@@ -298,15 +342,26 @@ proof fn a_walk_follows_the_written_steps(
     filler_matches_anything(seen, outward[index..])
   } else if position < 0 or position >= classes.size {
     what_matches_at_an_edge(outward[index..])
+    what_matches_at_an_edge(outward[index + 1..])
   } else if order.is_passed(rule, side, index, classes, position) {
-    a_walk_follows_the_written_steps(order, rule, side, outward, index, classes, onward)
+    more = Int(order.is_counted(rule, side, index, classes, position))
+    a_walk_follows_the_written_steps(
+      order,
+      rule,
+      side,
+      outward,
+      index,
+      classes,
+      onward,
+      counted + more,
+    )
   } else if steps[index].skips {
     prove outward[index..][1..] == outward[index + 1..]
     prove seen.size > 0 and seen[0] == classes[position]
     prove steps[index].run_size(seen) == 0
     prove seen[0..] == seen
-    a_walk_follows_the_written_steps(order, rule, side, outward, index + 1, classes, position)
+    a_walk_follows_the_written_steps(order, rule, side, outward, index + 1, classes, position, 0)
   } else {
-    a_walk_follows_the_written_steps(order, rule, side, outward, index + 1, classes, onward)
+    a_walk_follows_the_written_steps(order, rule, side, outward, index + 1, classes, onward, 0)
   }
 }

@@ -83,7 +83,7 @@ inline fn RuleOrder.side_matches(
       position = @past_count(place, classes, position, proof_only(at), edit trail) else return false
     } else if @passes_over(rule, step, classes, position) {
       end = @end_of_run(place, classes, position, proof_only(at), edit trail).position
-      proof a_run_changes_nothing(self, place, classes, position, end)
+      proof a_run_only_adds_its_count(self, place, classes, position, end)
       proof a_run_ends_where_it_is_left(self, place, classes, position, end)
       position = end
     }
@@ -118,11 +118,18 @@ inline fn RuleOrder.end_of_run(
   edit trail: Trail,
 ) -> RunEnd {
   require place.rule < @list.size, place.step < @list[place.rule].steps(place.side).size
+  proved require if place.side is :left {
+    -1 <= start < classes.size
+  } else {
+    0 <= start <= classes.size
+  }
+
   proved require @are_runs(trail.runs, classes) and @has_led_to(trail, classes, at)
   proved require start == @start_of(place.rule, place.side, place.step, classes, at)
   claim @are_runs(trail.runs, classes)
   claim trail.has_hit_end == old trail.has_hit_end
   claim @passes_up_to(place, classes, start, result.position)
+  claim result.counted == @count_up_to(place, classes, start, result.position)
   claim not @is_passed(place.rule, place.side, place.step, classes, result.position)
   claim @has_led_to(trail, classes, at) and trail.toward == old trail.toward
   claim trail.is_paid_since(old trail, classes.size, 1)
@@ -130,6 +137,8 @@ inline fn RuleOrder.end_of_run(
   step = @step(place)
   var position = start, counted = 0
   for _ in 0..short_run {
+    invariant counted == @count_up_to(place, classes, start, position)
+
     if not @passes_over(place.rule, step, classes, position) { return RunEnd { position, counted } }
     if @counts(place.rule, step, classes, position) { counted += 1 }
     position += place.side.stride

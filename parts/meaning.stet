@@ -243,13 +243,20 @@ spec fn is_in_bytes(by_byte: Gap, by_character: Gap, text: [u8]) -> Bool {
 }
 
 // The measure of some rules that limits on work are given in: how many there are, times one more
-// than the most steps that any has on a side.
+// than the most steps that any has on a side. It's three times that if any of them counts.
 spec fn RuleOrder.weight(self) -> Int {
   opaque
 
-  claim result >= @list.size >= 1
+  claim result >= @list.size * (longest_side(@list) + 1) >= @list.size >= 1
 
-  @list.size * (longest_side(@list) + 1)
+  @list.size * (longest_side(@list) + 1) * if @has_a_count() { 3 } else { 1 }
+}
+
+spec fn RuleOrder.has_a_count(self) -> Bool {
+  any rule in @list {
+    (any step in rule.left { step.count is not none })
+      or any step in rule.right { step.count is not none }
+  }
 }
 
 // The most work that finding the boundaries in this many symbols may take.

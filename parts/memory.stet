@@ -14,7 +14,7 @@ spec fn Stream.symbols_needed(self) -> Int {
   @kept.size + 1 - @rules.order.furthest_reach(@rules.order.list.size, @kept, @at)
 }
 
-// Whether there's no filler and there are no marks, so that each step takes one symbol.
+// Whether there are no runs and no marks, so that each step takes one symbol.
 spec fn RuleOrder.has_fixed_context(self) -> Bool {
   @marks == no_marks and every rule in @list {
     (every step in rule.left { not step.skips }) and every step in rule.right { not step.skips }

@@ -90,6 +90,8 @@ fn is_subset(some_classes: ClassSet, others: ClassSet) -> Bool {
 }
 
 fn union(some_classes: ClassSet, others: ClassSet) -> ClassSet {
+  claim every class: Class { result[class] == (some_classes[class] or others[class]) }
+
   var set = some_classes
   for class, is_member in others {
     if is_member { set[class] = true }

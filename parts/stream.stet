@@ -112,6 +112,7 @@ fn Stream.append(edit self, chunk: [Class]) {
   @input = proof_only(@input + chunk)
   proof final_gaps_stay(@rules.order, old @input, @input, @dropped + @at)
   proof if @dropped > 0 { context_is_kept(@rules.order, old @kept, @kept, 0, @at) }
+  proof runs_outlast_new_symbols(@rules.order, @trail, old @kept, @kept, @at)
   proof a_trail_outlasts_new_symbols(@rules.order, @trail, old @kept, @kept, @at)
 }
 

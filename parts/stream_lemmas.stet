@@ -131,8 +131,9 @@ proof fn a_window_walks_the_same(
   whole: [Class],
   offset: Int,
   position: Int,
+  counted: Int,
 ) {
-  spec walk = order.walk(rule, side, index, window, position, 0)
+  spec walk = order.walk(rule, side, index, window, position, counted)
 
   require is_window(window, whole, offset)
   require if side is :left {
@@ -141,7 +142,7 @@ proof fn a_window_walks_the_same(
     position > 0 and (offset + window.size == whole.size or not walk.runs_out)
   }
 
-  claim walk == order.walk(rule, side, index, whole, offset + position, 0)
+  claim walk == order.walk(rule, side, index, whole, offset + position, counted)
   spec steps = order.steps_of(rule, side)
 
   decreases (max(steps.size - index, 0), symbols_ahead(side, window, position))
@@ -149,11 +150,12 @@ proof fn a_window_walks_the_same(
   if index < 0 or index >= steps.size or position < 0 or position >= window.size { return }
   onward = if side is :left { position - 1 } else { position + 1 }
   if order.is_passed(rule, side, index, window, position) {
-    a_window_walks_the_same(order, rule, side, index, window, whole, offset, onward)
-  } else if steps[index].skips {
-    a_window_walks_the_same(order, rule, side, index + 1, window, whole, offset, position)
-  } else if steps[index].classes[window[position]] {
-    a_window_walks_the_same(order, rule, side, index + 1, window, whole, offset, onward)
+    more = Int(order.is_counted(rule, side, index, window, position))
+    a_window_walks_the_same(order, rule, side, index, window, whole, offset, onward, counted + more)
+  } else if steps[index].skips and steps[index].allows(counted) {
+    a_window_walks_the_same(order, rule, side, index + 1, window, whole, offset, position, 0)
+  } else if not steps[index].skips and steps[index].classes[window[position]] {
+    a_window_walks_the_same(order, rule, side, index + 1, window, whole, offset, onward, 0)
   }
 }
 
@@ -168,10 +170,44 @@ proof fn a_window_agrees(order: RuleOrder, window: [Class], whole: [Class], offs
     order.is_match(rule, window, at) == order.is_match(rule, whole, offset + at)
       and order.is_waiting(rule, window, at) == order.is_waiting(rule, whole, offset + at)
   } by {
-    a_window_walks_the_same(order, rule, :left, 0, window, whole, offset, at - 1)
+    a_window_walks_the_same(order, rule, :left, 0, window, whole, offset, at - 1, 0)
     if order.walk(rule, :left, 0, window, at - 1, 0).is_match {
-      a_window_walks_the_same(order, rule, :right, 0, window, whole, offset, at)
+      a_window_walks_the_same(order, rule, :right, 0, window, whole, offset, at, 0)
     }
+  }
+}
+
+proof fn new_symbols_change_no_count(
+  order: RuleOrder,
+  place: Place,
+  start: [Class],
+  whole: [Class],
+  end: Int,
+) {
+  require is_window(start, whole, 0), end <= start.size
+  claim order.count_before(place, start, end) == order.count_before(place, whole, end)
+  decreases max(end, 0)
+
+  if end > 0 {
+    new_symbols_change_no_count(order, place, start, whole, end - 1)
+  }
+}
+
+// The runs that a stream remembers are still right when a chunk is added.
+proof fn runs_outlast_new_symbols(
+  order: RuleOrder,
+  trail: Trail,
+  start: [Class],
+  whole: [Class],
+  at: Int,
+) {
+  require is_window(start, whole, 0)
+  require order.are_runs(trail.runs, start) and order.has_led_to(trail, start, at)
+  claim order.are_runs(trail.runs, whole)
+
+  prove every place, run in trail.runs { order.has_its_count(place, whole, run) } by {
+    new_symbols_change_no_count(order, place, start, whole, run.first)
+    new_symbols_change_no_count(order, place, start, whole, run.last + 1)
   }
 }
 

@@ -31,8 +31,17 @@ pub proof fn a_rule_matches_as_its_written_steps_do(
   if Rules.new(written, otherwise) returns rules {
     prove rules.order.list[index] == written[index]
     prove marks == rules.order.marks_hidden_from(index)
-    a_walk_follows_the_written_steps(rules.order, index, :left, left.reversed(), 0, classes, at - 1)
-    a_walk_follows_the_written_steps(rules.order, index, :right, right, 0, classes, at)
+    a_walk_follows_the_written_steps(
+      rules.order,
+      index,
+      :left,
+      left.reversed(),
+      0,
+      classes,
+      at - 1,
+      0,
+    )
+    a_walk_follows_the_written_steps(rules.order, index, :right, right, 0, classes, at, 0)
   }
 }
 
@@ -52,6 +61,11 @@ spec fn begins_with(symbols: [Class], outward: [Step]) -> Bool {
   decreases outward.size
 
   step = outward.first() else return true
+  if step.count is some(count)
+      and not (count.size > 0 and step.count_in_run(symbols) % count.size == count.remainder) {
+    return false
+  }
+
   if step.skips {
     return begins_with(symbols[step.run_size(symbols)..], outward[1..])
   }
@@ -68,7 +82,16 @@ spec fn Step.run_size(self, symbols: [Class]) -> Int {
   if symbols.first() is some(class) and @classes[class] { 1 + @run_size(symbols[1..]) } else { 0 }
 }
 
-// A rule without filler decides a gap just if its steps fit the symbols there, in the order that
+// How many of those it counts.
+spec fn Step.count_in_run(self, symbols: [Class]) -> Int {
+  decreases symbols.size
+
+  count = @count else return 0
+  class = symbols.first() else return 0
+  if @classes[class] { Int(count.classes[class]) + @count_in_run(symbols[1..]) } else { 0 }
+}
+
+// A rule without runs decides a gap just if its steps fit the symbols there, in the order that
 // they were written, and no earlier rule has decided it. The gap gets its verdict and its name.
 pub proof fn a_rule_reads_in_the_order_of_the_sequence(
   written: [Rule],
@@ -129,14 +152,20 @@ pub proof fn filler_can_be_any_length(
     prove rules.order.list[0] == rule and rules.order.marks == no_marks
     prove rules.order.steps_of(0, :left) == [skip(filler), one_of(before)]
     prove rules.order.steps_of(0, :right) == [skip(filler), one_of(after)]
-    a_run_changes_nothing(
+    a_run_only_adds_its_count(
       rules.order,
       Place { rule: 0, side: :left, step: 0 },
       classes,
       at - 1,
       first,
     )
-    a_run_changes_nothing(rules.order, Place { rule: 0, side: :right, step: 0 }, classes, at, last)
+    a_run_only_adds_its_count(
+      rules.order,
+      Place { rule: 0, side: :right, step: 0 },
+      classes,
+      at,
+      last,
+    )
     prove rules.order.walk(0, :left, 0, classes, first, 0).is_match == before.has(classes[first])
     prove rules.order.walk(0, :right, 0, classes, last, 0).is_match == after.has(classes[last])
   }

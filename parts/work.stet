@@ -1,9 +1,10 @@
 // Why scans and streams take linear time.
 //
-// The size of the rules limits the time that a gap takes, apart from two things, which are counted
-// as work: each pass of the loop that goes through a long run, and for each trim of a stream, all
-// that's kept, once for each rule. The code does that counting itself, so a new loop over symbols
-// has to add to `Trail.work`, or these proofs won't see it.
+// The size of the rules limits the time that a gap takes, apart from three things, which are
+// counted as work: each pass of the loop that goes through a long run, each pass of the loop that
+// counts one, and for each trim of a stream, all that's kept, once for each rule. The code keeps
+// that tally itself, so a new loop over symbols has to add to `Trail.work`, or these proofs won't
+// see it.
 //
 // Each step of a rule remembers its latest run, and that only moves the way the scan does. So the
 // work in runs is paid for by how far they have moved, which is at most the size of the sequence
@@ -65,6 +66,7 @@ spec fn RuleOrder.is_found_by(
   beyond = if place.side is :left { run.first - 1 } else { run.last + 1 }
   place.step < @steps_of(place.rule, place.side).size
     and 0 <= run.first <= run.last < classes.size
+    and (run.counted is not none) == @counts_at(place)
     and (if toward is :left { found_from >= start } else { found_from <= start })
     and (place.side == toward
       or not @is_passed(place.rule, place.side, place.step, classes, beyond))
@@ -75,9 +77,12 @@ spec fn RuleOrder.has_led_to(self, trail: Trail, classes: [Class], at: Int) -> B
   every place, run in trail.runs { @is_found_by(place, run, trail.toward, classes, at) }
 }
 
-// How far a run's front is from where a scan could begin.
+// How far a run's front is from where a scan could begin. If it's counted, a symbol is read again
+// as its front gets there, and once more as its back leaves.
 spec fn Run.progress(self, toward: Side, size: Int) -> Int {
-  if toward is :left { size - @first } else { @last + 1 }
+  front = if toward is :left { size - @first } else { @last + 1 }
+  back = if toward is :left { size - 1 - @last } else { @first }
+  if @counted is none { front } else { 2 * front + back }
 }
 
 spec fn Trail.progress(self, size: Int) -> Int {
@@ -277,9 +282,10 @@ proof fn progress_is_limited(order: RuleOrder, trail: Trail, classes: [Class], a
     places,
     place => 2 * (place.rule * width + place.step) + Int(place.side is :left),
     0,
-    2 * order.weight(),
+    2 * order.list.size * width,
   )
-  sum_bounds(trail.runs.values(), run => run.progress(trail.toward, classes.size), 0, classes.size)
+  spec most = if order.has_a_count() { 3 * classes.size } else { classes.size }
+  sum_bounds(trail.runs.values(), run => run.progress(trail.toward, classes.size), 0, most)
 }
 
 // Whether a scan's work is covered by the gaps behind it, and by how far its runs have moved.
