@@ -55,6 +55,26 @@ spec fn RuleOrder.has_its_count(self, place: Place, classes: [Class], run: Run) 
   @counts_at(place) and counted == @count_from(place, classes, run.first, run.last + 1)
 }
 
+proof fn a_row_counts_as_its_size(
+  order: RuleOrder,
+  place: Place,
+  classes: [Class],
+  start: Int,
+  end: Int,
+) {
+  require 0 <= start <= end
+  require every position in start..end {
+    order.is_counted(place.rule, place.side, place.step, classes, position)
+  }
+
+  claim order.count_from(place, classes, start, end) == end - start
+  decreases end - start
+
+  if start < end {
+    a_row_counts_as_its_size(order, place, classes, start, end - 1)
+  }
+}
+
 proof fn a_run_only_adds_its_count(
   order: RuleOrder,
   place: Place,

@@ -171,6 +171,35 @@ pub proof fn filler_can_be_any_length(
   }
 }
 
+// A row of flag letters is split after every second one and nowhere else, however long it is.
+pub proof fn a_row_of_flags_is_split_into_pairs(
+  letters: [Class],
+  classes: [Class],
+  first: Int,
+  at: Int,
+) {
+  require 0 <= first < at < classes.size
+  require every position in first..=at { letters.has(classes[position]) }
+  require first == 0 or not letters.has(classes[first - 1])
+
+  spec rule = Rule.new("", [count_of(:only(letters), 2, 1)], :must_not, [one_of(letters)])
+  claim Rules.new([rule], :may) returns rules
+    and rules.decide(classes, at) is some(gap)
+    and gap.is_boundary() == ((at - first) % 2 == 0)
+
+  if Rules.new([rule], :may) returns rules {
+    spec place = Place { rule: 0, side: :left, step: 0 }
+    prove rules.order.list[0] == rule and rules.order.marks == no_marks
+    prove rules.order.steps_of(0, :left) == [count_of(:only(letters), 2, 1)]
+    prove rules.order.steps_of(0, :right) == [one_of(letters)]
+    a_row_counts_as_its_size(rules.order, place, classes, first, at)
+    a_run_only_adds_its_count(rules.order, place, classes, at - 1, first - 1)
+    prove rules.order.walk(0, :left, 0, classes, first - 1, at - first).is_match
+      == ((at - first) % 2 == 1)
+    prove rules.order.walk(0, :right, 0, classes, at, 0).is_match
+  }
+}
+
 // The classes that were named as marks stay with what they follow, unless an earlier rule decides.
 pub proof fn the_named_marks_are_not_split_off(
   written: [Rule],
