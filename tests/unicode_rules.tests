@@ -1,7 +1,7 @@
 // Writes out Unicode's rules for words and sentences (UAX #29), and compares what they find with
-// what ICU found. The rules for flags are left out, since they have to count, and so are those for
-// Katakana. golden/record.py says which character each byte stands for.
-import boundaries { Class, Rule, Rules, one_of, skip, skip_all_but }
+// what ICU found. The rules for Katakana are left out. golden/record.py says which character each
+// byte stands for.
+import boundaries { Class, Rule, Rules, count_of, one_of, skip, skip_all_but }
 
 fn word_rules() -> Rules {
   letter = one_of("aAh")
@@ -23,6 +23,7 @@ fn word_rules() -> Rules {
       Rule("WB7c", [hebrew, one_of("\"")], :must_not, [hebrew]),
       Rule("WB11", [digit, one_of(",.'")], :must_not, [digit]),
       Rule("WB12", [digit], :must_not, [one_of(",.'"), digit]),
+      Rule("WB15, WB16", [count_of(:only("F"), 2, 1)], :must_not, [one_of("F")]),
     ],
     otherwise: :may,
   )
@@ -52,6 +53,7 @@ fn sentence_rules() -> Rules {
 
 const words: [u8] = embed "golden/words.txt"
 const sentences: [u8] = embed "golden/sentences.txt"
+const flags: [u8] = embed "golden/flags.txt"
 
 fn own_class(char: Char) -> Class { u8(Int(char)) }
 
@@ -65,4 +67,5 @@ fn expect_splits(rules: Rules, golden: [u8]) {
 }
 
 test "words are split as ICU splits them" { expect_splits(word_rules(), words) }
+test "so are rows of flags" { expect_splits(word_rules(), flags) }
 test "sentences are split as ICU splits them" { expect_splits(sentence_rules(), sentences) }
