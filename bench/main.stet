@@ -1,5 +1,5 @@
 // Times each way of finding boundaries, on ordinary text and on the input that's worst for it.
-import boundaries { Class, Rule, Rules, one_of, skip }
+import boundaries { Class, Rule, Rules, count_of, one_of, skip }
 
 const size = 100_000_000
 
@@ -18,6 +18,12 @@ fn sample_rules() -> Rules {
     ],
     otherwise: :may,
   )
+}
+
+// Counts on both sides, so that each scan has a run that grows and one that shrinks.
+fn counting_rules() -> Rules {
+  even = count_of(:only("F"), size: 2, remainder: 0)
+  Rules([Rule("between pairs", [even], :may, [even])], otherwise: :must_not)
 }
 
 fn time(label: Str, count_boundaries: fn() -> Int) {
@@ -63,4 +69,7 @@ fn main() {
 
   Console.print("one run of filler")
   time_scans(rules, " ".repeat(size))
+
+  Console.print("one counted run")
+  time_scans(counting_rules(), "F".repeat(size))
 }
