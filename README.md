@@ -63,12 +63,54 @@ Each side of a rule is a list of steps, in the order of the sequence. An empty s
 | `edge()` | The start of the sequence on the left, or its end on the right |
 | `step.or_edge()` | Either of those, as in `none_of([letter]).or_edge()` for "no letter here" |
 | `skip(classes)`, `skip_all_but(classes)` | Filler: any number of symbols in a row, or none |
+| `count_of(counted, size, remainder, passing)` | A run of symbols, if the number counted leaves that remainder when it's divided by `size` |
 
 - **Filler** is skipped outward from the gap, and is never given back. So for "one or more spaces", put the `one_of` nearer to the gap than the `skip`. Filler that has no step beyond it changes nothing, and is left out. `Rules(…)` fails with `:starved_step` if the only symbols that a step could match are those that the step before it has just skipped. That goes for a step with `or_edge` too, so write `edge()` if that's what you mean.
 - **Marks.** `Rule.marks(name, marks, except_after)` never splits before a mark, and the rules after it see only the symbol that the mark follows. The rules before it see every symbol. A mark at the start, or after one of `except_after`, is an ordinary symbol. A second such rule fails with `:second_mark_rule`.
-- Rules can't count, so they can't say "after every second symbol", as Unicode's rule for flags does.
 
 Compile the rules once, and keep them. They can be a `const`.
+
+## Counting
+`count_of` takes the classes to count, and optionally the classes to pass over without counting. Give each set as `:only(classes)` or `:all_but(classes)`. A class that's in both is counted.
+
+```stet
+import you/boundaries { Class, Rule, Rules, count_of, one_of }
+
+const other: Class = 0
+const flag_letter: Class = 1
+const quote: Class = 2
+const comma: Class = 3
+
+fn class_of(char: Char) -> Class {
+  match char {
+    '\u{1f1e6}'..='\u{1f1ff}' => flag_letter
+    '"' => quote
+    ',' => comma
+    else => other
+  }
+}
+
+fn main() {
+  // A flag is two flag letters, so don't split after an odd number of them.
+  odd_letters = count_of(:only([flag_letter]), size: 2, remainder: 1)
+  flags = Rules([Rule("flag", [odd_letters], :must_not, [one_of([flag_letter])])], otherwise: :may)
+  Console.print(flags.split_text("🇫🇷🇯🇵🇧🇷", class_of).join("|"))  // 🇫🇷|🇯🇵|🇧🇷
+
+  // A comma is quoted if an odd number of quotes came before it, whatever was between them.
+  odd_quotes = count_of(:only([quote]), size: 2, remainder: 1, passing: :all_but([quote]))
+  fields = Rules([
+    Rule("quoted", [odd_quotes], :must_not, []),
+    Rule("comma", [one_of([comma])], :must, []),
+  ], otherwise: :must_not)
+  Console.print(fields.split_text(`a,"b,c",d`, class_of).join("|"))  // a,|"b,c",|d
+}
+```
+
+- Like filler, the step goes outward from the gap over all the symbols in a row that are in either set, and gives none back. The step beyond sees what comes after that run, and is starved if the run takes all of its classes. Unlike filler, a count is a test even with no step beyond it.
+- The run may be empty, and counts 0 then, also where the sequence has run out. `or_edge` changes nothing.
+- The rules after the one for marks neither count an attached mark nor stop at it.
+- `Rules(…)` fails with `:bad_count` if the size is below 2, or the remainder is negative or not below the size. There's no upper limit on the size.
+- A stream holds a gap back until a counted run on its right has ended, and keeps one that's on its left. The run of quotes above takes every class, so a stream with that rule keeps all of its input, at a byte a symbol.
 
 ## Finding boundaries
 A gap's position, `at`, is the number of symbols before it. A boundary is a gap whose verdict is `:must` or `:may`. The two ends of the sequence aren't gaps, so they're never returned.
@@ -82,24 +124,25 @@ A gap's position, `at`, is the number of symbols before it. A boundary is a gap 
 | `boundaries(classes)` | All of them, as a list |
 | `split(symbols, class_of)`, `split_text(text, class_of)` | The pieces between them |
 | `text_boundaries(text, class_of)` | A text's boundaries, with `at` in bytes |
-| `stream()` | A `Stream`. `push(chunk)` returns the boundaries up to the first gap where a rule is waiting to test a symbol, `finish()` returns the rest, and `settled()` says how far it has got. `Stream(Frozen.of(rules))` lets streams share their rules |
+| `stream()` | A `Stream`. `push(chunk)` returns the boundaries up to the first gap where a rule is waiting to test a symbol or for a counted run to end, `finish()` returns the rest, and `settled()` says how far it has got. `Stream(Frozen.of(rules))` lets streams share their rules |
 
 `class_of` is called once for each symbol, in order, so it can keep state, such as a count.
 
 ## Cost
-Most gaps take one lookup in the table of class pairs, which has a row and a column for each class up to the highest that the rules name. Scans and streams take linear time. A single `decide`, `next` or `previous` reads only as far as the rules reach, but starts afresh, so use a scan to go through many boundaries. A stream's memory goes by its largest chunk, and by the most symbols that a rule could still look at, which can include a whole run of filler or marks. It reuses that memory, and gives it back when it's finished.
+Most gaps take one lookup in the table of class pairs, which has a row and a column for each class up to the highest that the rules name. Scans and streams take linear time, whatever the size of a group. A single `decide`, `next` or `previous` reads only as far as the rules reach, but starts afresh, so use a scan to go through many boundaries. A stream's memory goes by its largest chunk, and by the most symbols that a rule could still look at, which can include a whole run of filler, marks or counted symbols. It reuses that memory, and gives it back when it's finished.
 
-On 100 million symbols, bench/main.stet measured about 6 ns a symbol for prose, and 45 ns for one long run of filler. To try it, run `stet build bench/main.stet -o tmp/bench && tmp/bench`.
+On 100 million symbols, bench/main.stet measured about 4 ns a symbol for a scan of prose, 25 ns for one long run of filler, and 47 ns for one that's counted on both sides. To try it, run `stet build bench/main.stet -o tmp/bench && tmp/bench`.
 
 ## What's proved
 These hold for all rules and all sequences of classes. parts/meaning.stet defines what it means for a rule to match, parts/wording.stet goes from the words that you write to the answers, and parts/laws.stet has the rules about several calls.
 
 **Rules**
-- Each step and rule has just the classes, verdict and name that you gave it. A rule has your steps in order, up to the last on each side that isn't filler. `or_edge` only adds the edge, so filler stays filler.
-- `Rules(…)` refuses a starved step or a second rule for marks, names a rule with that fault, and refuses nothing else.
+- Each step and rule has just the classes, group size, remainder, verdict and name that you gave it. A rule has your steps in order, up to the last on each side that isn't filler. `or_edge` only adds the edge, so filler and counts stay as they are.
+- `Rules(…)` refuses a bad count, a starved step or a second rule for marks, names a rule with that fault, and refuses nothing else.
 - The first rule that matches a gap decides it, whether the answer comes from the table or not, and `name_of` gives that rule's name.
-- A rule matches just where all of its written steps do, in any mix, including the filler that's left out. If it comes after the rule for marks, they're matched against the symbols without the attached marks.
-- A rule that has no filler, and no rule for marks before it, matches just where its steps fit the symbols in the order that you wrote them.
+- A rule matches just where all of its written steps do, in any mix, including the filler that's left out. So a count is exact, however long the run. If the rule comes after the one for marks, its steps are matched against the symbols without the attached marks.
+- A rule that has no filler or counts, and no rule for marks before it, matches just where its steps fit the symbols in the order that you wrote them.
+- The rule for flags above, by itself, splits a row of flag letters after every second one and nowhere else.
 - A mark is never split from what it follows, unless an earlier rule says so.
 
 **Boundaries**
@@ -110,19 +153,19 @@ These hold for all rules and all sequences of classes. parts/meaning.stet define
 
 **Time, memory and crashes**
 - Scans and streams end.
-- The work of going through long runs of filler or marks is linear in the number of symbols, for a scan in either direction and from any position. With the work of dropping old symbols, it's linear in a stream's symbols and chunks over all of its pushes, though one `push` may be slow.
-- A stream keeps no more than its latest chunk, twice the most symbols that it has needed at once, and 64 others. It needs them from one before the furthest that a rule could reach from the first undecided gap, if each of its tests passed. If the rules have no filler and no marks, and at most n steps on a side, it's never more than n symbols behind, and keeps at most 4n + 100 besides its largest chunk.
+- The work of going through long runs and counting them is linear in the number of symbols, whatever the size of a group, for a scan in either direction and from any position. With the work of dropping old symbols, it's linear in a stream's symbols and chunks over all of its pushes, though one `push` may be slow.
+- A stream keeps no more than its latest chunk, twice the most symbols that it has needed at once, and 64 others. It needs them from one before the furthest that a rule could reach from the first undecided gap, if each of its tests passed. If the rules have no filler, counts or marks, and at most n steps on a side, it's never more than n symbols behind, and keeps at most 4n + 100 besides its largest chunk.
 - Scans, streams and splits don't panic, unless a stream reaches 2^56 symbols, your `class_of` panics or memory runs out.
 
 **Where the proofs stop**
-- That work is a count which the code keeps for the proofs, in the two places where it reads further than the rules are long (parts/work.stet). It isn't time itself. It covers one `forward` or `backward` iterator, or a stream's pushes, and leaves out `finish` and how the other calls use a scan.
+- That work is a count which the code keeps for the proofs, in the three places where it reads further than the rules are long (parts/work.stet). It isn't time itself. It covers one `forward` or `backward` iterator, or a stream's pushes, and leaves out `finish` and how the other calls use a scan.
 - A stream's memory is counted in the symbols that it keeps, and not in bytes (parts/memory.stet). The first limit is proved a push at a time.
 - The proofs about `split`, `split_text` and `text_boundaries` are for a `class_of` that always gives a symbol the same class. `split` is proved with Int as its type of symbol.
 - When a rule is waiting is proved to be as parts/meaning.stet defines it. That this is what the page above says is only tested.
 
 ## What's only tested, or checked at run time
-- That a stream waits just when this page says, and that Unicode's rules can be written. Random rules are compared with a plain model, and Unicode's rules with 800 texts that ICU split.
-- That whole calls take linear time, including `finish` and the splits. The tests give them 200,000 to a million symbols.
+- That a stream waits just when this page says, and that Unicode's rules can be written. Random rules are compared with a plain model, and Unicode's rules with 1,200 texts that ICU split.
+- That whole calls take linear time, including `finish` and the splits. The tests give them 200,000 to two million symbols.
 - That one `decide`, `next` or `previous` reads no further than its rules reach, and that the table alone decides simple pairs.
 - That `class_of` is called once for each symbol, in order, and that one with state works.
 - That a program which feeds a finished stream doesn't compile.

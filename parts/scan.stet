@@ -2,7 +2,7 @@
 part of boundaries
 
 // The nearest boundary that's after `at`, which can be any number. Each call starts afresh, so to
-// go through many boundaries use `forward`, which doesn't read a long run of filler again.
+// go through many boundaries use `forward`, which doesn't read a long run again.
 pub fn Rules.next(self, classes: [Class], at: Int) -> Gap? {
   claim never panics
   claim terminates

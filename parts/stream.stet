@@ -48,7 +48,7 @@ pub fn Stream.new(take rules: Frozen<Rules>) -> Stream {
 // Adds symbols, and returns the boundaries that are now decided, in order. No later input can
 // change them. Their positions count from the start of the stream. A gap is held back, with those
 // after it, for as long as a rule that could decide it has a step left that tests a symbol yet to
-// come.
+// come, or that counts a run which hasn't ended.
 pub fn Stream.push(edit self, chunk: [Class]) -> List<Gap> {
   claim terminates
   claim never panics except [Stream.append]
