@@ -361,7 +361,6 @@ proof fn a_walk_follows_the_written_steps(
   if index == steps.size {
     filler_matches_anything(seen, outward[index..])
   } else if position < 0 or position >= classes.size {
-    what_matches_at_an_edge(outward[index..])
     what_matches_at_an_edge(outward[index + 1..])
   } else if order.is_passed(rule, side, index, classes, position) {
     more = Int(order.is_counted(rule, side, index, classes, position))
@@ -376,10 +375,7 @@ proof fn a_walk_follows_the_written_steps(
       counted + more,
     )
   } else if steps[index].skips {
-    prove outward[index..][1..] == outward[index + 1..]
     prove seen.size > 0 and seen[0] == classes[position]
-    prove steps[index].run_size(seen) == 0
-    prove seen[0..] == seen
     a_walk_follows_the_written_steps(order, rule, side, outward, index + 1, classes, position, 0)
   } else {
     a_walk_follows_the_written_steps(order, rule, side, outward, index + 1, classes, onward, 0)

@@ -205,6 +205,7 @@ proof fn runs_outlast_new_symbols(
   require order.are_runs(trail.runs, start) and order.has_led_to(trail, start, at)
   claim order.are_runs(trail.runs, whole)
 
+  // A run's count is the difference between the counts before its ends, and neither of those moves.
   prove every place, run in trail.runs { order.has_its_count(place, whole, run) } by {
     new_symbols_change_no_count(order, place, start, whole, run.first)
     new_symbols_change_no_count(order, place, start, whole, run.last + 1)

@@ -30,7 +30,6 @@ pub proof fn a_rule_matches_as_its_written_steps_do(
 
   if Rules.new(written, otherwise) returns rules {
     prove rules.order.list[index] == written[index]
-    prove marks == rules.order.marks_hidden_from(index)
     a_walk_follows_the_written_steps(
       rules.order,
       index,
@@ -190,8 +189,6 @@ pub proof fn a_row_of_flags_is_split_into_pairs(
   if Rules.new([rule], :may) returns rules {
     spec place = Place { rule: 0, side: :left, step: 0 }
     prove rules.order.list[0] == rule and rules.order.marks == no_marks
-    prove rules.order.steps_of(0, :left) == [count_of(:only(letters), 2, 1)]
-    prove rules.order.steps_of(0, :right) == [one_of(letters)]
     a_row_counts_as_its_size(rules.order, place, classes, first, at)
     a_run_only_adds_its_count(rules.order, place, classes, at - 1, first - 1)
     prove rules.order.walk(0, :left, 0, classes, first - 1, at - first).is_match
