@@ -8,8 +8,6 @@ pub module
 
 must only panic explicitly
 
-import hint
-
 part parts/steps
 part parts/counting
 part parts/rules

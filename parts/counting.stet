@@ -94,7 +94,6 @@ fn RuleOrder.past_count(
   claim @has_led_to(trail, classes, at) and trail.toward == old trail.toward
   claim trail.is_paid_since(old trail, classes.size, 1)
 
-  hint.no_inline()  // Inside `side_matches`, this would slow down the rules that don't count.
   end = @end_of_run(place, classes, start, at, edit trail)
   proof a_run_only_adds_its_count(self, place, classes, start, end.position)
   proof a_run_ends_where_it_is_left(self, place, classes, start, end.position)
@@ -103,8 +102,9 @@ fn RuleOrder.past_count(
 }
 
 // How many symbols a step counts in a run. If that overlaps the last run that it counted, this only
-// reads the symbols that are in one and not the other.
-fn RuleOrder.count_run(
+// reads the symbols that are in one and not the other. It's inline since a call from `matches` was
+// measured to slow down the rules that don't count.
+inline fn RuleOrder.count_run(
   self,
   place: Place,
   classes: [Class],
