@@ -131,7 +131,7 @@ A gap's position, `at`, is the number of symbols before it. A boundary is a gap 
 ## Cost
 Most gaps take one lookup in the table of class pairs, which has a row and a column for each class up to the highest that the rules name. Scans and streams take linear time, whatever the size of a group. A single `decide`, `next` or `previous` reads only as far as the rules reach, but starts afresh, so use a scan to go through many boundaries. A stream's memory goes by its largest chunk, and by the most symbols that a rule could still look at, which can include a whole run of filler, marks or counted symbols. It reuses that memory, and gives it back when it's finished.
 
-On 100 million symbols, bench/main.stet measured about 4 ns a symbol for a scan of prose, 25 ns for one long run of filler, and 47 ns for one that's counted on both sides. To try it, run `stet build bench/main.stet -o tmp/bench && tmp/bench`.
+On 100 million symbols, bench/main.stet measured about 4 ns a symbol for a scan of prose, and 30 ns for one long run, whether it's filler or counted. To try it, run `stet build bench/main.stet -o tmp/bench && tmp/bench`.
 
 ## What's proved
 These hold for all rules and all sequences of classes. parts/meaning.stet defines what it means for a rule to match, parts/wording.stet goes from the words that you write to the answers, and parts/laws.stet has the rules about several calls.
