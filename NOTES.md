@@ -1,7 +1,10 @@
 # Notes
 
 ## Open questions about the spec
-None.
+- **May a limit split a mark from what it follows, or a flag in half?** It doesn't. Read by itself,
+  the ticket for limits would do both, but it doesn't name rules 5 and 8, so they're kept. Such a
+  part ends earlier, or comes out over the limit if nothing shorter can be cut off. So a letter
+  with hundreds of accents can still be too long for an index key.
 
 ## Rules that must always hold
 1. The first rule that matches a gap decides it, and is the rule that's named. The table of class
@@ -19,6 +22,8 @@ None.
 8. A count is exact, however long the run. A row of flag letters is split after every second one and
    nowhere else, wherever I start, whichever way I scan and however I cut the input into chunks.
 9. A rule matches as all of its written steps do.
+10. The pieces of a split, in order, make up the whole, and none is empty, with or without a limit.
+11. A split with a limit takes linear time, whatever the limit.
 
 ## Other rules
 **Gaps and rules**
@@ -42,6 +47,18 @@ None.
 - Only one rule attaches marks.
 - If an earlier rule splits before a mark, the later rules still treat that mark as part of what it
   follows when they look at other gaps.
+
+**Limits**
+- A limit counts symbols for a sequence, and bytes for a text. One below 1 is refused, even for
+  empty input, and before any symbol is classified. There's no largest limit.
+- Every boundary is still cut at, and a piece that fits is left as it is. A longer one is cut into
+  parts from its start, each as long as it can be within the limit. The next piece starts afresh.
+- Where no part that fits can be cut off, the shortest that can comes out, over the limit.
+- A limit never cuts inside a character, before an attached mark or inside a flag, whichever rule
+  decided that gap. It overrides every other "must not", including those of other counts.
+- A gap is inside a flag if a rule for flags matches it. That's a rule that says must not, with just
+  a count on its left (size 2, remainder 1, passing over nothing) and just one symbol of the same
+  classes on its right. Flags that are paired in some other way aren't known to be flags.
 
 **Refusals**
 - A group size below 2 is refused, and so is a remainder that's negative or not below the size.
