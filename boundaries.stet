@@ -16,6 +16,7 @@ part parts/pairs
 part parts/scan
 part parts/stream
 part parts/splitting
+part parts/limits
 part parts/meaning
 part parts/laws
 part parts/wording
