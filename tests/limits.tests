@@ -1,5 +1,6 @@
 import boundaries { BadLimit, Class, Rule, Rules, one_of }
-import ./model { Grammar, Symbol, classes_of }
+import ./model { Grammar, Stretches, Symbol, classes_of, stretched }
+import ./splitting { characters, class_of_character, next_in_turn }
 
 fn own_class(char: Char) -> Class { u8.wrap(Int(char)) }
 
@@ -17,28 +18,44 @@ fn as_sequence(rules: Rules, text: Str, limit: Int) -> Text {
   parts.map(part => part.map(char => "{char}").join("")).join("|")
 }
 
+fn as_text(rules: Rules, text: Str, limit: Int) -> Text {
+  rules.split_text_within(text, own_class, limit).join("|")
+}
+
+// For ASCII, where a text and a sequence have to give the same parts.
+fn both_ways(rules: Rules, text: Str, limit: Int) -> Text {
+  parts = as_text(rules, text, limit)
+  expect as_sequence(rules, text, limit) == parts
+  parts
+}
+
 test "a piece that's over the limit is cut into parts, and one that fits is left" {
-  expect as_sequence(words(), "a abcdefghij abcd", 4) == "a| |abcd|efgh|ij| |abcd"
+  expect both_ways(words(), "a abcdefghij abcd", 4) == "a| |abcd|efgh|ij| |abcd"
 }
 
 test "short pieces are never joined, whatever the limit" {
-  expect as_sequence(words(), "ab c", 1) == "a|b| |c"
-  expect as_sequence(words(), "ab c", each(2, Int.max_value())) == "ab| |c"
+  expect both_ways(words(), "ab c", 1) == "a|b| |c"
+  expect both_ways(words(), "ab c", each(2, Int.max_value())) == "ab| |c"
   expect words().split_text("ab c", own_class).join("|") == "ab| |c"
 }
 
 test "each piece starts afresh, and the boundaries stay as they were" {
   rules = Rules([Rule("space", [one_of(" ")], :may, [])], otherwise: :must_not)
-  expect as_sequence(rules, "abcd efgh i", 3) == "abc|d |efg|h |i"
+  expect both_ways(rules, "abcd efgh i", 3) == "abc|d |efg|h |i"
   expect rules.boundaries("abcd efgh i").map(gap => gap.at) == [5, 10]
 }
 
 test "a sequence's limit counts symbols" { expect as_sequence(no_rules(), "aßß€b", 4) == "aßß€|b" }
 
+test "a character that's over the limit comes out by itself" {
+  expect as_text(no_rules(), "a€€bcd", 2) == "a|€|€|bc|d"
+}
+
 test "a limit below 1 is refused, even for empty input" {
   limit = each(0, -1, Int.min_value())
   text = each("ab", "")
   expect as_sequence(words(), text, limit) fails BadLimit(refused) and refused.limit == limit
+  expect as_text(words(), text, limit) fails BadLimit(refused_too) and refused_too.limit == limit
 }
 
 test "a refusal says what's wrong" {
@@ -47,6 +64,7 @@ test "a refusal says what's wrong" {
 
 test "empty input has no parts" {
   expect words().split_within(List<Char>(), own_class, 1).is_empty()
+  expect words().split_text_within("", own_class, 1).is_empty()
 }
 
 type SmallLimit = Int where 1 <= it <= 9
@@ -56,8 +74,49 @@ fn ending_at<T: Copy>(items: [T], ends: [Int]) -> List<List<T>> {
   List.filled_by(ends.size, i => copy items[if i == 0 { 0 } else { ends[i - 1] }..ends[i]])
 }
 
+fn expect_the_models_parts(grammar: Grammar, classes: [Class], limit: Int) {
+  rules = grammar.compiled()
+  ends = grammar.part_ends(classes, classes.map(_ => 1), limit)
+  parts = rules.split_within(classes, class => class, limit)
+  expect parts.map(part => copy part) == ending_at(classes, ends)
+
+  chars = classes.map(class => characters[class])
+  text_ends = grammar.part_ends(classes, chars.map(char => Int(char.utf8_size())), limit)
+  text = chars.map(char => "{char}").join("")
+  texts = rules.split_text_within(text, class_of_character, limit)
+  expect texts.map(part => part.char_list()) == ending_at(chars, text_ends)
+}
+
 test "the parts are the model's" (grammar: Grammar, symbols: List<Symbol>, limit: SmallLimit) {
-  classes = classes_of(symbols)
-  parts = grammar.compiled().split_within(classes, class => class, limit)
-  expect parts.map(part => copy part) == ending_at(classes, grammar.part_ends(classes, limit))
+  expect_the_models_parts(grammar, classes_of(symbols), limit)
+}
+
+test "so are those of long runs" (grammar: Grammar, stretches: Stretches, limit: SmallLimit) {
+  expect_the_models_parts(grammar, stretched(stretches), limit)
+}
+
+// The proofs only cover a `class_of` that has no state.
+test "each symbol is classified once, in order, unless the limit is refused" (text: Text) {
+  limit = each(0, 3)
+  var by_sequence = List<Char>(), by_text = List<Char>()
+  chars = text.char_list()
+  _ = words().split_within(chars, char => next_in_turn(edit by_sequence, char), limit) catch _ {}
+  _ = words().split_text_within(text, char => next_in_turn(edit by_text, char), limit) catch _ {}
+  expect by_sequence == chars.first_items(if limit == 0 { 0 } else { chars.size })
+  expect by_text == by_sequence
+}
+
+test "a huge piece takes linear time, whatever the limit" {
+  text = "a".repeat(2_000_000)
+  (limit, count, last_size) = each((3, 666_667, 2), (1_000_000, 2, 1_000_000))
+  texts = words().split_text_within(text, own_class, limit)
+  expect texts.size == count and texts[count - 1] == "a".repeat(last_size)
+
+  parts = words().split_within(text.bytes, byte => byte, limit)
+  expect parts.size == count and parts[count - 1].size == last_size
+}
+
+test "so do many small pieces under a huge limit" {
+  text = "a ".repeat(100_000)
+  expect words().split_text_within(text, own_class, Int.max_value()).size == text.size
 }

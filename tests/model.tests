@@ -250,8 +250,8 @@ pub fn stretched(stretches: Stretches) -> List<Class> {
   stretches.flat_map(((symbol, repeats)) => List.filled(repeats, u8(symbol)))
 }
 
-// The positions where the parts of a split with a limit end.
-pub fn Grammar.part_ends(self, classes: [Class], limit: Int) -> List<Int> {
+// The positions where the parts of a split with a limit end, if the symbols have these sizes.
+pub fn Grammar.part_ends(self, classes: [Class], sizes: [Int], limit: Int) -> List<Int> {
   var piece_ends = @boundaries(classes).map(gap => Int(gap.at))
   piece_ends.push(classes.size)
 
@@ -259,7 +259,7 @@ pub fn Grammar.part_ends(self, classes: [Class], limit: Int) -> List<Int> {
   for piece_end in piece_ends {
     while start < piece_end {
       places = List.filled_by(piece_end - start, index => start + index + 1)
-      start = places.last_where(at => at - start <= limit) else places[0]
+      start = places.last_where(at => sizes[start..at].sum() <= limit) else places[0]
       ends.push(start)
     }
   }

@@ -49,9 +49,11 @@ test "a text's boundaries name the rules that decided them" {
 }
 
 // A character for each class, which between them have every size.
-const characters = ['a', 'é', '日', '😀', '\0']
+pub const characters = ['a', 'é', '日', '😀', '\0']
 
-fn class_of_character(char: Char) -> Class { u8(characters.find(char) else panic("it's listed")) }
+pub fn class_of_character(char: Char) -> Class {
+  u8(characters.find(char) else panic("it's listed"))
+}
 
 test "a text has the model's boundaries, verdicts and rules" (
   grammar: Grammar,
@@ -80,7 +82,7 @@ test "each symbol is classified once, in order" (text: Text) {
 }
 
 // Every second symbol has class 1.
-fn next_in_turn(edit seen: List<Char>, char: Char) -> Class {
+pub fn next_in_turn(edit seen: List<Char>, char: Char) -> Class {
   seen.push(char)
   if seen.size % 2 == 0 { 1 } else { 0 }
 }
