@@ -12,7 +12,9 @@ BadLimit is Shown {
 type Cut = required | allowed | forbidden
 
 // Cuts a sequence at every boundary, and cuts each piece that has more than `limit` symbols into
-// parts, from its start. Each part is as long as it can be.
+// parts, from its start. Each part is as long as it can be, but the limit never splits a mark from
+// what it follows. Where no part that fits can be cut off, the shortest that can comes out, over
+// the limit.
 pub fn Rules.split_within<Symbol>(
   self,
   symbols: [Symbol],
@@ -33,8 +35,7 @@ pub fn Rules.split_within<Symbol>(
   parts
 }
 
-// The same for a text, with a limit in bytes. It only cuts between characters. Where no part that
-// fits can be cut off, the shortest that can comes out, over the limit.
+// The same for a text, with a limit in bytes. It only cuts between characters.
 pub fn Rules.split_text_within(
   self,
   text: Str,
@@ -58,8 +59,23 @@ pub fn Rules.split_text_within(
 // The cut before each symbol. The first one's isn't used.
 fn Rules.cuts(self, classes: [Class]) -> List<Cut> {
   var cuts = List.filled(classes.size, Cut.allowed)
+  for index, rule in @order.list {
+    if rule.outranks_a_limit() { @order.forbid_matches(index, classes, edit cuts) }
+  }
+
+  // This comes last, since an earlier rule may put a boundary where one of those matches.
   for gap in @forward(classes) { cuts[gap.at] = :required }
   cuts
+}
+
+fn Rule.outranks_a_limit(self) -> Bool { @marks is not none }
+
+// Forbids a cut wherever a rule matches, even where an earlier rule decides the gap.
+fn RuleOrder.forbid_matches(self, rule: Size, classes: [Class], edit cuts: [Cut]) {
+  var trail = Trail {}
+  for at in 1..classes.size {
+    if @matches(rule, classes, at, edit trail) { cuts[at] = :forbidden }
+  }
 }
 
 // Changes the cut before each of a text's characters to one before each of its bytes.

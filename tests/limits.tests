@@ -1,4 +1,4 @@
-import boundaries { BadLimit, Class, Rule, Rules, one_of }
+import boundaries { BadLimit, Class, Rule, Rules, Verdict, one_of }
 import ./model { Grammar, Stretches, Symbol, classes_of, stretched }
 import ./splitting { characters, class_of_character, next_in_turn }
 
@@ -67,6 +67,32 @@ test "empty input has no parts" {
   expect words().split_text_within("", own_class, 1).is_empty()
 }
 
+fn accents() -> Rule { Rule.marks("accent", "^~", except_after: "/") }
+
+test "a part ends early to keep a mark with what it follows" {
+  rules = Rules([accents()], :must_not)
+  expect both_ways(rules, "abc^de^~f", 3) == "ab|c^d|e^~|f"
+}
+
+test "a symbol and its marks come out together, even over the limit" {
+  rules = Rules([accents()], :must_not)
+  expect both_ways(rules, "ab^~^cde^^", 2) == "a|b^~^|cd|e^^"
+
+  acute = Rules([Rule.marks("acute", [own_class('\u{301}')])], :must_not)
+  expect as_text(acute, "cafe\u{301}s", 4) == "caf|e\u{301}s"
+  expect as_text(acute, "e\u{301}s", 2) == "e\u{301}|s"
+}
+
+test "a mark that isn't attached can begin a part" {
+  expect both_ways(Rules([accents()], :must_not), "^~/^~a", 1) == "^~|/|^~|a"
+}
+
+test "an earlier rule only lets a mark be split off by making a boundary" {
+  (verdict, parts) = each((Verdict.may, "a|^~|b"), (Verdict.must_not, "a^~|b"))
+  rules = Rules([Rule("after a", [one_of("a")], verdict, []), accents()], :must_not)
+  expect both_ways(rules, "a^~b", 1) == parts
+}
+
 type SmallLimit = Int where 1 <= it <= 9
 
 // Cuts a list so that a part ends at each of these positions.
@@ -119,4 +145,10 @@ test "a huge piece takes linear time, whatever the limit" {
 test "so do many small pieces under a huge limit" {
   text = "a ".repeat(100_000)
   expect words().split_text_within(text, own_class, Int.max_value()).size == text.size
+}
+
+test "so do long runs of marks" {
+  text = ("a" + "^".repeat(100_000)).repeat(4)
+  (limit, count) = each((1, 4), (200_001, 4), (200_002, 2))
+  expect Rules([accents()], :must_not).split_text_within(text, own_class, limit).size == count
 }

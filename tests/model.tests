@@ -258,7 +258,9 @@ pub fn Grammar.part_ends(self, classes: [Class], sizes: [Int], limit: Int) -> Li
   var ends = List<Int>(), start = 0
   for piece_end in piece_ends {
     while start < piece_end {
-      places = List.filled_by(piece_end - start, index => start + index + 1)
+      places = List
+        .filled_by(piece_end - start, index => start + index + 1)
+        .filter(at => at == piece_end or not @is_attached(classes, at))
       start = places.last_where(at => sizes[start..at].sum() <= limit) else places[0]
       ends.push(start)
     }
