@@ -13,8 +13,8 @@ type Cut = required | allowed | forbidden
 
 // Cuts a sequence at every boundary, and cuts each piece that has more than `limit` symbols into
 // parts, from its start. Each part is as long as it can be, but the limit never splits a mark from
-// what it follows. Where no part that fits can be cut off, the shortest that can comes out, over
-// the limit.
+// what it follows, or a flag in half. Where no part that fits can be cut off, the shortest that can
+// comes out, over the limit.
 pub fn Rules.split_within<Symbol>(
   self,
   symbols: [Symbol],
@@ -68,7 +68,18 @@ fn Rules.cuts(self, classes: [Class]) -> List<Cut> {
   cuts
 }
 
-fn Rule.outranks_a_limit(self) -> Bool { @marks is not none }
+fn Rule.outranks_a_limit(self) -> Bool { @marks is not none or @is_for_flags() }
+
+// Whether this is Unicode's rule for flags: don't split before a letter that follows an odd number
+// of them. Other counts give way to a limit, or a quoted field could never be cut.
+fn Rule.is_for_flags(self) -> Bool {
+  [run] = @left[..] else return false
+  [letter] = @right[..] else return false
+  @verdict is :must_not
+    and not letter.skips
+    and run.classes == letter.classes
+    and run.count == Count { classes: letter.classes, size: 2, remainder: 1 }
+}
 
 // Forbids a cut wherever a rule matches, even where an earlier rule decides the gap.
 fn RuleOrder.forbid_matches(self, rule: Size, classes: [Class], edit cuts: [Cut]) {

@@ -1,5 +1,6 @@
-import boundaries { BadLimit, Class, Rule, Rules, Verdict, one_of }
-import ./model { Grammar, Stretches, Symbol, classes_of, stretched }
+import boundaries { BadLimit, Class, Rule, Rules, Verdict, count_of, one_of }
+import ./counting { fields, flag }
+import ./model { Few, Grammar, Stretches, Symbol, classes_of, stretched }
 import ./splitting { characters, class_of_character, next_in_turn }
 
 fn own_class(char: Char) -> Class { u8.wrap(Int(char)) }
@@ -93,6 +94,32 @@ test "an earlier rule only lets a mark be split off by making a boundary" {
   expect both_ways(rules, "a^~b", 1) == parts
 }
 
+test "a flag is never cut in half" {
+  expect both_ways(Rules([flag()], :may), "aFFFFFb", 1) == "a|FF|FF|F|b"
+  expect both_ways(Rules([flag()], :must_not), "abFFFFFc", 3) == "ab|FF|FFF|c"
+  expect both_ways(Rules([accents(), flag()], :may), "F^FF^^FF", 2) == "F^F|F^^F|F"
+}
+
+test "nor where an earlier rule decides the gap, unless that makes a boundary" {
+  (verdict, parts) = each((Verdict.may, "F|F|F|F"), (Verdict.must_not, "FF|FF"))
+  expect both_ways(Rules([Rule("any", [], verdict, []), flag()], :may), "FFFF", 1) == parts
+}
+
+test "other counts give way to a limit" {
+  expect both_ways(fields(), `a,"b,cde",f`, 3) == `a,|"b,|cde|",|f`
+
+  odd = count_of(:only("F"), size: 2, remainder: 1)
+  (left, right) = each(
+    (count_of(:only("F"), size: 3, remainder: 1), one_of("F")),
+    (count_of(:only("F"), size: 2, remainder: 0), one_of("F")),
+    (count_of(:only("F"), size: 2, remainder: 1, passing: :only("a")), one_of("F")),
+    (odd, one_of("Fa")),
+    (odd, odd),
+  )
+  rules = Rules([Rule("not for flags", [left], :must_not, [right])], :must_not)
+  expect both_ways(rules, "FFFF", 1) == "F|F|F|F"
+}
+
 type SmallLimit = Int where 1 <= it <= 9
 
 // Cuts a list so that a part ends at each of these positions.
@@ -119,6 +146,16 @@ test "the parts are the model's" (grammar: Grammar, symbols: List<Symbol>, limit
 
 test "so are those of long runs" (grammar: Grammar, stretches: Stretches, limit: SmallLimit) {
   expect_the_models_parts(grammar, stretched(stretches), limit)
+}
+
+test "so are those of flags" (
+  grammar: Grammar,
+  letters: Few,
+  is_early: Bool,
+  stretches: Stretches,
+  limit: SmallLimit,
+) {
+  expect_the_models_parts(grammar.with_flags(letters, is_early), stretched(stretches), limit)
 }
 
 // The proofs only cover a `class_of` that has no state.
@@ -151,4 +188,10 @@ test "so do long runs of marks" {
   text = ("a" + "^".repeat(100_000)).repeat(4)
   (limit, count) = each((1, 4), (200_001, 4), (200_002, 2))
   expect Rules([accents()], :must_not).split_text_within(text, own_class, limit).size == count
+}
+
+test "so does a long row of flags" {
+  rules = Rules([accents(), flag()], :must_not)
+  (limit, count) = each((1, 100_000), (200_003, 2))
+  expect rules.split_text_within("F^".repeat(200_000), own_class, limit).size == count
 }

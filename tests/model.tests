@@ -252,19 +252,50 @@ pub fn stretched(stretches: Stretches) -> List<Class> {
 
 // The positions where the parts of a split with a limit end, if the symbols have these sizes.
 pub fn Grammar.part_ends(self, classes: [Class], sizes: [Int], limit: Int) -> List<Int> {
-  var piece_ends = @boundaries(classes).map(gap => Int(gap.at))
-  piece_ends.push(classes.size)
+  piece_ends = @boundaries(classes).map(gap => Int(gap.at)) + [classes.size]
+  positions = List.filled_by(classes.size + 1, at => Int(at))
+  offsets = positions.map(at => sizes[..at].sum())
+  is_joined =
+    List.filled_by(classes.size, at => @is_attached(classes, at) or @is_in_a_flag(classes, at))
 
   var ends = List<Int>(), start = 0
   for piece_end in piece_ends {
     while start < piece_end {
-      places = List
-        .filled_by(piece_end - start, index => start + index + 1)
-        .filter(at => at == piece_end or not @is_attached(classes, at))
-      start = places.last_where(at => sizes[start..at].sum() <= limit) else places[0]
+      places = positions[start + 1..piece_end].filter(at => not is_joined[at]) + [piece_end]
+      start = places.last_where(at => offsets[at] - offsets[start] <= limit) else places[0]
       ends.push(start)
     }
   }
 
   ends
+}
+
+fn Grammar.is_in_a_flag(self, classes: [Class], at: Size) -> Bool {
+  (before, after) = @without_marks(classes, at)
+  @early.any(rule => rule.is_for_flags() and rule.fits(classes[..at], classes[at..]))
+    or @late.any(rule => rule.is_for_flags() and rule.fits(before, after))
+}
+
+fn PlainRule.is_for_flags(self) -> Bool {
+  // Filler that has no step beyond it is left out.
+  left = @left[@left.find_where(step => not is_filler(step)) else @left.size..]
+  right = @right[..(@right.find_last_where(step => not is_filler(step)) else -1) + 1]
+  if @verdict != :must_not or left.size != 1 or right.size != 1 { return false }
+  count = count_in(left[0]) else return false
+  if count.size != 2 or count.remainder != 1 or count_in(right[0]) is not none { return false }
+
+  classes: List<Class> = [0, 1, 2, 3, 4]
+  classes.all(class => {
+    is_letter = symbols_taken(right[0], [class]) == 1
+    count.counted.has(class) == is_letter and count.takes(class) == is_letter
+  })
+}
+
+// The same rules with one for flags, which random ones almost never have, in place of any fourth.
+pub fn Grammar.with_flags(self, letters: Few, is_early: Bool) -> Grammar {
+  odd = PlainCount { counted: :only(letters), size: 2, remainder: 1, passing: :only([]) }
+  flag = PlainRule { left: [:count(odd)], verdict: :must_not, right: [:one_of(letters)] }
+  var rules = copy (if is_early { @early } else { @late }).first_items(3)
+  rules.push(flag)
+  if is_early { Grammar { ..self, early: rules } } else { Grammar { ..self, late: rules } }
 }
