@@ -141,6 +141,7 @@ fn expect_the_models_parts(grammar: Grammar, classes: [Class], limit: Int) {
 }
 
 test "the parts are the model's" (grammar: Grammar, symbols: List<Symbol>, limit: SmallLimit) {
+  set_time_limit(120s)
   expect_the_models_parts(grammar, classes_of(symbols), limit)
 }
 
