@@ -59,6 +59,25 @@ fn time_scans(rules: Rules, classes: [Class]) {
   time("chunks of 1", () => count_in_chunks(rules, classes, 1))
 }
 
+// A split has one more part than it has cuts.
+fn time_splits(rules: Rules, text: Str) {
+  time("split", () => rules.split_text(text, own_class).size - 1)
+  for limit in [3, 255] {
+    time("split within {limit}", () => {
+      parts = rules.split_text_within(text, own_class, limit) catch _ { panic("it's 1 or more") }
+      parts.size - 1
+    })
+  }
+}
+
+fn own_class(char: Char) -> Class { u8(Int(char)) }
+
+// The rule for flags, and no boundaries at all.
+fn flag_rules() -> Rules {
+  odd = count_of(:only("F"), size: 2, remainder: 1)
+  Rules([Rule("flag", [odd], :must_not, [one_of("F")])], otherwise: :must_not)
+}
+
 fn main() {
   rules = sample_rules()
   line = "the harbor's cafe^ ( closed since winter ) opens again, and nobody knows exactly why.\n"
@@ -66,10 +85,20 @@ fn main() {
   Console.print("prose")
   time_scans(rules, prose.bytes[..size])
   time("next, again and again", () => count_by_next(rules, prose.bytes[..size]))
+  time_splits(rules, prose[..size])
 
   Console.print("one run of filler")
   time_scans(rules, " ".repeat(size))
 
   Console.print("one counted run")
   time_scans(counting_rules(), "F".repeat(size))
+
+  Console.print("one word")
+  time_splits(rules, "a".repeat(size))
+
+  Console.print("one run of marks")
+  time_splits(rules, "^".repeat(size))
+
+  Console.print("one row of flags")
+  time_splits(flag_rules(), "F".repeat(size))
 }
