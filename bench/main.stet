@@ -70,7 +70,8 @@ fn time_splits(rules: Rules, text: Str) {
   }
 }
 
-fn own_class(char: Char) -> Class { u8(Int(char)) }
+// No rule names class 0, so it serves for all the other characters.
+fn own_class(char: Char) -> Class { u8.of(Int(char)) else 0 }
 
 // The rule for flags, and no boundaries at all.
 fn flag_rules() -> Rules {

@@ -274,6 +274,53 @@ proof fn the_mark_rule_matches(order: RuleOrder, classes: [Class], at: Int) {
   claim order.is_match(order.mark_rule, classes, at)
 }
 
+proof fn the_mark_rule_matches_nothing_else(order: RuleOrder, classes: [Class], at: Int) {
+  require 0 < at < classes.size, order.list[order.mark_rule].marks is not none
+  claim order.is_match(order.mark_rule, classes, at) == order.is_attached(classes, at)
+}
+
+// Whether one of the rules before `end` outranks a limit, and matches this gap.
+spec fn RuleOrder.is_joined_by_one_before(self, end: Int, classes: [Class], at: Int) -> Bool {
+  at > 0 and any index, rule in @list {
+    index < end and (rule.marks is not none or rule.pairs_flags()) and @is_match(index, classes, at)
+  }
+}
+
+proof fn only_marks_and_flags_are_joined(order: RuleOrder, classes: [Class], at: Int) {
+  require 0 <= at < classes.size
+  claim order.is_joined_by_one_before(order.list.size, classes, at) == order.is_joined(classes, at)
+
+  if at > 0 and order.list[order.mark_rule].marks is not none {
+    the_mark_rule_matches_nothing_else(order, classes, at)
+  }
+}
+
+spec fn has_a_place_within(cuts: [Cut], start: Int, distance: Int) -> Bool {
+  any at in start + 1..=start + distance { can_end_at(cuts, at) }
+}
+
+proof fn a_part_fits_if_it_can(cuts: [Cut], start: Int, size: Int, limit: Int, shortest: Int) {
+  require is_part(cuts, start, start + size, limit), shortest <= limit
+  require has_a_place_within(cuts, start, shortest)
+  claim size <= limit
+}
+
+proof fn a_text_can_be_cut_after_each_character(by_character: [Cut], text: Str) {
+  require by_character.size == text.bytes.char_count()
+  require every cut in by_character { cut != :forbidden }
+
+  spec cuts = all_cuts_by_byte(by_character, text)
+  claim every start in 0..text.size { has_a_place_within(cuts, start, 4) }
+
+  prove every at in 0..=text.size { can_end_at(cuts, at) == text.is_boundary(at) }
+  prove every start in 0..text.size { has_a_place_within(cuts, start, 4) } by {
+    prove text.is_boundary(start + 1)
+      or text.is_boundary(start + 2)
+      or text.is_boundary(start + 3)
+      or text.is_boundary(start + 4)
+  }
+}
+
 proof fn boundaries_are_only_added(order: RuleOrder, classes: [Class], start: Int, end: Int) {
   require start <= end
   claim order.boundaries_before(classes, start).is_prefix_of(order.boundaries_before(classes, end))

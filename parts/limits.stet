@@ -22,13 +22,30 @@ pub fn Rules.split_within<Symbol>(
   limit: Int,
 ) -> List<[Symbol]> fails BadLimit {
   from symbols
+  claim never panics
+  claim fails == (limit < 1)
+  claim if succeeds {
+    are_parts(result, @order.all_cuts(symbols.map(class_of)), limit)
+  }
+
+  // No symbol is lost, repeated or moved.
+  claim if succeeds { identical(result.flat_map(part => part), symbols) }
+  claim if succeeds {
+    every part in result { not part.is_empty() }
+  }
 
   if limit < 1 { fail BadLimit { limit } }
   cuts = @cuts(symbols.map(class_of))
   var parts = List<[Symbol]>(), start = 0
-  while start < symbols.size {
+  while start < cuts.size {
+    invariant 0 <= start <= symbols.size and start == total_size(parts)
+    invariant identical(parts.flat_map(part => part), symbols[..start])
+    invariant are_parts(parts, cuts, limit)
+    decreases symbols.size - start
+
     end = end_of_part(cuts, start, limit)
-    parts.push(symbols[start..end])
+    part = symbols.slice(start, end) else panic("there's one cut for each symbol")
+    parts.push(part)
     start = end
   }
 
@@ -43,11 +60,38 @@ pub fn Rules.split_text_within(
   limit: Int,
 ) -> List<Str> fails BadLimit {
   from text
+  spec by_character = @order.all_cuts(text.char_list().map(class_of))
+  claim never panics
+  claim fails == (limit < 1)
+  claim if succeeds {
+    are_parts(result.map(part => part.bytes), all_cuts_by_byte(by_character, text), limit)
+  }
+
+  // No character is lost, repeated or moved.
+  claim if succeeds { result.flat_map(part => part.bytes) == text.bytes }
+  claim if succeeds {
+    every part in result { not part.is_empty() }
+  }
 
   if limit < 1 { fail BadLimit { limit } }
-  cuts = cuts_by_byte(@cuts(text.chars.map(class_of)), text)
+  cut_text_within(text, @cuts(text.chars.map(class_of)), limit)
+}
+
+fn cut_text_within(text: Str, by_character: [Cut], limit: Int) -> List<Str> {
+  from text
+  proved require by_character.size == text.bytes.char_count()
+  claim are_parts(result.map(part => part.bytes), all_cuts_by_byte(by_character, text), limit)
+  claim result.flat_map(part => part.bytes) == text.bytes
+  claim every part in result { not part.is_empty() }
+
+  cuts = cuts_by_byte(by_character, text)
   var parts = List<Str>(), start = 0
   while start < text.size {
+    invariant text.is_boundary(start) and start == total_size(parts.map(part => part.bytes))
+    invariant parts.flat_map(part => part.bytes) == text.bytes[..start]
+    invariant are_parts(parts.map(part => part.bytes), cuts, limit)
+    decreases text.size - start
+
     end = end_of_part(cuts, start, limit)
     parts.push(text[start..end])
     start = end
@@ -58,13 +102,35 @@ pub fn Rules.split_text_within(
 
 // The cut before each symbol. The first one's isn't used.
 fn Rules.cuts(self, classes: [Class]) -> List<Cut> {
+  claim result == @order.all_cuts(classes)
+
   var cuts = List.filled(classes.size, Cut.allowed)
   for index, rule in @order.list {
+    invariant cuts.size == classes.size
+    invariant every at, cut in cuts {
+      cut == if @order.is_joined_by_one_before(index, classes, at) { :forbidden } else { :allowed }
+    }
+
     if rule.outranks_a_limit() { @order.forbid_matches(index, classes, edit cuts) }
   }
 
+  prove every at, cut in cuts {
+    cut == if @order.is_joined(classes, at) { :forbidden } else { :allowed }
+  } by {
+    only_marks_and_flags_are_joined(@order, classes, at)
+  }
+
   // This comes last, since an earlier rule may put a boundary where one of those matches.
-  for gap in @forward(classes) { cuts[gap.at] = :required }
+  spec before = cuts
+  for gap in @forward(classes) {
+    invariant _rest.is_over(self, classes, :right) and cuts.size == classes.size
+    invariant every at, cut in cuts {
+      cut == if at < _rest.at and @order.is_boundary(classes, at) { :required } else { before[at] }
+    }
+
+    cuts[gap.at] = :required
+  }
+
   cuts
 }
 
@@ -73,6 +139,8 @@ fn Rule.outranks_a_limit(self) -> Bool { @marks is not none or @is_for_flags() }
 // Whether this is Unicode's rule for flags: don't split before a letter that follows an odd number
 // of them. Other counts give way to a limit, or a quoted field could never be cut.
 fn Rule.is_for_flags(self) -> Bool {
+  claim result == @pairs_flags()
+
   [run] = @left[..] else return false
   [letter] = @right[..] else return false
   @verdict is :must_not
@@ -83,16 +151,33 @@ fn Rule.is_for_flags(self) -> Bool {
 
 // Forbids a cut wherever a rule matches, even where an earlier rule decides the gap.
 fn RuleOrder.forbid_matches(self, rule: Size, classes: [Class], edit cuts: [Cut]) {
+  require rule < @list.size, cuts.size == classes.size
+  claim every at, cut in cuts {
+    cut == if at > 0 and @is_match(rule, classes, at) { :forbidden } else { (old cuts)[at] }
+  }
+
   var trail = Trail {}
   for at in 1..classes.size {
+    invariant @are_runs(trail.runs, classes) and @has_led_to(trail, classes, at)
+    invariant trail.toward == :right
+
     if @matches(rule, classes, at, edit trail) { cuts[at] = :forbidden }
+    proof a_trail_leads_on(self, trail, classes, at, at + 1)
   }
 }
 
 // Changes the cut before each of a text's characters to one before each of its bytes.
 fn cuts_by_byte(by_character: [Cut], text: Str) -> List<Cut> {
+  proved require by_character.size == text.bytes.char_count()
+  claim result == all_cuts_by_byte(by_character, text)
+
   var cuts = List.filled(text.size, Cut.forbidden), characters = 0
   for offset in 0..text.size {
+    invariant characters == text.bytes[..offset].char_count() and cuts.size == text.size
+    invariant every at, cut in cuts {
+      cut == if at < offset { cut_at_byte(by_character, text, at) } else { :forbidden }
+    }
+
     if not text.is_boundary(offset) { continue }
     cuts[offset] = by_character[characters]
     characters += 1
@@ -105,6 +190,9 @@ fn cuts_by_byte(by_character: [Cut], text: Str) -> List<Cut> {
 // forbidden ones and one more, and the next part takes them all. So a split reads each one twice at
 // most, whatever the limit.
 fn end_of_part(cuts: [Cut], start: Size, limit: Int) -> Size {
+  require start < cuts.size
+  claim is_part(cuts, start, result, limit)
+
   var end = next_place(cuts, start)
   while end < cuts.size and cuts[end] != :required {
     further = next_place(cuts, end)
@@ -117,6 +205,10 @@ fn end_of_part(cuts: [Cut], start: Size, limit: Int) -> Size {
 
 // The nearest position after `at` where a part can end.
 fn next_place(cuts: [Cut], at: Size) -> Size {
+  require at < cuts.size
+  claim at < result and can_end_at(cuts, result)
+  claim every between in at + 1..result { cuts[between] == :forbidden }
+
   var place = at + 1
   while place < cuts.size and cuts[place] == :forbidden { place += 1 }
   place

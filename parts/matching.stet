@@ -8,6 +8,7 @@ type RuleOrder { list: List<Rule>, marks: Marks, mark_rule: Size }
     and @list[@list.size - 1].left.is_empty()
     and @list[@list.size - 1].right.is_empty()
   claim @mark_rule < @list.size and (@list[@mark_rule].marks else no_marks) == @marks
+  claim every index, rule in @list { rule.marks is none or index == @mark_rule }
   claim every rule in @list { not rule.has_bad_count() }
 
 // Which step of which rule.

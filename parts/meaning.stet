@@ -242,6 +242,77 @@ spec fn is_in_bytes(by_byte: Gap, by_character: Gap, text: [u8]) -> Bool {
     and text[..by_byte.at].char_count() == by_character.at
 }
 
+// Whether a rule says must not, counts some letters in twos on its left, with one left over, and
+// has one more of them on its right.
+spec fn Rule.pairs_flags(self) -> Bool {
+  @verdict is :must_not
+    and @left.size == 1
+    and @right.size == 1
+    and not @right[0].skips
+    and @left[0].count is some(count)
+    and count.size == 2
+    and count.remainder == 1
+    and count.classes == @left[0].classes
+    and count.classes == @right[0].classes
+}
+
+spec fn RuleOrder.is_in_a_flag(self, classes: [Class], at: Int) -> Bool {
+  0 < at < classes.size
+    and any index, rule in @list { rule.pairs_flags() and @is_match(index, classes, at) }
+}
+
+spec fn RuleOrder.is_joined(self, classes: [Class], at: Int) -> Bool {
+  @is_attached(classes, at) or @is_in_a_flag(classes, at)
+}
+
+// What a split with a limit may do just before the symbol at this position.
+spec fn RuleOrder.cut_at(self, classes: [Class], at: Int) -> Cut {
+  if @is_boundary(classes, at) { return :required }
+  if @is_joined(classes, at) { :forbidden } else { :allowed }
+}
+
+spec fn RuleOrder.all_cuts(self, classes: [Class]) -> [Cut] {
+  range_list(0, classes.size).map(at => @cut_at(classes, at))
+}
+
+// The same before each of a text's bytes, given the cut before each of its characters.
+spec fn all_cuts_by_byte(by_character: [Cut], text: Str) -> [Cut] {
+  range_list(0, text.size).map(at => cut_at_byte(by_character, text, at))
+}
+
+spec fn cut_at_byte(by_character: [Cut], text: Str, at: Int) -> Cut {
+  if not text.is_boundary(at) { return :forbidden }
+  by_character.get(text.bytes[..at].char_count()) else :forbidden
+}
+
+spec fn can_end_at(cuts: [Cut], at: Int) -> Bool {
+  at == cuts.size or (0 <= at < cuts.size and cuts[at] != :forbidden)
+}
+
+// Whether the part that begins at `start` should end at `end`.
+spec fn is_part(cuts: [Cut], start: Int, end: Int, limit: Int) -> Bool {
+  0 <= start < end
+    and can_end_at(cuts, end)
+    // It has no boundary in it.
+    and (every at in start + 1..end { cuts[at] != :required })
+    // It fits, or nothing shorter can be cut off.
+    and (end - start <= limit or every at in start + 1..end { not can_end_at(cuts, at) })
+    // It ends its piece, or nothing longer fits.
+    and (end == cuts.size
+      or cuts[end] == :required
+      or every at in end + 1..=start + limit { not can_end_at(cuts, at) })
+}
+
+// Whether each of these parts ends where it should, when they're laid end to end.
+spec fn are_parts<T: Exact>(parts: [[T]], cuts: [Cut], limit: Int) -> Bool {
+  every index in 0..parts.size {
+    start = total_size(parts[..index])
+    is_part(cuts, start, start + parts[index].size, limit)
+  }
+}
+
+spec fn total_size<T: Exact>(parts: [[T]]) -> Int { parts.sum(part => part.size) }
+
 // The measure of some rules that limits on work are given in: how many there are, times one more
 // than the most steps that any has on a side. It's three times that if any of them counts.
 spec fn RuleOrder.weight(self) -> Int {

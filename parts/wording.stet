@@ -197,6 +197,38 @@ pub proof fn a_row_of_flags_is_split_into_pairs(
   }
 }
 
+// No limit splits such a row anywhere else.
+pub proof fn no_limit_cuts_a_flag_in_half(
+  letters: [Class],
+  classes: [Class],
+  first: Int,
+  at: Int,
+  limit: Int,
+) {
+  require 0 <= first < at < classes.size, (at - first) % 2 == 1
+  require every position in first..=at { letters.has(classes[position]) }
+  require first == 0 or not letters.has(classes[first - 1])
+
+  spec rule = Rule.new("", [count_of(:only(letters), 2, 1)], :must_not, [one_of(letters)])
+  claim if Rules.new([rule], :may) returns rules
+      and rules.split_within(classes, class => class, limit) returns parts {
+    every index in 0..parts.size { total_size(parts[..index]) + parts[index].size != at }
+  }
+
+  if Rules.new([rule], :may) returns rules
+      and rules.split_within(classes, class => class, limit) returns parts {
+    spec place = Place { rule: 0, side: :left, step: 0 }
+    prove rules.order.list[0] == rule and rules.order.marks == no_marks and rule.pairs_flags()
+    a_row_counts_as_its_size(rules.order, place, classes, first, at)
+    a_run_only_adds_its_count(rules.order, place, classes, at - 1, first - 1)
+    prove rules.order.walk(0, :left, 0, classes, first - 1, at - first).is_match
+    prove rules.order.is_match(0, classes, at)
+    prove classes.map(class => class) == classes
+    prove rules.order.all_cuts(classes)[at] == :forbidden
+    prove are_parts(parts, rules.order.all_cuts(classes), limit)
+  }
+}
+
 // The classes that were named as marks stay with what they follow, unless an earlier rule decides.
 pub proof fn the_named_marks_are_not_split_off(
   written: [Rule],
