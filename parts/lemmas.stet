@@ -274,11 +274,6 @@ proof fn the_mark_rule_matches(order: RuleOrder, classes: [Class], at: Int) {
   claim order.is_match(order.mark_rule, classes, at)
 }
 
-proof fn the_mark_rule_matches_nothing_else(order: RuleOrder, classes: [Class], at: Int) {
-  require 0 < at < classes.size, order.list[order.mark_rule].marks is not none
-  claim order.is_match(order.mark_rule, classes, at) == order.is_attached(classes, at)
-}
-
 // Whether one of the rules before `end` outranks a limit, and matches this gap.
 spec fn RuleOrder.is_joined_by_one_before(self, end: Int, classes: [Class], at: Int) -> Bool {
   at > 0 and any index, rule in @list {
@@ -289,10 +284,6 @@ spec fn RuleOrder.is_joined_by_one_before(self, end: Int, classes: [Class], at: 
 proof fn only_marks_and_flags_are_joined(order: RuleOrder, classes: [Class], at: Int) {
   require 0 <= at < classes.size
   claim order.is_joined_by_one_before(order.list.size, classes, at) == order.is_joined(classes, at)
-
-  if at > 0 and order.list[order.mark_rule].marks is not none {
-    the_mark_rule_matches_nothing_else(order, classes, at)
-  }
 }
 
 spec fn has_a_place_within(cuts: [Cut], start: Int, distance: Int) -> Bool {

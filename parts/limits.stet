@@ -40,7 +40,7 @@ pub fn Rules.split_within<Symbol>(
   while start < cuts.size {
     invariant 0 <= start <= symbols.size and start == total_size(parts)
     invariant identical(parts.flat_map(part => part), symbols[..start])
-    invariant are_parts(parts, cuts, limit)
+    invariant are_parts(parts, cuts, limit)  // Each part so far ends where it should.
     decreases symbols.size - start
 
     end = end_of_part(cuts, start, limit)
@@ -89,7 +89,7 @@ fn cut_text_within(text: Str, by_character: [Cut], limit: Int) -> List<Str> {
   while start < text.size {
     invariant text.is_boundary(start) and start == total_size(parts.map(part => part.bytes))
     invariant parts.flat_map(part => part.bytes) == text.bytes[..start]
-    invariant are_parts(parts.map(part => part.bytes), cuts, limit)
+    invariant are_parts(parts.map(part => part.bytes), cuts, limit)  // As for a sequence.
     decreases text.size - start
 
     end = end_of_part(cuts, start, limit)
@@ -106,7 +106,6 @@ fn Rules.cuts(self, classes: [Class]) -> List<Cut> {
 
   var cuts = List.filled(classes.size, Cut.allowed)
   for index, rule in @order.list {
-    invariant cuts.size == classes.size
     invariant every at, cut in cuts {
       cut == if @order.is_joined_by_one_before(index, classes, at) { :forbidden } else { :allowed }
     }
@@ -123,7 +122,6 @@ fn Rules.cuts(self, classes: [Class]) -> List<Cut> {
   // This comes last, since an earlier rule may put a boundary where one of those matches.
   spec before = cuts
   for gap in @forward(classes) {
-    invariant _rest.is_over(self, classes, :right) and cuts.size == classes.size
     invariant every at, cut in cuts {
       cut == if at < _rest.at and @order.is_boundary(classes, at) { :required } else { before[at] }
     }
@@ -158,9 +156,6 @@ fn RuleOrder.forbid_matches(self, rule: Size, classes: [Class], edit cuts: [Cut]
 
   var trail = Trail {}
   for at in 1..classes.size {
-    invariant @are_runs(trail.runs, classes) and @has_led_to(trail, classes, at)
-    invariant trail.toward == :right
-
     if @matches(rule, classes, at, edit trail) { cuts[at] = :forbidden }
     proof a_trail_leads_on(self, trail, classes, at, at + 1)
   }
