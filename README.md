@@ -123,13 +123,51 @@ A gap's position, `at`, is the number of symbols before it. A boundary is a gap 
 | `forward(classes, after)`, `backward(classes, before)` | An iterator over the boundaries from a position, or from an end if you leave that out |
 | `boundaries(classes)` | All of them, as a list |
 | `split(symbols, class_of)`, `split_text(text, class_of)` | The pieces between them |
+| `split_within(symbols, class_of, limit)`, `split_text_within(text, class_of, limit)` | The same pieces, with any that's over the limit cut into parts |
 | `text_boundaries(text, class_of)` | A text's boundaries, with `at` in bytes |
 | `stream()` | A `Stream`. `push(chunk)` returns the boundaries up to the first gap where a rule is waiting to test a symbol or for a counted run to end, `finish()` returns the rest, and `settled()` says how far it has got. `Stream(Frozen.of(rules))` lets streams share their rules |
 
 `class_of` is called once for each symbol, in order, so it can keep state, such as a count.
 
+## Keeping pieces within a limit
+The limit of `split_within` counts symbols, and that of `split_text_within` counts bytes.
+
+```stet
+import you/boundaries { Class, Rule, Rules, one_of }
+
+const other: Class = 0
+const letter: Class = 1
+const accent: Class = 2
+
+fn class_of(char: Char) -> Class {
+  match char {
+    'a'..='z' => letter
+    '\u{300}'..='\u{36f}' => accent
+    else => other
+  }
+}
+
+fn main() {
+  words = Rules([
+    Rule.marks("accent", [accent]),
+    Rule("word", [one_of([letter])], :must_not, [one_of([letter])]),
+  ], otherwise: :may)
+
+  keys = words.split_text_within("a abcdefghij abcd", class_of, limit: 4)
+  Console.print(keys.join("|"))  // a| |abcd|efgh|ij| |abcd
+
+  // The first part ends early, so that the e keeps its accent.
+  Console.print(words.split_text_within("cafe\u{301}s", class_of, limit: 4).join("|"))  // caf|és
+}
+```
+
+- Every boundary is still cut at, and a piece that fits is left as it is. A longer one is cut into parts from its start, each as long as it can be, even where a rule says must not.
+- A limit never cuts inside a character, before an attached mark or inside a flag. It knows a flag by a rule like the one for flags above: it says must not, has just a count of some classes on its left (size 2, remainder 1, passing over nothing), and has just one symbol of those classes on its right. Other counts, such as that of quotes, give way to a limit.
+- **A part can be over the limit.** Where no part that fits can be cut off, the shortest that can comes out. That's one character or one flag, with any marks, and there can be any number of marks. So if your limit is strict, still check each part's size.
+- Both calls fail with `BadLimit` if the limit is below 1, even for empty input. There's no largest limit.
+
 ## Cost
-Most gaps take one lookup in the table of class pairs, which has a row and a column for each class up to the highest that the rules name. Scans and streams take linear time, whatever the size of a group. A single `decide`, `next` or `previous` reads only as far as the rules reach, but starts afresh, so use a scan to go through many boundaries. A stream's memory goes by its largest chunk, and by the most symbols that a rule could still look at, which can include a whole run of filler, marks or counted symbols. It reuses that memory, and gives it back when it's finished.
+Most gaps take one lookup in the table of class pairs, which has a row and a column for each class up to the highest that the rules name. Scans and streams take linear time, whatever the size of a group. A single `decide`, `next` or `previous` reads only as far as the rules reach, but starts afresh, so use a scan to go through many boundaries. A stream's memory goes by its largest chunk, and by the most symbols that a rule could still look at, which can include a whole run of filler, marks or counted symbols. It reuses that memory, and gives it back when it's finished. A split with a limit takes linear time whatever the limit, and about two bytes of working memory for each symbol or byte.
 
 On 100 million symbols, bench/main.stet measured about 4 ns a symbol for a scan of prose, and 30 ns for one long run, whether it's filler or counted. To try it, run `stet build bench/main.stet -o tmp/bench && tmp/bench`.
 
@@ -151,6 +189,13 @@ These hold for all rules and all sequences of classes. parts/meaning.stet define
 - `text_boundaries` gives just the boundaries of the text's characters, each with its verdict, its rule and its position in bytes.
 - `split` and `split_text` cut at just the boundaries. No piece is empty, and the pieces make up the whole.
 
+**Limits**
+- `split_within` and `split_text_within` refuse a limit below 1, and nothing else. No part is empty, and the parts make up the whole.
+- They cut at every boundary. Any other cut is between two characters, and isn't before an attached mark or where a rule for flags matches.
+- Each part fits, unless nothing shorter can be cut off, and it only ends inside a piece if no longer part would fit.
+- If the rules have no marks or flags, every part of a sequence fits, and so does every part of a text if the limit is 4 or more.
+- With the rule for flags above by itself, no limit cuts a flag in half.
+
 **Time, memory and crashes**
 - Scans and streams end.
 - The work of going through long runs and counting them is linear in the number of symbols, whatever the size of a group, for a scan in either direction and from any position. With the work of dropping old symbols, it's linear in a stream's symbols and chunks over all of its pushes, though one `push` may be slow.
@@ -160,12 +205,12 @@ These hold for all rules and all sequences of classes. parts/meaning.stet define
 **Where the proofs stop**
 - That work is a count which the code keeps for the proofs, in the three places where it reads further than the rules are long (parts/work.stet). It isn't time itself. It covers one `forward` or `backward` iterator, or a stream's pushes, and leaves out `finish` and how the other calls use a scan.
 - A stream's memory is counted in the symbols that it keeps, and not in bytes (parts/memory.stet). The first limit is proved a push at a time.
-- The proofs about `split`, `split_text` and `text_boundaries` are for a `class_of` that always gives a symbol the same class. `split` is proved with Int as its type of symbol.
+- The proofs about the splits and `text_boundaries` are for a `class_of` that always gives a symbol the same class. `split` and `split_within` are proved with Int as their type of symbol. The last two points about limits are each proved for one `class_of`, and the one about flags for a sequence.
 - When a rule is waiting is proved to be as parts/meaning.stet defines it. That this is what the page above says is only tested.
 
 ## What's only tested, or checked at run time
 - That a stream waits just when this page says, and that Unicode's rules can be written. Random rules are compared with a plain model, and Unicode's rules with 1,200 texts that ICU split.
-- That whole calls take linear time, including `finish` and the splits. The tests give them 200,000 to two million symbols.
+- That whole calls take linear time, including `finish` and the splits, whatever their limit. The tests give them 200,000 to two million symbols.
 - That one `decide`, `next` or `previous` reads no further than its rules reach, and that the table alone decides simple pairs.
 - That `class_of` is called once for each symbol, in order, and that one with state works.
 - That a program which feeds a finished stream doesn't compile.

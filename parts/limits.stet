@@ -182,8 +182,8 @@ fn cuts_by_byte(by_character: [Cut], text: Str) -> List<Cut> {
 }
 
 // Where the part that begins at `start` ends. The only positions that this reads beyond there are
-// forbidden ones and one more, and the next part takes them all. So a split reads each one twice at
-// most, whatever the limit.
+// forbidden ones and one more, and the next part takes them all. So a split takes linear time,
+// whatever the limit.
 fn end_of_part(cuts: [Cut], start: Size, limit: Int) -> Size {
   require start < cuts.size
   claim is_part(cuts, start, result, limit)
