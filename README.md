@@ -180,33 +180,39 @@ These hold for all rules and all sequences of classes. parts/meaning.stet define
 - The first rule that matches a gap decides it, whether the answer comes from the table or not, and `name_of` gives that rule's name.
 - A rule matches just where all of its written steps do, in any mix, including the filler that's left out. So a count is exact, however long the run. If the rule comes after the one for marks, its steps are matched against the symbols without the attached marks.
 - A rule that has no filler or counts, and no rule for marks before it, matches just where its steps fit the symbols in the order that you wrote them.
-- The rule for flags above, by itself, splits a row of flag letters after every second one and nowhere else.
+- The `flags` rules under "Counting" split a row of flag letters after every second one and nowhere else.
 - A mark is never split from what it follows, unless an earlier rule says so.
 
 **Boundaries**
 - Scanning forward, scanning backward and jumping into the middle find the same boundaries, and never pass over one.
-- A boundary that a stream has returned is never withdrawn. However the input is cut into chunks, the stream returns just the boundaries of the whole, in order. It only holds a gap back while it, or an earlier gap, is waiting for a symbol, and `settled` is the first gap that it hasn't decided, or the end of its input if it has decided them all.
+- A boundary that a stream has returned is never withdrawn. However the input is cut into chunks, the stream returns just the boundaries of the whole, in order.
+- A stream only holds a gap back while a rule is waiting for a symbol, at that gap or an earlier one. `settled` is the first gap that it hasn't decided, or the end of its input if it has decided them all.
 - `text_boundaries` gives just the boundaries of the text's characters, each with its verdict, its rule and its position in bytes.
 - `split` and `split_text` cut at just the boundaries. No piece is empty, and the pieces make up the whole.
 
 **Limits**
+
+Here a "rule for flags" is any rule of just the shape that's given under "Keeping pieces within a limit". One that pairs hex digits in that way counts. One that pairs flags in another way doesn't, so a limit can cut those flags in half.
 - `split_within` and `split_text_within` refuse a limit below 1, and nothing else. No part is empty, and the parts make up the whole.
 - They cut at every boundary. Any other cut is between two characters, and isn't before an attached mark or where a rule for flags matches.
 - Each part fits, unless nothing shorter can be cut off, and it only ends inside a piece if no longer part would fit.
-- If the rules have no marks or flags, every part of a sequence fits, and so does every part of a text if the limit is 4 or more.
-- With the rule for flags above by itself, no limit cuts a flag in half.
+- If there's no rule for marks and no rule for flags, every part of a sequence fits, and so does every part of a text if the limit is 4 or more.
+- With the `flags` rules under "Counting", no limit cuts a flag in half.
 
 **Time, memory and crashes**
 - Scans and streams end.
-- The work of going through long runs and counting them is linear in the number of symbols, whatever the size of a group, for a scan in either direction and from any position. With the work of dropping old symbols, it's linear in a stream's symbols and chunks over all of its pushes, though one `push` may be slow.
-- A stream keeps no more than its latest chunk, twice the most symbols that it has needed at once, and 64 others. It needs them from one before the furthest that a rule could reach from the first undecided gap, if each of its tests passed. If the rules have no filler, counts or marks, and at most n steps on a side, it's never more than n symbols behind, and keeps at most 4n + 100 besides its largest chunk.
+- A scan's work on long runs is linear in the number of symbols, in either direction, from any position and whatever the size of a group.
+- A stream's work on long runs and on dropping old symbols is linear in its symbols and chunks. That's the total for all of its pushes, and one `push` may be slow.
+- A stream keeps no more than its latest chunk, plus twice the most symbols that it has needed at once, plus 64. It needs all that a rule could reach from the first undecided gap if each of its tests passed, one symbol before those, and all that came after. With a long run, that can be all of its input.
+- If the rules have no filler, counts or marks, and at most n steps on a side, a stream is never more than n symbols behind. It keeps at most 4n + 100 besides its largest chunk.
 - Scans, streams and splits don't panic, unless a stream reaches 2^56 symbols, your `class_of` panics or memory runs out.
 
 **Where the proofs stop**
-- That work is a count which the code keeps for the proofs, in the three places where it reads further than the rules are long (parts/work.stet). It isn't time itself. It covers one `forward` or `backward` iterator, or a stream's pushes, and leaves out `finish` and how the other calls use a scan.
+- "Work" is a count which the code keeps for the proofs, in the three places where it reads further than the rules are long (parts/work.stet). It isn't time itself. It covers one `forward` or `backward` iterator, or a stream's pushes, and leaves out `finish` and how the other calls use a scan.
 - A stream's memory is counted in the symbols that it keeps, and not in bytes (parts/memory.stet). The first limit is proved a push at a time.
-- The proofs about the splits and `text_boundaries` are for a `class_of` that always gives a symbol the same class. `split` and `split_within` are proved with Int as their type of symbol. The last two points about limits are each proved for one `class_of`, and the one about flags for a sequence.
-- When a rule is waiting is proved to be as parts/meaning.stet defines it. That this is what the page above says is only tested.
+- The proofs about the splits and `text_boundaries` are for a `class_of` that always gives a symbol the same class. `split` and `split_within` are proved with Int as their type of symbol.
+- That every part fits, and that no flag is cut in half, are each proved for just one sample `class_of`, and the second just for a sequence. The other points about limits hold for any `class_of` without state.
+- The proofs take "waiting" as parts/meaning.stet defines it. That it agrees with this page is only tested.
 
 ## What's only tested, or checked at run time
 - That a stream waits just when this page says, and that Unicode's rules can be written. Random rules are compared with a plain model, and Unicode's rules with 1,200 texts that ICU split.
