@@ -39,3 +39,47 @@ README.md or NOTES.md allows each of these, but each could hurt a user. The wors
    that rate. `forward` took 1 ms for 100 KB. A stream of 200 MB kept all of it.
 6. **`name_of` doesn't notice a gap from other rules.** Asked of rules that have only "otherwise", it
    gave that name to a gap that a rule for flags had decided, and panicked on another gap.
+
+## 2027-01-07, at 1a62dc8 (where the review above didn't look)
+**No bug was found in the code,** but one sentence of README.md is false for some odd rules. All but
+the demo, the benchmark and the release were tried from a separate project that added the package.
+
+- 10,000 inputs with known answers came out right, in both a JavaScript and a WebAssembly build. They
+  were Unicode's characters and sentences as ICU splits them, with runs of 130 symbols and more,
+  fields that Python's CSV writer quoted, grouped digits and codons. Each was scanned both ways,
+  walked with `next`, streamed in chunks and split with the largest limit.
+- 4,000 streams on several cores shared one `Frozen` set of rules, and each gave the right answer. A
+  stream that held back 100 million symbols took 1 s. Finished streams give their memory back.
+- Time was linear in the number of rules and in the steps on a side, up to 1,000 of each.
+- These work: copied and used-up scans, borrowed symbols, a slice of a text, a `class_of` that prints
+  or calls the same rules, a `const` that names class 255, and a caller under `must not panic`.
+- The demo copes with empty and odd texts, the benchmark gives the README's times, and
+  `stet release` passes.
+
+### A false sentence in README.md
+It says that a part over the limit is "one character or one flag, with any marks". Take two rules of
+the flag rule's shape, one that pairs digits and one that pairs hex digits, and otherwise must not.
+With limit 255, `a` and then 299 of `1` come out as **one part of 300 bytes**. By that sentence every
+part should fit, since there are no marks and a pair takes two bytes. But one rule or the other
+matches at every gap, so NOTES.md and the rest of README.md allow no cut, and no answer meets both.
+It's the worst case of gap 2 above.
+
+### For the owner to decide
+These go on from the six above. The worst is first.
+
+7. **A text is accepted where classes are expected, and gives a wrong answer without warning.** Stet
+   passes its bytes as the classes. With the "new word" rule and the README's classes for letters
+   and spaces, `boundaries("tea hot now")` compiles and finds nothing, where the text's classes give
+   4 and 8. `next`, the scans and `push` accept a text too, and so does `one_of("é")`, which names
+   the classes 195 and 169. The README doesn't mention this.
+8. **A limit cuts an accent off its letter unless the rule for it is `Rule.marks`.** Unicode's rule for
+   characters (GB9) is a plain "must not before an accent". With that rule and limit 4, `cafe\u{301}s`
+   gives `cafe|\u{301}s`, where the README's rules give `caf|e\u{301}s`. It's gap 1 again, for marks.
+9. **One high class makes `stream()` costly.** With the tests' Unicode word rules and one class
+   renumbered to 255, 1,000 open streams took 2.3 s and 2.5 GB. With `Stream` and one `Frozen`, they
+   took 8 ms and at most 13 MB. The README's example uses `stream()`, and doesn't give its cost.
+10. **The table's size goes by the number of rules too,** which "Cost" leaves out. 1,000 rules such as
+    `Rule("r", [one_of([255]), none_of([])], :may, [])` took 1 GB, and 100 took 123 MB.
+11. **A starved step is missed if another run comes between.** The right side
+    `[skip(" \t"), skip(" "), one_of("\t")]` is accepted, though it can never match. And a step that's
+    starved by a count is told that its symbols were "skipped as filler", in a rule with no filler.
