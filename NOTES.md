@@ -66,8 +66,8 @@
 - A step that tests one symbol is starved if the filler or the counted run just before it takes all
   of its classes. It's refused even if it allows the edge. A counting step is never starved.
 - Other useless rules are accepted, such as one that has `edge()` next to the gap.
-- The first rule that has a fault is the one named. If it has both a bad count and a starved step,
-  it's refused for the count.
+- The first rule that has a fault is the one named. If it has several, a bad count is reported
+  first, then a starved step, and then that it's firm but says must or may.
 
 **Streams**
 - A stream doesn't decide a gap until the symbol after it has come, even if the rule has no right

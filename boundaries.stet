@@ -54,6 +54,8 @@ pub type RuleError =
   | starved_step(Text)
   // A count's group size is below 2, or its remainder is negative or not below that size.
   | bad_count(Text)
+  // A firm rule says must or may, so it has nothing to keep together.
+  | firm_boundary(Text)
 
 RuleError is Shown {
   fn text(self) -> Text {
@@ -62,6 +64,7 @@ RuleError is Shown {
       :starved_step(name) => "\"{name}\" tests for symbols that it has just skipped as filler"
       :bad_count(name) =>
         "\"{name}\" needs a group size of 2 or more, and a remainder from 0 to one below that"
+      :firm_boundary(name) => "\"{name}\" is firm, so it has to say must not"
     }
   }
 }
@@ -71,7 +74,10 @@ RuleError is Shown {
 pub fn Rules.new(rules: [Rule], otherwise: Verdict) -> Rules fails RuleError {
   // Nothing else is refused, and a refusal names a rule that has that fault.
   claim fails == any index in 0..rules.size {
-    is_second_for_marks(rules, index) or rules[index].is_starved() or rules[index].has_bad_count()
+    is_second_for_marks(rules, index)
+      or rules[index].is_starved()
+      or rules[index].has_bad_count()
+      or rules[index].is_firm_boundary()
   }
 
   claim if fails RuleError.second_mark_rule(name) {
@@ -86,6 +92,10 @@ pub fn Rules.new(rules: [Rule], otherwise: Verdict) -> Rules fails RuleError {
     any rule in rules { rule.name == name and rule.has_bad_count() }
   }
 
+  claim if fails RuleError.firm_boundary(name) {
+    any rule in rules { rule.name == name and rule.is_firm_boundary() }
+  }
+
   // The rules are kept as they were given, and the marks are those of the one rule for marks.
   claim if succeeds {
     list = result.order.list
@@ -94,6 +104,7 @@ pub fn Rules.new(rules: [Rule], otherwise: Verdict) -> Rules fails RuleError {
       and list[..rules.size] == rules
       and last.verdict == otherwise
       and last.name == "otherwise"
+      and not last.is_firm
   }
 
   claim if succeeds {
@@ -111,6 +122,7 @@ pub fn Rules.new(rules: [Rule], otherwise: Verdict) -> Rules fails RuleError {
     if index > mark_rule and rule.marks is not none { fail :second_mark_rule(rule.name) }
     if has_bad_count(rule.left) or has_bad_count(rule.right) { fail :bad_count(rule.name) }
     if has_starved_step(rule.left) or has_starved_step(rule.right) { fail :starved_step(rule.name) }
+    if rule.is_firm and rule.verdict != :must_not { fail :firm_boundary(rule.name) }
   }
 
   var list = copy rules

@@ -38,6 +38,8 @@ spec fn Rule.is_starved(self) -> Bool {
     or any index in 1..@right.size { @right[index - 1].starves(@right[index]) }
 }
 
+spec fn Rule.is_firm_boundary(self) -> Bool { @is_firm and @verdict is :must | :may }
+
 spec fn ends_in_a_test(outward: [Step]) -> Bool {
   outward.is_empty() or not outward[outward.size - 1].is_filler()
 }

@@ -8,9 +8,11 @@ pub type Rule {
   left: List<Step>,
   right: List<Step>,
   marks: Marks? = none,
+  is_firm: Bool = false,
 }
   claim if @marks is some(marks) {
     @verdict is :must_not
+      and @is_firm
       and @left == [Step { classes: marks.follow }]
       and @right == [Step { classes: marks.classes }]
   }
@@ -23,6 +25,7 @@ pub type Rule {
 // step beyond it, which is left out.
 pub fn Rule.new(name: Str, left: [Step], verdict: Verdict, right: [Step]) -> Rule {
   claim result.name == name and result.verdict == verdict and result.marks is none
+  claim not result.is_firm
   claim lacks_only_outer_filler(result.left, left.reversed())
   claim lacks_only_outer_filler(result.right, right)
 
@@ -34,6 +37,14 @@ pub fn Rule.new(name: Str, left: [Step], verdict: Verdict, right: [Step]) -> Rul
   }
 }
 
+// The same rule, but firm. It has to say must not.
+pub fn Rule.firm(self) -> Rule {
+  claim result.is_firm
+  claim if @is_firm { result == self }
+
+  Rule { ..self, is_firm: true }
+}
+
 fn without_outer_filler(outward: [Step]) -> List<Step> {
   last_test =
     outward.find_last_where(step => not step.skips or step.count is not none) else return []
@@ -41,12 +52,13 @@ fn without_outer_filler(outward: [Step]) -> List<Step> {
 }
 
 // A rule that treats marks as part of the symbol that they follow. It never splits before a mark,
-// and the rules after it see only that symbol. The rules before it see every symbol.
+// and the rules after it see only that symbol. The rules before it see every symbol. It's always
+// firm.
 //
 // A mark at the start, or right after one of `except_after`, has nothing to be part of. It's an
 // ordinary symbol of its own class, and further marks attach to it.
 pub fn Rule.marks(name: Str, marks: [Class], except_after: [Class] = []) -> Rule {
-  claim result.name == name
+  claim result.name == name and result.is_firm
   claim result.marks is some(kept) and every class: Class {
     kept.classes[class] == marks.has(class) and kept.follow[class] != except_after.has(class)
   }
@@ -59,6 +71,7 @@ pub fn Rule.marks(name: Str, marks: [Class], except_after: [Class] = []) -> Rule
     left: [before],
     right: [mark],
     marks: Marks { classes: mark.classes, follow: before.classes },
+    is_firm: true,
   }
 }
 

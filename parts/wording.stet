@@ -15,7 +15,7 @@ pub proof fn a_rule_matches_as_its_written_steps_do(
   classes: [Class],
   at: Int,
 ) {
-  require index < written.size and written[index] == Rule.new(name, left, verdict, right)
+  require index < written.size and written[index].is_made_from(Rule.new(name, left, verdict, right))
   require 0 < at < classes.size
 
   spec marks = written[..index].first_where(rule => rule.marks is not none)?.marks else no_marks
@@ -43,6 +43,9 @@ pub proof fn a_rule_matches_as_its_written_steps_do(
     a_walk_follows_the_written_steps(rules.order, index, :right, right, 0, classes, at, 0)
   }
 }
+
+// Whether this is that rule, either as it was or made firm.
+spec fn Rule.is_made_from(self, rule: Rule) -> Bool { self == rule or self == rule.firm() }
 
 // The symbols from a position outward, without the marks that are attached.
 spec fn seen_from(classes: [Class], position: Int, side: Side, marks: Marks) -> [Class] {
@@ -103,7 +106,7 @@ pub proof fn a_rule_reads_in_the_order_of_the_sequence(
   classes: [Class],
   at: Int,
 ) {
-  require index < written.size and written[index] == Rule.new(name, left, verdict, right)
+  require index < written.size and written[index].is_made_from(Rule.new(name, left, verdict, right))
   require (every step in left { not step.skips }) and every step in right { not step.skips }
   require written[..index].all(rule => rule.marks is none), 0 < at < classes.size
 
@@ -172,6 +175,7 @@ pub proof fn filler_can_be_any_length(
 
 // A row of flag letters is split after every second one and nowhere else, however long it is.
 pub proof fn a_row_of_flags_is_split_into_pairs(
+  rule: Rule,
   letters: [Class],
   classes: [Class],
   first: Int,
@@ -180,8 +184,10 @@ pub proof fn a_row_of_flags_is_split_into_pairs(
   require 0 <= first < at < classes.size
   require every position in first..=at { letters.has(classes[position]) }
   require first == 0 or not letters.has(classes[first - 1])
+  require rule.is_made_from(Rule.new("", [count_of(:only(letters), 2, 1)], :must_not, [
+    one_of(letters),
+  ]))
 
-  spec rule = Rule.new("", [count_of(:only(letters), 2, 1)], :must_not, [one_of(letters)])
   claim Rules.new([rule], :may) returns rules
     and rules.decide(classes, at) is some(gap)
     and gap.is_boundary() == ((at - first) % 2 == 0)
@@ -240,7 +246,8 @@ pub proof fn the_named_marks_are_not_split_off(
   classes: [Class],
   at: Int,
 ) {
-  require index < written.size and written[index] == Rule.marks(name, marks, except_after)
+  require index < written.size
+    and written[index].is_made_from(Rule.marks(name, marks, except_after))
   require 0 < at < classes.size, marks.has(classes[at]), not except_after.has(classes[at - 1])
   claim if Rules.new(written, otherwise) returns rules {
     rules.decide(classes, at) is some(gap) and (gap.rule < index or not gap.is_boundary())
