@@ -1,9 +1,12 @@
-import boundaries { BadLimit, Class, Rule, Rules, Verdict, count_of, one_of }
+import boundaries { BadLimit, Class, Rule, Rules, Verdict, count_of, none_of, one_of }
 import ./counting { fields, flag }
 import ./model { Few, Grammar, Stretches, Symbol, classes_of, stretched }
 import ./splitting { characters, class_of_character, next_in_turn }
 
-fn own_class(char: Char) -> Class { u8.wrap(Int(char)) }
+// Flag letters share the class of F.
+fn own_class(char: Char) -> Class {
+  if char is '\u{1f1e6}'..='\u{1f1ff}' { 'F' } else { u8.wrap(Int(char)) }
+}
 
 fn words() -> Rules {
   letter = one_of("abcdefghijklmnopqrstuvwxyz")
@@ -21,6 +24,10 @@ fn as_sequence(rules: Rules, text: Str, limit: Int) -> Text {
 
 fn as_text(rules: Rules, text: Str, limit: Int) -> Text {
   rules.split_text_within(text, own_class, limit).join("|")
+}
+
+fn part_sizes(rules: Rules, text: Str, limit: Int) -> List<Int> {
+  rules.split_text_within(text, own_class, limit).map(part => Int(part.size))
 }
 
 // For ASCII, where a text and a sequence have to give the same parts.
@@ -118,6 +125,40 @@ test "other counts give way to a limit" {
   )
   rules = Rules([Rule("not for flags", [left], :must_not, [right])], :must_not)
   expect both_ways(rules, "FFFF", 1) == "F|F|F|F"
+}
+
+// The two wordings of the rule for flags: with just the count, and as Unicode has it.
+fn either_flag_rule() -> Rule {
+  odd = count_of(:only("F"), size: 2, remainder: 1)
+  each(flag(), Rule("flag", [none_of("F").or_edge(), odd], :must_not, [one_of("F")]))
+}
+
+test "a firm rule keeps flags whole, however it's worded" {
+  rules = Rules([either_flag_rule().firm()], :must_not)
+  expect part_sizes(rules, "🇫🇷".repeat(32), 255) == [248, 8]
+  expect as_text(rules, "🇫🇷🇯🇵", 7) == "🇫🇷|🇯🇵"
+}
+
+fn accent_and_line_end() -> List<Rule> {
+  [
+    Rule("accent", [], :must_not, [one_of([own_class('\u{301}')])]),
+    Rule("line end", [one_of("\r")], :must_not, [one_of("\n")]),
+  ]
+}
+
+test "firm rules keep an accent on, and a line end whole" {
+  rules = Rules(accent_and_line_end().map(rule => rule.firm()), :must_not)
+  expect as_text(rules, "cafe\u{301}s", 4) == "caf|e\u{301}s"
+  expect both_ways(rules, "abc\r\n", 4) == "abc|\r\n"
+}
+
+test "a firm rule holds where an earlier one decides the gap, unless that makes a boundary" {
+  (earlier, parts) = each(
+    (Rule("any", [], :must_not, []), "a|bc|d"),
+    (Rule("after b", [one_of("b")], :may, []), "ab|cd"),
+  )
+  firm = Rule("bc", [one_of("b")], :must_not, [one_of("c")]).firm()
+  expect both_ways(Rules([earlier, firm], :must_not), "abcd", 2) == parts
 }
 
 type SmallLimit = Int where 1 <= it <= 9
