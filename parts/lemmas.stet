@@ -272,6 +272,10 @@ proof fn the_mark_rule_matches(order: RuleOrder, classes: [Class], at: Int) {
   require order.is_attached(classes, at)
   claim order.list[order.mark_rule].verdict is :must_not
   claim order.is_match(order.mark_rule, classes, at)
+  claim order.is_joined(classes, at)
+
+  prove order.list[order.mark_rule].is_firm
+  prove order.is_match(order.mark_rule, classes, at)
 }
 
 // Whether one of the rules before `end` outranks a limit, and matches this gap.

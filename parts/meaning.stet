@@ -264,7 +264,9 @@ spec fn RuleOrder.is_in_a_flag(self, classes: [Class], at: Int) -> Bool {
 }
 
 spec fn RuleOrder.is_joined(self, classes: [Class], at: Int) -> Bool {
-  @is_attached(classes, at) or @is_in_a_flag(classes, at)
+  @is_in_a_flag(classes, at)
+    or (0 < at < classes.size
+      and any index, rule in @list { rule.is_firm and @is_match(index, classes, at) })
 }
 
 // What a split with a limit may do just before the symbol at this position.

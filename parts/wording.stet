@@ -18,10 +18,7 @@ pub proof fn a_rule_matches_as_its_written_steps_do(
   require index < written.size and written[index].is_made_from(Rule.new(name, left, verdict, right))
   require 0 < at < classes.size
 
-  spec marks = written[..index].first_where(rule => rule.marks is not none)?.marks else no_marks
-  spec fits = begins_with(seen_from(classes, at - 1, :left, marks), left.reversed())
-    and begins_with(seen_from(classes, at, :right, marks), right)
-
+  spec fits = steps_match(left.reversed(), right, written[..index], classes, at)
   claim if Rules.new(written, otherwise) returns rules {
     rules.decide(classes, at) is some(gap)
       and (gap.rule < index or (gap.rule == index) == fits)
@@ -46,6 +43,19 @@ pub proof fn a_rule_matches_as_its_written_steps_do(
 
 // Whether this is that rule, either as it was or made firm.
 spec fn Rule.is_made_from(self, rule: Rule) -> Bool { self == rule or self == rule.firm() }
+
+// Whether the steps of a rule that follows the `earlier` ones match, going outward from a gap.
+spec fn steps_match(
+  left: [Step],
+  right: [Step],
+  earlier: [Rule],
+  classes: [Class],
+  at: Int,
+) -> Bool {
+  marks = earlier.first_where(rule => rule.marks is not none)?.marks else no_marks
+  begins_with(seen_from(classes, at - 1, :left, marks), left)
+    and begins_with(seen_from(classes, at, :right, marks), right)
+}
 
 // The symbols from a position outward, without the marks that are attached.
 spec fn seen_from(classes: [Class], position: Int, side: Side, marks: Marks) -> [Class] {
@@ -254,4 +264,45 @@ pub proof fn the_named_marks_are_not_split_off(
   }
 
   if Rules.new(written, otherwise) returns rules { the_mark_rule_matches(rules.order, classes, at) }
+}
+
+// Where the written steps of a firm rule match, a part only ends at a boundary.
+pub proof fn no_limit_cuts_where_a_firm_rule_matches(
+  written: [Rule],
+  index: Size,
+  name: Str,
+  left: [Step],
+  right: [Step],
+  otherwise: Verdict,
+  classes: [Class],
+  at: Int,
+  limit: Int,
+) {
+  require index < written.size and written[index] == Rule.new(name, left, :must_not, right).firm()
+  require 0 < at < classes.size, steps_match(left.reversed(), right, written[..index], classes, at)
+  claim if Rules.new(written, otherwise) returns rules
+      and rules.split_within(classes, class => class, limit) returns parts
+      and any part in 0..parts.size { total_size(parts[..part]) + parts[part].size == at } {
+    rules.decide(classes, at) is some(gap) and gap.is_boundary() and gap.rule < index
+  }
+
+  if Rules.new(written, otherwise) returns rules
+      and rules.split_within(classes, class => class, limit) returns parts {
+    prove rules.order.list[index] == written[index]
+    a_walk_follows_the_written_steps(
+      rules.order,
+      index,
+      :left,
+      left.reversed(),
+      0,
+      classes,
+      at - 1,
+      0,
+    )
+    a_walk_follows_the_written_steps(rules.order, index, :right, right, 0, classes, at, 0)
+    prove rules.order.is_match(index, classes, at)
+    prove classes.map(class => class) == classes
+    prove rules.order.all_cuts(classes)[at] != :allowed
+    prove are_parts(parts, rules.order.all_cuts(classes), limit)
+  }
 }

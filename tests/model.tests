@@ -29,8 +29,15 @@ pub type PlainStep =
 
 pub type PlainSteps = List<PlainStep> where it.size <= 3
 
-pub data PlainRule { left: PlainSteps, verdict: Verdict, right: PlainSteps }
-  where not is_starved(left.reversed()) and not is_starved(right)
+// Only a rule that says must not can be firm, so the others ignore `prefers_firm`.
+pub data PlainRule {
+  left: PlainSteps,
+  verdict: Verdict,
+  right: PlainSteps,
+  prefers_firm: Bool = false,
+} where not is_starved(left.reversed()) and not is_starved(right)
+
+fn PlainRule.is_firm(self) -> Bool { @prefers_firm and @verdict is :must_not }
 
 pub type PlainRules = List<PlainRule> where it.size <= 4
 pub data PlainMarks { marks: Few, except_after: Few }
@@ -50,7 +57,8 @@ pub fn Grammar.compiled(self) -> Rules {
 }
 
 fn compiled_rule(rule: PlainRule) -> Rule {
-  Rule("", rule.left.map(compiled_step), rule.verdict, rule.right.map(compiled_step))
+  compiled = Rule("", rule.left.map(compiled_step), rule.verdict, rule.right.map(compiled_step))
+  if rule.is_firm() { compiled.firm() } else { compiled }
 }
 
 pub fn compiled_step(step: PlainStep) -> Step {
@@ -255,8 +263,7 @@ pub fn Grammar.part_ends(self, classes: [Class], sizes: [Int], limit: Int) -> Li
   piece_ends = @boundaries(classes).map(gap => Int(gap.at)) + [classes.size]
   positions = List.filled_by(classes.size + 1, at => Int(at))
   offsets = positions.map(at => sizes[..at].sum())
-  is_joined =
-    List.filled_by(classes.size, at => @is_attached(classes, at) or @is_in_a_flag(classes, at))
+  is_joined = List.filled_by(classes.size, at => @is_joined(classes, at))
 
   var ends = List<Int>(), start = 0
   for piece_end in piece_ends {
@@ -270,10 +277,13 @@ pub fn Grammar.part_ends(self, classes: [Class], sizes: [Int], limit: Int) -> Li
   ends
 }
 
-fn Grammar.is_in_a_flag(self, classes: [Class], at: Size) -> Bool {
+fn Grammar.is_joined(self, classes: [Class], at: Size) -> Bool {
   (before, after) = @without_marks(classes, at)
-  @early.any(rule => rule.is_for_flags() and rule.fits(classes[..at], classes[at..]))
-    or @late.any(rule => rule.is_for_flags() and rule.fits(before, after))
+  @is_attached(classes, at)
+    or @early.any(
+      rule => (rule.is_firm() or rule.is_for_flags()) and rule.fits(classes[..at], classes[at..])
+    )
+    or @late.any(rule => (rule.is_firm() or rule.is_for_flags()) and rule.fits(before, after))
 }
 
 fn PlainRule.is_for_flags(self) -> Bool {
