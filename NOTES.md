@@ -23,7 +23,8 @@
    nowhere else, wherever I start, whichever way I scan and however I cut the input into chunks.
 9. A rule matches as all of its written steps do.
 10. The pieces of a split, in order, make up the whole, and none is empty, with or without a limit.
-11. A split with a limit takes linear time, whatever the limit.
+11. A split with a limit takes linear time, whatever the limit and whichever rules are firm.
+12. Apart from boundaries, a limit never cuts where a firm rule matches.
 
 ## Other rules
 **Gaps and rules**
@@ -54,7 +55,7 @@
 - Every boundary is still cut at, and a piece that fits is left as it is. A longer one is cut into
   parts from its start, each as long as it can be within the limit. The next piece starts afresh.
 - Where no part that fits can be cut off, the shortest that can comes out, over the limit.
-- A limit never cuts inside a character, before an attached mark or inside a flag, whichever rule
+- A limit never cuts inside a character, inside a flag or where a firm rule matches, whichever rule
   decided that gap. It overrides every other "must not", including those of other counts.
 - A gap is inside a flag if a rule for flags matches it. That's a rule that says must not, with just
   a count on its left (size 2, remainder 1, passing over nothing) and just one symbol of the same

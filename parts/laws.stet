@@ -120,9 +120,7 @@ pub proof fn no_limit_splits_a_mark_off(rules: Rules, classes: [Class], limit: I
   if rules.split_within(classes, class => class, limit) returns parts and index + 1 < parts.size {
     spec at = total_size(parts[..index + 1])
     prove at == total_size(parts[..index]) + parts[index].size
-    if rules.order.is_attached(classes, at) {
-      the_mark_rule_matches(rules.order, classes, at)
-    }
+    if rules.order.is_attached(classes, at) { the_mark_rule_matches(rules.order, classes, at) }
   }
 }
 

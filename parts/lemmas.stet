@@ -281,13 +281,8 @@ proof fn the_mark_rule_matches(order: RuleOrder, classes: [Class], at: Int) {
 // Whether one of the rules before `end` outranks a limit, and matches this gap.
 spec fn RuleOrder.is_joined_by_one_before(self, end: Int, classes: [Class], at: Int) -> Bool {
   at > 0 and any index, rule in @list {
-    index < end and (rule.marks is not none or rule.pairs_flags()) and @is_match(index, classes, at)
+    index < end and (rule.is_firm or rule.pairs_flags()) and @is_match(index, classes, at)
   }
-}
-
-proof fn only_marks_and_flags_are_joined(order: RuleOrder, classes: [Class], at: Int) {
-  require 0 <= at < classes.size
-  claim order.is_joined_by_one_before(order.list.size, classes, at) == order.is_joined(classes, at)
 }
 
 spec fn has_a_place_within(cuts: [Cut], start: Int, distance: Int) -> Bool {

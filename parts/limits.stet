@@ -12,8 +12,8 @@ BadLimit is Shown {
 type Cut = required | allowed | forbidden
 
 // Cuts a sequence at every boundary, and cuts each piece that has more than `limit` symbols into
-// parts, from its start. Each part is as long as it can be, but the limit never splits a mark from
-// what it follows, or a flag in half. Where no part that fits can be cut off, the shortest that can
+// parts, from its start. Each part is as long as it can be, but the limit never cuts where a firm
+// rule matches, or a flag in half. Where no part that fits can be cut off, the shortest that can
 // comes out, over the limit.
 pub fn Rules.split_within<Symbol>(
   self,
@@ -113,12 +113,6 @@ fn Rules.cuts(self, classes: [Class]) -> List<Cut> {
     if rule.outranks_a_limit() { @order.forbid_matches(index, classes, edit cuts) }
   }
 
-  prove every at, cut in cuts {
-    cut == if @order.is_joined(classes, at) { :forbidden } else { :allowed }
-  } by {
-    only_marks_and_flags_are_joined(@order, classes, at)
-  }
-
   // This comes last, since an earlier rule may put a boundary where one of those matches.
   spec before = cuts
   for gap in @forward(classes) {
@@ -132,7 +126,7 @@ fn Rules.cuts(self, classes: [Class]) -> List<Cut> {
   cuts
 }
 
-fn Rule.outranks_a_limit(self) -> Bool { @marks is not none or @is_for_flags() }
+fn Rule.outranks_a_limit(self) -> Bool { @is_firm or @is_for_flags() }
 
 // Whether this is Unicode's rule for flags: don't split before a letter that follows an odd number
 // of them. Other counts give way to a limit, or a quoted field could never be cut.

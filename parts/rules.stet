@@ -37,7 +37,8 @@ pub fn Rule.new(name: Str, left: [Step], verdict: Verdict, right: [Step]) -> Rul
   }
 }
 
-// The same rule, but firm. It has to say must not.
+// The same rule, but a limit never cuts at a gap that it matches, unless an earlier rule has made
+// that a boundary. It has to say must not. This only changes the splits that have a limit.
 pub fn Rule.firm(self) -> Rule {
   claim result.is_firm
   claim if @is_firm { result == self }
