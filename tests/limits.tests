@@ -161,6 +161,33 @@ test "a firm rule holds where an earlier one decides the gap, unless that makes 
   expect both_ways(Rules([earlier, firm], :must_not), "abcd", 2) == parts
 }
 
+test "a limit overrides the same rules if they aren't firm" {
+  flags = Rules([either_flag_rule()], :must_not)
+  expect part_sizes(flags, "🇫🇷".repeat(32), 255) == [252, 4]
+  expect as_text(flags, "🇫🇷🇯🇵", 7) == "🇫|🇷|🇯|🇵"
+
+  others = Rules(accent_and_line_end(), :must_not)
+  expect as_text(others, "cafe\u{301}s", 4) == "cafe|\u{301}s"
+  expect both_ways(others, "abc\r\n", 4) == "abc\r|\n"
+}
+
+fn pairs_of(classes: [Class]) -> Rule {
+  Rule("pair", [count_of(:only(classes), size: 2, remainder: 1)], :must_not, [one_of(classes)])
+}
+
+test "pairs are only kept whole if their rule is firm" {
+  hex = pairs_of("0123456789abcdef")
+  expect both_ways(Rules([hex], :must_not), "c0ffee", 3) == "c0f|fee"
+  expect both_ways(Rules([hex.firm()], :must_not), "c0ffee", 3) == "c0|ff|ee"
+}
+
+test "pairs that overlap only go over the limit if their rules are firm" {
+  pairs = [pairs_of("0123456789abcdef"), pairs_of("0123456789")]
+  text = "a" + "1".repeat(299)
+  expect both_ways(Rules(pairs, :must_not), text, 255) == "{text[..255]}|{"1".repeat(45)}"
+  expect both_ways(Rules(pairs.map(rule => rule.firm()), :must_not), text, 255) == text
+}
+
 type SmallLimit = Int where 1 <= it <= 9
 
 // Cuts a list so that a part ends at each of these positions.
