@@ -124,9 +124,9 @@ pub proof fn no_limit_splits_a_mark_off(rules: Rules, classes: [Class], limit: I
   }
 }
 
-// If no rule is firm or for flags, every part of a sequence fits.
+// If no rule is firm, every part of a sequence fits.
 pub proof fn every_part_fits(rules: Rules, classes: [Class], limit: Int) {
-  require every rule in rules.order.list { not rule.is_firm and not rule.pairs_flags() }
+  require every rule in rules.order.list { not rule.is_firm }
   claim if rules.split_within(classes, class => class, limit) returns parts {
     every part in parts { part.size <= limit }
   }
@@ -142,7 +142,7 @@ pub proof fn every_part_fits(rules: Rules, classes: [Class], limit: Int) {
 
 // So does every part of a text, if the limit has room for any character.
 pub proof fn every_part_of_a_text_fits(rules: Rules, text: Str, limit: Int) {
-  require every rule in rules.order.list { not rule.is_firm and not rule.pairs_flags() }
+  require every rule in rules.order.list { not rule.is_firm }
   require limit >= 4
   claim if rules.split_text_within(text, char => u8.wrap(Int(char)), limit) returns parts {
     every part in parts { part.size <= limit }

@@ -278,10 +278,10 @@ proof fn the_mark_rule_matches(order: RuleOrder, classes: [Class], at: Int) {
   prove order.is_match(order.mark_rule, classes, at)
 }
 
-// Whether one of the rules before `end` outranks a limit, and matches this gap.
+// Whether one of the rules before `end` is firm, and matches this gap.
 spec fn RuleOrder.is_joined_by_one_before(self, end: Int, classes: [Class], at: Int) -> Bool {
   at > 0 and any index, rule in @list {
-    index < end and (rule.is_firm or rule.pairs_flags()) and @is_match(index, classes, at)
+    index < end and rule.is_firm and @is_match(index, classes, at)
   }
 }
 
@@ -416,5 +416,24 @@ proof fn a_walk_follows_the_written_steps(
     a_walk_follows_the_written_steps(order, rule, side, outward, index + 1, classes, position, 0)
   } else {
     a_walk_follows_the_written_steps(order, rule, side, outward, index + 1, classes, onward, 0)
+  }
+}
+
+proof fn a_written_rule_joins(order: RuleOrder, written: [Rule], classes: [Class], at: Int) {
+  require order.list.size == written.size + 1, order.list[..written.size] == written
+  require not order.list[written.size].is_firm, order.is_joined(classes, at)
+  claim a_firm_rule_matches(written, classes, at)
+
+  prove every index, rule in order.list {
+    not (rule.is_firm and order.is_match(index, classes, at))
+      or a_firm_rule_matches(written, classes, at)
+  } by {
+    if index < written.size {
+      prove written[index] == rule
+      a_walk_follows_the_written_steps(order, index, :left, rule.left, 0, classes, at - 1, 0)
+      a_walk_follows_the_written_steps(order, index, :right, rule.right, 0, classes, at, 0)
+      prove order.is_match(index, classes, at)
+        == steps_match(rule.left, rule.right, written[..index], classes, at)
+    }
   }
 }

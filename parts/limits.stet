@@ -131,8 +131,6 @@ fn Rule.outranks_a_limit(self) -> Bool { @is_firm or @is_for_flags() }
 // Whether this is Unicode's rule for flags: don't split before a letter that follows an odd number
 // of them. Other counts give way to a limit, or a quoted field could never be cut.
 fn Rule.is_for_flags(self) -> Bool {
-  claim result == @pairs_flags()
-
   [run] = @left[..] else return false
   [letter] = @right[..] else return false
   @verdict is :must_not

@@ -244,29 +244,10 @@ spec fn is_in_bytes(by_byte: Gap, by_character: Gap, text: [u8]) -> Bool {
     and text[..by_byte.at].char_count() == by_character.at
 }
 
-// Whether a rule says must not, counts some letters in twos on its left, with one left over, and
-// has one more of them on its right.
-spec fn Rule.pairs_flags(self) -> Bool {
-  @verdict is :must_not
-    and @left.size == 1
-    and @right.size == 1
-    and not @right[0].skips
-    and @left[0].count is some(count)
-    and count.size == 2
-    and count.remainder == 1
-    and count.classes == @left[0].classes
-    and count.classes == @right[0].classes
-}
-
-spec fn RuleOrder.is_in_a_flag(self, classes: [Class], at: Int) -> Bool {
-  0 < at < classes.size
-    and any index, rule in @list { rule.pairs_flags() and @is_match(index, classes, at) }
-}
-
+// Whether a firm rule matches the gap before this position.
 spec fn RuleOrder.is_joined(self, classes: [Class], at: Int) -> Bool {
-  @is_in_a_flag(classes, at)
-    or (0 < at < classes.size
-      and any index, rule in @list { rule.is_firm and @is_match(index, classes, at) })
+  0 < at < classes.size
+    and any index, rule in @list { rule.is_firm and @is_match(index, classes, at) }
 }
 
 // What a split with a limit may do just before the symbol at this position.

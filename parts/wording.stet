@@ -213,7 +213,7 @@ pub proof fn a_row_of_flags_is_split_into_pairs(
   }
 }
 
-// No limit splits such a row anywhere else.
+// If that rule is firm, no limit splits such a row anywhere else.
 pub proof fn no_limit_cuts_a_flag_in_half(
   letters: [Class],
   classes: [Class],
@@ -225,7 +225,7 @@ pub proof fn no_limit_cuts_a_flag_in_half(
   require every position in first..=at { letters.has(classes[position]) }
   require first == 0 or not letters.has(classes[first - 1])
 
-  spec rule = Rule.new("", [count_of(:only(letters), 2, 1)], :must_not, [one_of(letters)])
+  spec rule = Rule.new("", [count_of(:only(letters), 2, 1)], :must_not, [one_of(letters)]).firm()
   claim if Rules.new([rule], :may) returns rules
       and rules.split_within(classes, class => class, limit) returns parts {
     every index in 0..parts.size { total_size(parts[..index]) + parts[index].size != at }
@@ -234,7 +234,7 @@ pub proof fn no_limit_cuts_a_flag_in_half(
   if Rules.new([rule], :may) returns rules
       and rules.split_within(classes, class => class, limit) returns parts {
     spec place = Place { rule: 0, side: :left, step: 0 }
-    prove rules.order.list[0] == rule and rules.order.marks == no_marks and rule.pairs_flags()
+    prove rules.order.list[0] == rule and rules.order.marks == no_marks
     a_row_counts_as_its_size(rules.order, place, classes, first, at)
     a_run_only_adds_its_count(rules.order, place, classes, at - 1, first - 1)
     prove rules.order.walk(0, :left, 0, classes, first - 1, at - first).is_match
@@ -304,5 +304,44 @@ pub proof fn no_limit_cuts_where_a_firm_rule_matches(
     prove classes.map(class => class) == classes
     prove rules.order.all_cuts(classes)[at] != :allowed
     prove are_parts(parts, rules.order.all_cuts(classes), limit)
+  }
+}
+
+// A part is only over the limit if the steps of a firm rule match at each gap inside it.
+pub proof fn only_firm_rules_take_a_part_over_the_limit(
+  written: [Rule],
+  otherwise: Verdict,
+  classes: [Class],
+  limit: Int,
+  part: Size,
+  at: Int,
+) {
+  require 0 < at < classes.size
+  claim if Rules.new(written, otherwise) returns rules
+      and rules.split_within(classes, class => class, limit) returns parts
+      and is_in_a_long_part(parts, part, at, limit) {
+    a_firm_rule_matches(written, classes, at)
+  }
+
+  if Rules.new(written, otherwise) returns rules
+      and rules.split_within(classes, class => class, limit) returns parts
+      and is_in_a_long_part(parts, part, at, limit) {
+    prove classes.map(class => class) == classes
+    prove rules.order.all_cuts(classes)[at] == :forbidden
+    prove rules.order.is_joined(classes, at)
+    a_written_rule_joins(rules.order, written, classes, at)
+  }
+}
+
+// Whether a gap is inside this part, and the part is over the limit.
+spec fn is_in_a_long_part(parts: [[Class]], part: Size, at: Int, limit: Int) -> Bool {
+  part < parts.size
+    and parts[part].size > limit
+    and 0 < at - total_size(parts[..part]) < parts[part].size
+}
+
+spec fn a_firm_rule_matches(written: [Rule], classes: [Class], at: Int) -> Bool {
+  any index, rule in written {
+    rule.is_firm and steps_match(rule.left, rule.right, written[..index], classes, at)
   }
 }

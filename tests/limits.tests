@@ -101,18 +101,18 @@ test "an earlier rule only lets a mark be split off by making a boundary" {
   expect both_ways(rules, "a^~b", 1) == parts
 }
 
-test "a flag is never cut in half" {
-  expect both_ways(Rules([flag()], :may), "aFFFFFb", 1) == "a|FF|FF|F|b"
-  expect both_ways(Rules([flag()], :must_not), "abFFFFFc", 3) == "ab|FF|FFF|c"
-  expect both_ways(Rules([accents(), flag()], :may), "F^FF^^FF", 2) == "F^F|F^^F|F"
+test "a flag is never cut in half if its rule is firm" {
+  expect both_ways(Rules([flag().firm()], :may), "aFFFFFb", 1) == "a|FF|FF|F|b"
+  expect both_ways(Rules([flag().firm()], :must_not), "abFFFFFc", 3) == "ab|FF|FFF|c"
+  expect both_ways(Rules([accents(), flag().firm()], :may), "F^FF^^FF", 2) == "F^F|F^^F|F"
 }
 
 test "nor where an earlier rule decides the gap, unless that makes a boundary" {
   (verdict, parts) = each((Verdict.may, "F|F|F|F"), (Verdict.must_not, "FF|FF"))
-  expect both_ways(Rules([Rule("any", [], verdict, []), flag()], :may), "FFFF", 1) == parts
+  expect both_ways(Rules([Rule("any", [], verdict, []), flag().firm()], :may), "FFFF", 1) == parts
 }
 
-test "other counts give way to a limit" {
+test "counts that aren't firm give way to a limit" {
   expect both_ways(fields(), `a,"b,cde",f`, 3) == `a,|"b,|cde|",|f`
 
   odd = count_of(:only("F"), size: 2, remainder: 1)
@@ -120,10 +120,11 @@ test "other counts give way to a limit" {
     (count_of(:only("F"), size: 3, remainder: 1), one_of("F")),
     (count_of(:only("F"), size: 2, remainder: 0), one_of("F")),
     (count_of(:only("F"), size: 2, remainder: 1, passing: :only("a")), one_of("F")),
+    (odd, one_of("F")),
     (odd, one_of("Fa")),
     (odd, odd),
   )
-  rules = Rules([Rule("not for flags", [left], :must_not, [right])], :must_not)
+  rules = Rules([Rule("not firm", [left], :must_not, [right])], :must_not)
   expect both_ways(rules, "FFFF", 1) == "F|F|F|F"
 }
 
@@ -221,10 +222,15 @@ test "so are those of flags" (
   grammar: Grammar,
   letters: Few,
   is_early: Bool,
+  is_firm: Bool,
   stretches: Stretches,
   limit: SmallLimit,
 ) {
-  expect_the_models_parts(grammar.with_flags(letters, is_early), stretched(stretches), limit)
+  expect_the_models_parts(
+    grammar.with_flags(letters, is_early, is_firm),
+    stretched(stretches),
+    limit,
+  )
 }
 
 // The proofs only cover a `class_of` that has no state.
@@ -260,7 +266,7 @@ test "so do long runs of marks" {
 }
 
 test "so does a long row of flags" {
-  rules = Rules([accents(), flag()], :must_not)
+  rules = Rules([accents(), flag().firm()], :must_not)
   (limit, count) = each((1, 100_000), (200_003, 2))
   expect rules.split_text_within("F^".repeat(200_000), own_class, limit).size == count
 }

@@ -280,31 +280,20 @@ pub fn Grammar.part_ends(self, classes: [Class], sizes: [Int], limit: Int) -> Li
 fn Grammar.is_joined(self, classes: [Class], at: Size) -> Bool {
   (before, after) = @without_marks(classes, at)
   @is_attached(classes, at)
-    or @early.any(
-      rule => (rule.is_firm() or rule.is_for_flags()) and rule.fits(classes[..at], classes[at..])
-    )
-    or @late.any(rule => (rule.is_firm() or rule.is_for_flags()) and rule.fits(before, after))
-}
-
-fn PlainRule.is_for_flags(self) -> Bool {
-  // Filler that has no step beyond it is left out.
-  left = @left[@left.find_where(step => not is_filler(step)) else @left.size..]
-  right = @right[..(@right.find_last_where(step => not is_filler(step)) else -1) + 1]
-  if @verdict != :must_not or left.size != 1 or right.size != 1 { return false }
-  count = count_in(left[0]) else return false
-  if count.size != 2 or count.remainder != 1 or count_in(right[0]) is not none { return false }
-
-  classes: List<Class> = [0, 1, 2, 3, 4]
-  classes.all(class => {
-    is_letter = symbols_taken(right[0], [class]) == 1
-    count.counted.has(class) == is_letter and count.takes(class) == is_letter
-  })
+    or @early.any(rule => rule.is_firm() and rule.fits(classes[..at], classes[at..]))
+    or @late.any(rule => rule.is_firm() and rule.fits(before, after))
 }
 
 // The same rules with one for flags, which random ones almost never have, in place of any fourth.
-pub fn Grammar.with_flags(self, letters: Few, is_early: Bool) -> Grammar {
+pub fn Grammar.with_flags(self, letters: Few, is_early: Bool, is_firm: Bool) -> Grammar {
   odd = PlainCount { counted: :only(letters), size: 2, remainder: 1, passing: :only([]) }
-  flag = PlainRule { left: [:count(odd)], verdict: :must_not, right: [:one_of(letters)] }
+  flag = PlainRule {
+    left: [:count(odd)],
+    verdict: :must_not,
+    right: [:one_of(letters)],
+    prefers_firm: is_firm,
+  }
+
   var rules = copy (if is_early { @early } else { @late }).first_items(3)
   rules.push(flag)
   if is_early { Grammar { ..self, early: rules } } else { Grammar { ..self, late: rules } }
