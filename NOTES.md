@@ -1,10 +1,7 @@
 # Notes
 
 ## Open questions about the spec
-- **May a limit split a mark from what it follows, or a flag in half?** It doesn't. Read by itself,
-  the ticket for limits would do both, but it doesn't name rules 5 and 8, so they're kept. Such a
-  part ends earlier, or comes out over the limit if nothing shorter can be cut off. So a letter
-  with hundreds of accents can still be too long for an index key.
+None.
 
 ## Rules that must always hold
 1. The first rule that matches a gap decides it, and is the rule that's named. The table of class
@@ -21,10 +18,13 @@
    beyond its input.
 8. A count is exact, however long the run. A row of flag letters is split after every second one and
    nowhere else, wherever I start, whichever way I scan and however I cut the input into chunks.
+   Under a limit, flags are only kept whole if their rule is firm.
 9. A rule matches as all of its written steps do.
 10. The pieces of a split, in order, make up the whole, and none is empty, with or without a limit.
 11. A split with a limit takes linear time, whatever the limit and whichever rules are firm.
 12. Apart from boundaries, a limit never cuts where a firm rule matches.
+13. A part is over the limit only if every gap between its characters or symbols is matched by a
+    firm rule.
 
 ## Other rules
 **Gaps and rules**
@@ -55,11 +55,8 @@
 - Every boundary is still cut at, and a piece that fits is left as it is. A longer one is cut into
   parts from its start, each as long as it can be within the limit. The next piece starts afresh.
 - Where no part that fits can be cut off, the shortest that can comes out, over the limit.
-- A limit never cuts inside a character, inside a flag or where a firm rule matches, whichever rule
-  decided that gap. It overrides every other "must not", including those of other counts.
-- A gap is inside a flag if a rule for flags matches it. That's a rule that says must not, with just
-  a count on its left (size 2, remainder 1, passing over nothing) and just one symbol of the same
-  classes on its right. Flags that are paired in some other way aren't known to be flags.
+- A limit never cuts inside a character. It overrides every "must not" that isn't firm, and
+  "otherwise" is never firm.
 
 **Refusals**
 - A group size below 2 is refused, and so is a remainder that's negative or not below the size.

@@ -67,6 +67,7 @@ Each side of a rule is a list of steps, in the order of the sequence. An empty s
 
 - **Filler** is skipped outward from the gap, and is never given back. So for "one or more spaces", put the `one_of` nearer to the gap than the `skip`. Filler that has no step beyond it changes nothing, and is left out. `Rules(…)` fails with `:starved_step` if the only symbols that a step could match are those that the step before it has just skipped. That goes for a step with `or_edge` too, so write `edge()` if that's what you mean.
 - **Marks.** `Rule.marks(name, marks, except_after)` never splits before a mark, and the rules after it see only the symbol that the mark follows. The rules before it see every symbol. A mark at the start, or after one of `except_after`, is an ordinary symbol. A second such rule fails with `:second_mark_rule`.
+- **Firm rules.** `rule.firm()` is the same rule, but a limit can't override it (see "Keeping pieces within a limit"). Nothing else changes. The rule for marks is always firm. A firm rule that says must or may fails with `:firm_boundary`.
 
 Compile the rules once, and keep them. They can be a `const`.
 
@@ -91,9 +92,10 @@ fn class_of(char: Char) -> Class {
 }
 
 fn main() {
-  // A flag is two flag letters, so don't split after an odd number of them.
+  // A flag is two flag letters, so don't split after an odd number of them, even for a limit.
   odd_letters = count_of(:only([flag_letter]), size: 2, remainder: 1)
-  flags = Rules([Rule("flag", [odd_letters], :must_not, [one_of([flag_letter])])], otherwise: :may)
+  flag = Rule("flag", [odd_letters], :must_not, [one_of([flag_letter])]).firm()
+  flags = Rules([flag], otherwise: :may)
   Console.print(flags.split_text("🇫🇷🇯🇵🇧🇷", class_of).join("|"))  // 🇫🇷|🇯🇵|🇧🇷
 
   // A comma is quoted if an odd number of quotes came before it, whatever was between them.
@@ -161,9 +163,10 @@ fn main() {
 }
 ```
 
-- Every boundary is still cut at, and a piece that fits is left as it is. A longer one is cut into parts from its start, each as long as it can be, even where a rule says must not.
-- A limit never cuts inside a character, before an attached mark or inside a flag. It knows a flag by a rule like the one for flags above: it says must not, has just a count of some classes on its left (size 2, remainder 1, passing over nothing), and has just one symbol of those classes on its right. Other counts, such as that of quotes, give way to a limit.
-- **A part can be over the limit.** Where no part that fits can be cut off, the shortest that can comes out. That's one character or one flag, with any marks, and there can be any number of marks. So if your limit is strict, still check each part's size.
+- Every boundary is still cut at, and a piece that fits is left as it is. A longer one is cut into parts from its start, each as long as it can be. A limit overrides every must-not rule that isn't firm.
+- A limit never cuts inside a character, or at a gap that a firm rule matches, even if an earlier must-not rule decided that gap. If an earlier rule made the gap a boundary, it's still cut at.
+- **Flags are only kept whole if their rule is firm,** as it is under "Counting". A limit used to know that rule by its shape, so a program that relied on that must now add `.firm()` to it.
+- **A part can be over the limit, and can then have any length.** Marks, and whatever firm rules join, stay whole. Where no part that fits can be cut off, the shortest that can comes out, and a firm rule matches every gap between its characters or symbols. So if your limit is strict, still check each part's size.
 - Both calls fail with `BadLimit` if the limit is below 1, even for empty input. There's no largest limit.
 
 ## Cost
@@ -176,7 +179,8 @@ These hold for all rules and all sequences of classes. parts/meaning.stet define
 
 **Rules**
 - Each step and rule has just the classes, group size, remainder, verdict and name that you gave it. A rule has your steps in order, up to the last on each side that isn't filler. `or_edge` only adds the edge, so filler and counts stay as they are.
-- `Rules(…)` refuses a bad count, a starved step or a second rule for marks, names a rule with that fault, and refuses nothing else.
+- A rule is firm just if you made it so or it's the rule for marks. The points about matching and boundaries hold whether it's firm or not.
+- `Rules(…)` refuses a bad count, a starved step, a second rule for marks or a firm rule that says must or may, names a rule with that fault, and refuses nothing else.
 - The first rule that matches a gap decides it, whether the answer comes from the table or not, and `name_of` gives that rule's name.
 - A rule matches just where all of its written steps do, in any mix, including the filler that's left out. So a count is exact, however long the run. If the rule comes after the one for marks, its steps are matched against the symbols without the attached marks.
 - A rule that has no filler or counts, and no rule for marks before it, matches just where its steps fit the symbols in the order that you wrote them.
@@ -191,12 +195,10 @@ These hold for all rules and all sequences of classes. parts/meaning.stet define
 - `split` and `split_text` cut at just the boundaries. No piece is empty, and the pieces make up the whole.
 
 **Limits**
-
-Here a "rule for flags" is any rule of just the shape that's given under "Keeping pieces within a limit". One that pairs hex digits in that way counts. One that pairs flags in another way doesn't, so a limit can cut those flags in half.
 - `split_within` and `split_text_within` refuse a limit below 1, and nothing else. No part is empty, and the parts make up the whole.
-- They cut at every boundary. Any other cut is between two characters, and isn't before an attached mark or where a rule for flags matches.
-- Each part fits, unless nothing shorter can be cut off, and it only ends inside a piece if no longer part would fit.
-- If there's no rule for marks and no rule for flags, every part of a sequence fits, and so does every part of a text if the limit is 4 or more.
+- They cut at every boundary. Any other cut is between two characters, and isn't before an attached mark or where a firm rule matches, however it's worded.
+- A part is only over the limit if a firm rule matches every gap between its characters or symbols. It only ends inside a piece if no longer part would fit.
+- If there's no firm rule, and so no rule for marks, every part of a sequence fits, and so does every part of a text if the limit is 4 or more.
 - With the `flags` rules under "Counting", no limit cuts a flag in half.
 
 **Time, memory and crashes**

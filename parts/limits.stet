@@ -13,8 +13,8 @@ type Cut = required | allowed | forbidden
 
 // Cuts a sequence at every boundary, and cuts each piece that has more than `limit` symbols into
 // parts, from its start. Each part is as long as it can be, but the limit never cuts where a firm
-// rule matches, or a flag in half. Where no part that fits can be cut off, the shortest that can
-// comes out, over the limit.
+// rule matches. Where no part that fits can be cut off, the shortest that can comes out, over the
+// limit. Such a part can have any length.
 pub fn Rules.split_within<Symbol>(
   self,
   symbols: [Symbol],
@@ -110,7 +110,7 @@ fn Rules.cuts(self, classes: [Class]) -> List<Cut> {
       cut == if @order.is_joined_by_one_before(index, classes, at) { :forbidden } else { :allowed }
     }
 
-    if rule.outranks_a_limit() { @order.forbid_matches(index, classes, edit cuts) }
+    if rule.is_firm { @order.forbid_matches(index, classes, edit cuts) }
   }
 
   // This comes last, since an earlier rule may put a boundary where one of those matches.
@@ -124,19 +124,6 @@ fn Rules.cuts(self, classes: [Class]) -> List<Cut> {
   }
 
   cuts
-}
-
-fn Rule.outranks_a_limit(self) -> Bool { @is_firm or @is_for_flags() }
-
-// Whether this is Unicode's rule for flags: don't split before a letter that follows an odd number
-// of them. Other counts give way to a limit, or a quoted field could never be cut.
-fn Rule.is_for_flags(self) -> Bool {
-  [run] = @left[..] else return false
-  [letter] = @right[..] else return false
-  @verdict is :must_not
-    and not letter.skips
-    and run.classes == letter.classes
-    and run.count == Count { classes: letter.classes, size: 2, remainder: 1 }
 }
 
 // Forbids a cut wherever a rule matches, even where an earlier rule decides the gap.
