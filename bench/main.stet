@@ -76,7 +76,7 @@ fn own_class(char: Char) -> Class { u8.of(Int(char)) else 0 }
 // The rule for flags, and no boundaries at all.
 fn flag_rules() -> Rules {
   odd = count_of(:only("F"), size: 2, remainder: 1)
-  Rules([Rule("flag", [odd], :must_not, [one_of("F")])], otherwise: :must_not)
+  Rules([Rule("flag", [odd], :must_not, [one_of("F")]).firm()], otherwise: :must_not)
 }
 
 fn main() {

@@ -1,4 +1,4 @@
-import boundaries { BadLimit, Class, Rule, Rules, Verdict, count_of, none_of, one_of }
+import boundaries { BadLimit, Class, Rule, Rules, Verdict, count_of, none_of, one_of, skip }
 import ./counting { fields, flag }
 import ./model { Few, Grammar, Stretches, Symbol, classes_of, stretched }
 import ./splitting { characters, class_of_character, next_in_turn }
@@ -89,6 +89,12 @@ test "a symbol and its marks come out together, even over the limit" {
   acute = Rules([Rule.marks("acute", [own_class('\u{301}')])], :must_not)
   expect as_text(acute, "cafe\u{301}s", 4) == "caf|e\u{301}s"
   expect as_text(acute, "e\u{301}s", 2) == "e\u{301}|s"
+}
+
+test "the rule for marks is firm whether or not I say so, however long the part gets" {
+  acute = Rule.marks("acute", [own_class('\u{301}')])
+  rules = Rules([each(acute, acute.firm())], :must_not)
+  expect part_sizes(rules, "e" + "\u{301}".repeat(200), 255) == [401]
 }
 
 test "a mark that isn't attached can begin a part" {
@@ -269,4 +275,23 @@ test "so does a long row of flags" {
   rules = Rules([accents(), flag().firm()], :must_not)
   (limit, count) = each((1, 100_000), (200_003, 2))
   expect rules.split_text_within("F^".repeat(200_000), own_class, limit).size == count
+}
+
+test "so do a million flags, however their firm rule is worded" {
+  rules = Rules([either_flag_rule().firm()], :must_not)
+  parts = rules.split_text_within("🇫🇷".repeat(1_000_000), own_class, 7)
+  expect parts.size == 1_000_000 and parts.all(part => part == "🇫🇷")
+}
+
+test "so does a firm rule that reads a long run on either side, even if it decides no gap" {
+  any_gap = Rule("any", [], :must_not, [])
+  odd = count_of(:only(" "), size: 2, remainder: 1)
+  (rule, count) = each(
+    (Rule("open", [one_of("("), skip(" ")], :must_not, []), 1),
+    (Rule("close", [], :must_not, [skip(" "), one_of(")")]), 1),
+    (Rule("odd before", [odd], :must_not, []), 100_002),
+    (Rule("odd after", [], :must_not, [odd]), 100_002),
+  )
+  text = "({" ".repeat(200_000)})"
+  expect part_sizes(Rules([any_gap, rule.firm()], :may), text, 1).size == count
 }
