@@ -110,6 +110,12 @@ test "a step is starved by a count that takes all of its classes" {
   expect Rules([Rule("it", [], :must, [count, one_of("xy")])], :may) succeeds
 }
 
+test "the refusal doesn't blame filler in a rule that has none" {
+  rule = Rule("it", [], :must, [count_of(:only("x"), 2, 0), one_of("x")])
+  expect Rules([rule], :may) fails RuleError(refusal)
+    and "{refusal}" == `"it" tests for symbols that a run nearer to the gap has already taken`
+}
+
 test "a count is never starved itself" {
   count = count_of(:only("x"), 2, 1)
   expect Rules([Rule("it", [], :must, [each(skip("x"), count), count])], :may) succeeds

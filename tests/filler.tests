@@ -57,6 +57,20 @@ test "a starved step is refused even if it could match an edge" {
   expect sketch(Rules([right], :must_not), "bbabb") == "bba!b!b"
 }
 
+test "a step is starved across a run that can take nothing more" {
+  outward = [skip(" \t"), skip(" "), one_of("\t")]
+  expect Rules([Rule("it", [], :must, outward)], :may) fails :starved_step("it")
+  expect Rules([Rule("it", outward.reversed(), :must, [])], :may) fails :starved_step("it")
+}
+
+test "but not if that run or the step has a class of its own" {
+  wider_run = Rule("it", [], :must, [skip(" \t"), skip(" x"), one_of("\t")])
+  expect sketch(Rules([wider_run], :must_not), "ax\t") == "a!x\t"
+
+  wider_step = Rule("it", [], :must, [skip(" \t"), skip(" "), one_of("\tx")])
+  expect Rules([wider_step], :must_not) succeeds
+}
+
 test "a rule is refused just when the model finds a starved step" (
   left: PlainSteps,
   right: PlainSteps,
