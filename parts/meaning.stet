@@ -25,17 +25,31 @@ spec fn Step.allows(self, counted: Int) -> Bool {
   count.size > 0 and counted % count.size == count.remainder
 }
 
-// Whether a step's run leaves nothing for the step beyond it, though that asks for a symbol.
-spec fn Step.starves(self, beyond: Step) -> Bool {
-  @skips
-    and not beyond.skips
-    and (any class in 0..256 { beyond.classes[class] })
-    and every class in 0..256 { not beyond.classes[class] or @classes[class] }
+// Whether this step is a run that takes all of another step's classes.
+spec fn Step.takes_all_of(self, other: Step) -> Bool {
+  @skips and every class in 0..256 { not other.classes[class] or @classes[class] }
+}
+
+// Whether the steps between `run` and `end` are all runs, and `run` leaves nothing for them.
+spec fn empties_up_to(outward: [Step], run: Int, end: Int) -> Bool {
+  0 <= run < end <= outward.size and every between in run + 1..end {
+    outward[between].skips and outward[run].takes_all_of(outward[between])
+  }
+}
+
+// Whether a step asks for one symbol, though an earlier run leaves nothing for it.
+spec fn is_starved_at(outward: [Step], index: Int) -> Bool {
+  0 <= index < outward.size
+    and not outward[index].skips
+    and (any class in 0..256 { outward[index].classes[class] })
+    and any run in 0..index {
+      outward[run].takes_all_of(outward[index]) and empties_up_to(outward, run, index)
+    }
 }
 
 spec fn Rule.is_starved(self) -> Bool {
-  (any index in 1..@left.size { @left[index - 1].starves(@left[index]) })
-    or any index in 1..@right.size { @right[index - 1].starves(@right[index]) }
+  (any index in 1..@left.size { is_starved_at(@left, index) })
+    or any index in 1..@right.size { is_starved_at(@right, index) }
 }
 
 spec fn Rule.is_firm_boundary(self) -> Bool { @is_firm and @verdict is :must | :may }

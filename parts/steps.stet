@@ -69,7 +69,7 @@ pub fn skip_all_but(classes: [Class]) -> Step {
 // Whether a step tests only for classes that the one before it has just skipped. That's an easy
 // slip in writing "one or more spaces", and the step would silently never match a symbol.
 fn has_starved_step(outward: [Step]) -> Bool {
-  claim result == any index in 1..outward.size { outward[index - 1].starves(outward[index]) }
+  claim result == any index in 1..outward.size { is_starved_at(outward, index) }
 
   for index in 1..outward.size {
     run = outward[index - 1]

@@ -89,6 +89,7 @@ spec fn begins_with(symbols: [Class], outward: [Step]) -> Bool {
 // How many symbols in a row are of a step's classes.
 spec fn Step.run_size(self, symbols: [Class]) -> Int {
   claim 0 <= result <= symbols.size
+  claim result == symbols.size or not @classes[symbols[result]]
   decreases symbols.size
 
   if symbols.first() is some(class) and @classes[class] { 1 + @run_size(symbols[1..]) } else { 0 }
@@ -180,6 +181,25 @@ pub proof fn filler_can_be_any_length(
     )
     prove rules.order.walk(0, :left, 0, classes, first, 0).is_match == before.has(classes[first])
     prove rules.order.walk(0, :right, 0, classes, last, 0).is_match == after.has(classes[last])
+  }
+}
+
+// No useful rule is refused as starved. Such a side could only match if that step met an edge.
+pub proof fn a_starved_step_never_gets_a_symbol(outward: [Step], index: Size, symbols: [Class]) {
+  require is_starved_at(outward, index), not outward[index].accepts_edge
+  claim not begins_with(symbols, outward)
+  decreases index
+
+  spec first = outward[0]
+  spec rest = symbols[if first.skips { first.run_size(symbols) } else { min(1, symbols.size) }..]
+  if first.takes_all_of(outward[index]) and empties_up_to(outward, 0, index) {
+    a_run_leaves_nothing(first, outward[1..], index - 1, rest)
+  } else {
+    prove every run in 1..index {
+      empties_up_to(outward, run, index) == empties_up_to(outward[1..], run - 1, index - 1)
+    }
+
+    a_starved_step_never_gets_a_symbol(outward[1..], index - 1, rest)
   }
 }
 

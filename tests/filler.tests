@@ -1,5 +1,5 @@
 import boundaries { Rule, RuleError, Rules, edge, none_of, one_of, skip, skip_all_but }
-import ./model { PlainSteps, compiled_step, is_starved }
+import ./model { Few, PlainCount, PlainStep, PlainSteps, compiled_step, is_starved }
 import ./sketch { sketch }
 
 test "filler on the left may be any length, or missing" {
@@ -71,14 +71,34 @@ test "but not if that run or the step has a class of its own" {
   expect Rules([wider_step], :must_not) succeeds
 }
 
-test "a rule is refused just when the model finds a starved step" (
-  left: PlainSteps,
-  right: PlainSteps,
-) {
+fn expect_the_models_refusal(left: [PlainStep], right: [PlainStep]) {
   rule = Rule("it", left.map(compiled_step), :must, right.map(compiled_step))
   if is_starved(left.reversed()) or is_starved(right) {
     expect Rules([rule], :may) fails :starved_step("it")
   } else {
     expect Rules([rule], :may) succeeds
   }
+}
+
+test "a rule is refused just when the model finds a starved step" (
+  left: PlainSteps,
+  right: PlainSteps,
+) {
+  expect_the_models_refusal(left, right)
+}
+
+// The classes of each run, and whether it counts them. Random steps seldom make such a row.
+type Runs = List<(Few, Bool)> where 2 <= it.size <= 4
+
+test "so is one with several runs in a row" (nearer: PlainStep?, runs: Runs, wanted: Few) {
+  var outward = List<PlainStep>()
+  if nearer is some(step) { outward.push(step) }
+  for (few, counts) in runs {
+    even = PlainCount { counted: :only(few), size: 2, remainder: 0, passing: :only([]) }
+    outward.push(if counts { :count(even) } else { :skip(few) })
+  }
+
+  outward.push(:one_of(wanted))
+  expect_the_models_refusal([], outward)
+  expect_the_models_refusal(outward.reversed(), [])
 }

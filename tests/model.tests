@@ -202,18 +202,26 @@ fn PlainClasses.has(self, class: Class) -> Bool {
   }
 }
 
-// Whether some step takes only symbols that the filler or count before it would have taken first.
+// Whether some step takes only symbols that an earlier run would have taken first. Any steps
+// between the two have to be runs that take nothing more.
 pub fn is_starved(outward: [PlainStep]) -> Bool {
   classes: List<Class> = [0, 1, 2, 3, 4]
-  for index in 1..outward.size {
-    (run, step) = (outward[index - 1], outward[index])
-    if is_filler(step) or count_in(step) is not none { continue }
+  for index, step in outward {
     wanted = classes.filter(class => symbols_taken(step, [class]) == 1)
-    if wanted.size > 0 and wanted.all(class => runs_over(run, class)) { return true }
+    if is_run(step) or wanted.is_empty() { continue }
+    for earlier, run in outward[..index] {
+      between = outward[earlier + 1..index]
+      passed = classes.filter(class => between.any(other => runs_over(other, class)))
+      if between.all(is_run) and (wanted + passed).all(class => runs_over(run, class)) {
+        return true
+      }
+    }
   }
 
   false
 }
+
+fn is_run(step: PlainStep) -> Bool { is_filler(step) or count_in(step) is not none }
 
 fn runs_over(step: PlainStep, class: Class) -> Bool {
   if count_in(step) is some(count) { return count.takes(class) }
