@@ -61,8 +61,9 @@ None.
 **Refusals**
 - A group size below 2 is refused, and so is a remainder that's negative or not below the size.
   There's no upper limit on the size.
-- A step that tests one symbol is starved if the filler or the counted run just before it takes all
-  of its classes. It's refused even if it allows the edge. A counting step is never starved.
+- Going outward, a step that tests one symbol is starved if an earlier run takes all of its classes,
+  and any steps between are runs whose classes that run also takes entirely. A run is filler or a
+  count. The step is refused even if it allows the edge. `edge()` and counts are never starved.
 - Other useless rules are accepted, such as one that has `edge()` next to the gap.
 - The first rule that has a fault is the one named. If it has several, a bad count is reported
   first, then a starved step, and then that it's firm but says must or may.

@@ -65,7 +65,7 @@ Each side of a rule is a list of steps, in the order of the sequence. An empty s
 | `skip(classes)`, `skip_all_but(classes)` | Filler: any number of symbols in a row, or none |
 | `count_of(counted, size, remainder, passing)` | A run of symbols, if the number counted leaves that remainder when it's divided by `size` |
 
-- **Filler** is skipped outward from the gap, and is never given back. So for "one or more spaces", put the `one_of` nearer to the gap than the `skip`. Filler that has no step beyond it changes nothing, and is left out. `Rules(…)` fails with `:starved_step` if the only symbols that a step could match are those that the step before it has just skipped. That goes for a step with `or_edge` too, so write `edge()` if that's what you mean.
+- **Filler** is skipped outward from the gap, and is never given back. So for "one or more spaces", put the `one_of` nearer to the gap than the `skip`. Filler that has no step beyond it changes nothing, and is left out. `Rules(…)` fails with `:starved_step` if the only symbols that a step could match are those that an earlier run, of filler or a count, has taken, and any steps between are runs whose classes that run also takes entirely. That goes for a step with `or_edge` too, so write `edge()` if that's what you mean.
 - **Marks.** `Rule.marks(name, marks, except_after)` never splits before a mark, and the rules after it see only the symbol that the mark follows. The rules before it see every symbol. A mark at the start, or after one of `except_after`, is an ordinary symbol. A second such rule fails with `:second_mark_rule`.
 - **Firm rules.** `rule.firm()` is the same rule, but a limit can't override it (see "Keeping pieces within a limit"). Nothing else changes. The rule for marks is always firm. A firm rule that says must or may fails with `:firm_boundary`.
 
@@ -180,7 +180,7 @@ These hold for all rules and all sequences of classes. parts/meaning.stet define
 **Rules**
 - Each step and rule has just the classes, group size, remainder, verdict and name that you gave it. A rule has your steps in order, up to the last on each side that isn't filler. `or_edge` only adds the edge, so filler and counts stay as they are.
 - A rule is firm just if you made it so or it's the rule for marks. The points about matching and boundaries hold whether it's firm or not.
-- `Rules(…)` refuses a bad count, a starved step, a second rule for marks or a firm rule that says must or may, names a rule with that fault, and refuses nothing else.
+- `Rules(…)` refuses a bad count, a starved step, a second rule for marks or a firm rule that says must or may, names a rule with that fault, and refuses nothing else. A side that has a starved step could never match, unless that step allows the edge.
 - The first rule that matches a gap decides it, whether the answer comes from the table or not, and `name_of` gives that rule's name.
 - A rule matches just where all of its written steps do, in any mix, including the filler that's left out. So a count is exact, however long the run. If the rule comes after the one for marks, its steps are matched against the symbols without the attached marks.
 - A rule that has no filler or counts, and no rule for marks before it, matches just where its steps fit the symbols in the order that you wrote them.

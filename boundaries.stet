@@ -49,8 +49,8 @@ pub type Rules { order: RuleOrder, pairs: PairTable }
 pub type RuleError =
   // There's already a rule from `Rule.marks`. One rule's marks could be the other's exceptions.
   | second_mark_rule(Text)
-  // A step can never get a symbol, since the filler or the count before it takes all of its
-  // classes.
+  // A step can never get a symbol, since filler or a count that's nearer to the gap takes all of
+  // its classes.
   | starved_step(Text)
   // A count's group size is below 2, or its remainder is negative or not below that size.
   | bad_count(Text)
@@ -61,7 +61,8 @@ RuleError is Shown {
   fn text(self) -> Text {
     match self {
       :second_mark_rule(name) => "only one rule can attach marks, and \"{name}\" is a second"
-      :starved_step(name) => "\"{name}\" tests for symbols that it has just skipped as filler"
+      :starved_step(name) =>
+        "\"{name}\" tests for symbols that a run nearer to the gap has already taken"
       :bad_count(name) =>
         "\"{name}\" needs a group size of 2 or more, and a remainder from 0 to one below that"
       :firm_boundary(name) => "\"{name}\" is firm, so it has to say must not"

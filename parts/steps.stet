@@ -66,16 +66,29 @@ pub fn skip_all_but(classes: [Class]) -> Step {
   Step { classes: set_without(classes), skips: true, accepts_edge: true }
 }
 
-// Whether a step tests only for classes that the one before it has just skipped. That's an easy
-// slip in writing "one or more spaces", and the step would silently never match a symbol.
+// Whether a step tests only for classes that an earlier run has taken. That's an easy slip in
+// writing "one or more spaces", and the step would silently never match a symbol.
 fn has_starved_step(outward: [Step]) -> Bool {
   claim result == any index in 1..outward.size { is_starved_at(outward, index) }
 
+  // The latest step, leaving out the runs that are sure to be empty.
+  var latest = 0
   for index in 1..outward.size {
-    run = outward[index - 1]
+    invariant outward.is_empty() or empties_up_to(outward, latest, index)
+    invariant every run in 0..latest { not empties_up_to(outward, run, index) }
+    invariant every earlier in 1..index { not is_starved_at(outward, earlier) }
+
     step = outward[index]
-    if not run.skips or step.skips or step.classes == no_classes { continue }
-    if is_subset(step.classes, run.classes) { return true }
+    is_taken = outward[latest].skips and is_subset(step.classes, outward[latest].classes)
+    prove is_taken == outward[latest].takes_all_of(step)
+    if is_taken and step.skips { continue }
+    if is_taken and step.classes != no_classes {
+      prove is_starved_at(outward, index)
+      return true
+    }
+
+    prove not is_starved_at(outward, index)
+    latest = index
   }
 
   false

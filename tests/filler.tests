@@ -43,7 +43,7 @@ test "for one or more spaces, the one has to be nearer to the gap than the fille
   wrong = Rule("wrong", [one_of("."), one_of(" "), skip(" ")], :must, [none_of(" ")])
   expect Rules([wrong], :must_not) fails :starved_step("wrong")
   expect "{RuleError.starved_step("wrong")}"
-    == `"wrong" tests for symbols that it has just skipped as filler`
+    == `"wrong" tests for symbols that a run nearer to the gap has already taken`
 
   right = Rule("right", [one_of("."), skip(" "), one_of(" ")], :must, [none_of(" ")])
   expect sketch(Rules([right], :must_not), "a.b. c.  d") == "a.b. !c.  !d"
@@ -58,7 +58,7 @@ test "a starved step is refused even if it could match an edge" {
 }
 
 test "a step is starved across a run that can take nothing more" {
-  outward = [skip(" \t"), skip(" "), one_of("\t")]
+  outward = each([skip(" \t"), skip(" "), one_of("\t")], [skip_all_but(""), skip(""), none_of("")])
   expect Rules([Rule("it", [], :must, outward)], :may) fails :starved_step("it")
   expect Rules([Rule("it", outward.reversed(), :must, [])], :may) fails :starved_step("it")
 }
