@@ -68,6 +68,7 @@ Each side of a rule is a list of steps, in the order of the sequence. An empty s
 - **Filler** is skipped outward from the gap, and is never given back. So for "one or more spaces", put the `one_of` nearer to the gap than the `skip`. Filler that has no step beyond it changes nothing, and is left out. `Rules(…)` fails with `:starved_step` if the only symbols that a step could match are those that an earlier run, of filler or a count, has taken, and any steps between are runs whose classes that run also takes entirely. That goes for a step with `or_edge` too, so write `edge()` if that's what you mean.
 - **Marks.** `Rule.marks(name, marks, except_after)` never splits before a mark, and the rules after it see only the symbol that the mark follows. The rules before it see every symbol. A mark at the start, or after one of `except_after`, is an ordinary symbol. A second such rule fails with `:second_mark_rule`.
 - **Firm rules.** `rule.firm()` is the same rule, but a limit can't override it (see "Keeping pieces within a limit"). Nothing else changes. The rule for marks is always firm. A firm rule that says must or may fails with `:firm_boundary`.
+- **A text given as a step's classes means its bytes.** `one_of("ACGT")` names the classes 65, 67, 71 and 84, and `one_of("é")` names two, 195 and 169. If you have a `class_of`, list its classes instead, as in `one_of([letter])` or `one_of([class_of('é')])`. The same goes for filler, counts and marks.
 
 Compile the rules once, and keep them. They can be a `const`.
 
@@ -130,6 +131,8 @@ A gap's position, `at`, is the number of symbols before it. A boundary is a gap 
 | `stream()` | A `Stream`. `push(chunk)` returns the boundaries up to the first gap where a rule is waiting to test a symbol or for a counted run to end, `finish()` returns the rest, and `settled()` says how far it has got. `Stream(Frozen.of(rules))` lets streams share their rules |
 
 `class_of` is called once for each symbol, in order, so it can keep state, such as a count.
+
+**A text given as `classes`, or as a stream's chunk, means its bytes.** Each byte is then a symbol and its own class, which suits DNA. But your `class_of` isn't used, and nothing warns you: with the first example's rules, `rules.boundaries("tea hot now")` finds nothing. Give `text.chars.map(class_of)` instead, which finds 4 and 8, or use `text_boundaries`, `split_text` or `split_text_within`.
 
 ## Keeping pieces within a limit
 The limit of `split_within` counts symbols, and that of `split_text_within` counts bytes.
