@@ -4,7 +4,7 @@ Decides where a sequence must, may or must not be split. You give each symbol a 
 Add it to a Stet project with `stet add PATH_TO_THIS_FOLDER you/boundaries`.
 
 ```stet
-import you/boundaries { Class, Rule, Rules, one_of, skip }
+import you/boundaries { Class, Rule, Rules, Stream, one_of, skip }
 
 const other: Class = 0
 const letter: Class = 1
@@ -42,8 +42,9 @@ fn main() {
     Console.print("{gap.at} {gap.verdict} {rules.name_of(gap)}")  // 12 may new word
   }
 
-  // Feed it in chunks.
-  var stream = rules.stream()
+  // Feed it in chunks. Freeze the rules once, and all the streams that you start can share them.
+  shared_rules = Frozen.of(rules)
+  var stream = Stream(shared_rules)
   for chunk in classes.chunks(5) {
     for gap in stream.push(chunk) { Console.print("{gap.at}") }  // 4, and later 12
   }
@@ -128,7 +129,7 @@ A gap's position, `at`, is the number of symbols before it. A boundary is a gap 
 | `split(symbols, class_of)`, `split_text(text, class_of)` | The pieces between them |
 | `split_within(symbols, class_of, limit)`, `split_text_within(text, class_of, limit)` | The same pieces, with any that's over the limit cut into parts |
 | `text_boundaries(text, class_of)` | A text's boundaries, with `at` in bytes |
-| `stream()` | A `Stream`. `push(chunk)` returns the boundaries up to the first gap where a rule is waiting to test a symbol or for a counted run to end, `finish()` returns the rest, and `settled()` says how far it has got. `Stream(Frozen.of(rules))` lets streams share their rules |
+| `Stream(shared_rules)`, `stream()` | A `Stream`. `push(chunk)` returns the boundaries up to the first gap where a rule is waiting to test a symbol or for a counted run to end, `finish()` returns the rest, and `settled()` says how far it has got. The first way shares the rules, and the second copies them (see "Cost") |
 
 `class_of` is called once for each symbol, in order, so it can keep state, such as a count.
 
@@ -173,7 +174,9 @@ fn main() {
 - Both calls fail with `BadLimit` if the limit is below 1, even for empty input. There's no largest limit.
 
 ## Cost
-Most gaps take one lookup in the table of class pairs, which has a row and a column for each class up to the highest that the rules name. Scans and streams take linear time, whatever the size of a group. A single `decide`, `next` or `previous` reads only as far as the rules reach, but starts afresh, so use a scan to go through many boundaries. A stream's memory goes by its largest chunk, and by the most symbols that a rule could still look at, which can include a whole run of filler, marks or counted symbols. It reuses that memory, and gives it back when it's finished. A split with a limit takes linear time whatever the limit, and about two bytes of working memory for each symbol or byte.
+Most gaps take one lookup in the table of class pairs, which has a row and a column for each class up to the highest that the rules name. Scans and streams take linear time, whatever the size of a group. A single `decide`, `next` or `previous` reads only as far as the rules reach, but starts afresh, so use a scan to go through many boundaries. A stream's memory goes by its largest chunk, and by the most symbols that a rule could still look at, which can include a whole run of filler, marks or counted symbols. It reuses that memory, and gives it back when it's finished. A split with a limit takes linear time whatever the limit, with one more pass for each firm rule, and about two bytes of working memory for each symbol or byte.
+
+`rules.stream()` copies all the compiled rules each time, and so does calling `Frozen.of(rules)` for each stream. Streams that start from one `Frozen`, as in the first example, share them. The size of the compiled rules goes mostly by their table: the square of the highest class that they name, and for each pair of classes, the number of rules that have to look further. So number your classes from 0 up. Each step adds about half a kilobyte. With Unicode's word rules, 1,000 open streams from `stream()` took 557 MB, and 2.5 GB once a class was numbered 255. Sharing their rules, they took 13 MB.
 
 On 100 million symbols, bench/main.stet measured about 4 ns a symbol for a scan of prose, and 30 ns for one long run, whether it's filler or counted. To try it, run `stet build bench/main.stet -o tmp/bench && tmp/bench`.
 
@@ -221,7 +224,7 @@ These hold for all rules and all sequences of classes. parts/meaning.stet define
 
 ## What's only tested, or checked at run time
 - That a stream waits just when this page says, and that Unicode's rules can be written. Random rules are compared with a plain model, and Unicode's rules with 1,200 texts that ICU split.
-- That whole calls take linear time, including `finish` and the splits, whatever their limit. The tests give them 200,000 to two million symbols.
+- That whole calls take linear time, including `finish` and the splits, whatever their limit and whichever rules are firm. The tests give them 200,000 to two million symbols.
 - That one `decide`, `next` or `previous` reads no further than its rules reach, and that the table alone decides simple pairs.
 - That `class_of` is called once for each symbol, in order, and that one with state works.
 - That a program which feeds a finished stream doesn't compile.

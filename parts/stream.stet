@@ -25,7 +25,8 @@ pub unique type Stream {
   claim @dropped == 0 or @rules.order.has_left_context(@kept, @at)
   claim @rules.order.is_final_before(@input, @dropped + @at)
 
-// Starts a stream that has its own copy of the rules.
+// Starts a stream that has its own copy of all the compiled rules, which can take megabytes. To
+// share them, use `Stream.new`.
 pub fn Rules.stream(self) -> Stream {
   claim never panics
   claim result.rules.order == @order and result.input.is_empty() and result.output().is_empty()
