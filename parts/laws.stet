@@ -152,7 +152,6 @@ pub proof fn every_part_of_a_text_fits(rules: Rules, text: Str, limit: Int) {
     spec by_character = rules.order.all_cuts(text.char_list().map(char => u8.wrap(Int(char))))
     spec cuts = all_cuts_by_byte(by_character, text)
     spec bytes = parts.map(part => part.bytes)
-    prove every cut in by_character { cut != :forbidden }
     a_text_can_be_cut_after_each_character(by_character, text)
     prove every index, part in parts { part.size <= limit } by {
       a_part_fits_if_it_can(cuts, total_size(bytes[..index]), bytes[index].size, limit, 4)

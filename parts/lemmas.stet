@@ -273,9 +273,6 @@ proof fn the_mark_rule_matches(order: RuleOrder, classes: [Class], at: Int) {
   claim order.list[order.mark_rule].verdict is :must_not
   claim order.is_match(order.mark_rule, classes, at)
   claim order.is_joined(classes, at)
-
-  prove order.list[order.mark_rule].is_firm
-  prove order.is_match(order.mark_rule, classes, at)
 }
 
 // Whether one of the rules before `end` is firm, and matches this gap.
@@ -371,8 +368,6 @@ proof fn a_run_leaves_nothing(run: Step, beyond: [Step], index: Int, rest: [Clas
   claim not begins_with(rest, beyond)
   decreases index
 
-  prove run.takes_all_of(beyond[0])
-
   if index > 0 { a_run_leaves_nothing(run, beyond[1..], index - 1, rest) }
 }
 
@@ -441,11 +436,8 @@ proof fn a_written_rule_joins(order: RuleOrder, written: [Rule], classes: [Class
       or a_firm_rule_matches(written, classes, at)
   } by {
     if index < written.size {
-      prove written[index] == rule
       a_walk_follows_the_written_steps(order, index, :left, rule.left, 0, classes, at - 1, 0)
       a_walk_follows_the_written_steps(order, index, :right, rule.right, 0, classes, at, 0)
-      prove order.is_match(index, classes, at)
-        == steps_match(rule.left, rule.right, written[..index], classes, at)
     }
   }
 }

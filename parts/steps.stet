@@ -87,7 +87,6 @@ fn has_starved_step(outward: [Step]) -> Bool {
       return true
     }
 
-    prove not is_starved_at(outward, index)
     latest = index
   }
 

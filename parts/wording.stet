@@ -195,10 +195,6 @@ pub proof fn a_starved_step_never_gets_a_symbol(outward: [Step], index: Size, sy
   if first.takes_all_of(outward[index]) and empties_up_to(outward, 0, index) {
     a_run_leaves_nothing(first, outward[1..], index - 1, rest)
   } else {
-    prove every run in 1..index {
-      empties_up_to(outward, run, index) == empties_up_to(outward[1..], run - 1, index - 1)
-    }
-
     a_starved_step_never_gets_a_symbol(outward[1..], index - 1, rest)
   }
 }
@@ -346,9 +342,7 @@ pub proof fn only_firm_rules_take_a_part_over_the_limit(
   if Rules.new(written, otherwise) returns rules
       and rules.split_within(classes, class => class, limit) returns parts
       and is_in_a_long_part(parts, part, at, limit) {
-    prove classes.map(class => class) == classes
     prove rules.order.all_cuts(classes)[at] == :forbidden
-    prove rules.order.is_joined(classes, at)
     a_written_rule_joins(rules.order, written, classes, at)
   }
 }
