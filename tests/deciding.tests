@@ -43,6 +43,12 @@ test "an edge only matches a step that asks for it" {
   expect sketch(Rules([last], :must_not), "aabbab") == "aab|ba|b"
 }
 
+test "a rule with the edge next to the gap is accepted, and makes no boundary" {
+  start = Rule("start", [edge()], :must, [])
+  end = Rule("end", [], :must, [edge()])
+  expect Rules([start, end], :must_not).boundaries("abc").is_empty()
+}
+
 test "there's no gap at an end, or beyond one" {
   rules = Rules([], :must)
   expect rules.decide("ab", 1) == Gap { at: 1, verdict: :must, rule: 0 }

@@ -1,4 +1,4 @@
-import boundaries { BadLimit, Class, Rule, Rules, Verdict, count_of, none_of, one_of, skip }
+import boundaries { BadLimit, Class, Rule, Rules, Verdict, count_of, edge, none_of, one_of, skip }
 import ./counting { fields, flag }
 import ./model { Few, Grammar, Stretches, Symbol, classes_of, stretched }
 import ./splitting { characters, class_of_character, next_in_turn }
@@ -166,6 +166,18 @@ test "a firm rule holds where an earlier one decides the gap, unless that makes 
   )
   firm = Rule("bc", [one_of("b")], :must_not, [one_of("c")]).firm()
   expect both_ways(Rules([earlier, firm], :must_not), "abcd", 2) == parts
+}
+
+test "a firm rule only sees through marks if it comes after the rule for them" {
+  firm = Rule("bc", [one_of("b")], :must_not, [one_of("c")]).firm()
+  expect both_ways(Rules([accents(), firm], :must_not), "ab^cd", 2) == "a|b^c|d"
+  expect both_ways(Rules([firm, accents()], :must_not), "ab^cd", 2) == "a|b^|cd"
+}
+
+test "a firm rule can keep the last symbol from being a part by itself" {
+  last = Rule("last", [], :must_not, [none_of([]), edge()])
+  expect both_ways(Rules([last.firm()], :must_not), "abcdefg", 3) == "abc|de|fg"
+  expect both_ways(Rules([last], :must_not), "abcdefg", 3) == "abc|def|g"
 }
 
 test "a limit overrides the same rules if they aren't firm" {

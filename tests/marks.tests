@@ -1,4 +1,4 @@
-import boundaries { Rule, RuleError, Rules, edge, one_of, skip }
+import boundaries { Gap, Rule, RuleError, Rules, edge, one_of, skip }
 import ./sketch { deciders, sketch }
 
 fn accents() -> Rule { Rule.marks("accent", "^~", except_after: "/") }
@@ -19,6 +19,14 @@ test "earlier rules see the marks, and can split before one" {
   tilde = Rule("tilde", [one_of("~")], :must, [])
   rules = Rules([tilde, in_word(), accents()], :may)
   expect sketch(rules, "ab^a~^b") == "ab^|a~!^|b"
+}
+
+test "later rules see through a mark even if an earlier rule splits before it" {
+  before_mark = Rule("before a mark", [one_of("a")], :may, [one_of("^")])
+  ab = Rule("ab", [one_of("a")], :must, [one_of("b")])
+  rules = Rules([before_mark, accents(), ab], :must_not)
+  expect rules.decide("a^b", 1) == Gap { at: 1, verdict: :may, rule: 0 }
+  expect rules.decide("a^b", 2) == Gap { at: 2, verdict: :must, rule: 2 }
 }
 
 test "a mark with nothing to follow is a symbol, and takes marks itself" {

@@ -1,4 +1,5 @@
-import boundaries { Class, Gap, Rule, Rules, Stream, edge, one_of, skip, skip_all_but }
+import boundaries { Class, Gap, Rule, Rules, Stream, edge, none_of, one_of, skip, skip_all_but }
+import ./counting { fields }
 import ./model { Counting, Grammar, Stretches, Symbol, classes_of, stretched }
 
 fn positions(gaps: [Gap]) -> List<Int> { gaps.map(gap => Int(gap.at)) }
@@ -38,6 +39,28 @@ test "filler with no step beyond it holds nothing back, since it can't change th
   var stream = Rules([rule], :must_not).stream()
   expect positions(stream.push("a.  ")) == [2]
   expect positions(stream.push("b. ")) == [6]
+}
+
+test "a stream waits for a step even if every symbol would pass it" {
+  anything = none_of([])
+  rules = Rules([Rule("stop", [one_of(".")], :must, [anything, anything.or_edge()])], :must_not)
+  var stream = rules.stream()
+  expect stream.push("a.b").is_empty() and stream.settled() == 2
+
+  goes_on = each(true, false)
+  if goes_on {
+    expect positions(stream.push("c")) == [2] and stream.settled() == 4
+  } else {
+    expect positions(stream.finish()) == [2]
+  }
+}
+
+test "a stream counts quotes across its chunks" {
+  var stream = fields().stream()
+  expect positions(stream.push(`a,"b`)) == [2] and stream.settled() == 4
+  expect stream.push(`,c",`).is_empty() and stream.settled() == 8
+  expect positions(stream.push("d")) == [8] and stream.settled() == 9
+  expect stream.finish().is_empty()
 }
 
 test "a mark in the next chunk still joins the symbol before it" {
