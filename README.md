@@ -181,7 +181,7 @@ Most gaps take one lookup in the table of class pairs, which has a row and a col
 On 100 million symbols, bench/main.stet measured about 4 ns a symbol for a scan of prose, and 30 ns for one long run, whether it's filler or counted. To try it, run `stet build bench/main.stet -o tmp/bench && tmp/bench`.
 
 ## What's proved
-These hold for all rules and all sequences of classes. parts/meaning.stet defines what it means for a rule to match, parts/wording.stet goes from the words that you write to the answers, and parts/laws.stet has the rules about several calls.
+These hold for all rules and all sequences of classes. parts/meaning.stet defines what it means for a rule to match, proofs/wording.stet goes from the words that you write to the answers, and proofs/laws.stet has the rules about several calls.
 
 **Rules**
 - Each step and rule has just the classes, group size, remainder, verdict and name that you gave it. A rule has your steps in order, up to the last on each side that isn't filler. `or_edge` only adds the edge, so filler and counts stay as they are.
@@ -216,8 +216,8 @@ These hold for all rules and all sequences of classes. parts/meaning.stet define
 - Scans, streams and splits don't panic, unless a stream reaches 2^56 symbols, your `class_of` panics or memory runs out.
 
 **Where the proofs stop**
-- "Work" is a count which the code keeps for the proofs, in the three places where it reads further than the rules are long (parts/work.stet). It isn't time itself. It covers one `forward` or `backward` iterator, or a stream's pushes, and leaves out `finish` and how the other calls use a scan.
-- A stream's memory is counted in the symbols that it keeps, and not in bytes (parts/memory.stet). The first limit is proved a push at a time.
+- "Work" is a count which the code keeps for the proofs, in the three places where it reads further than the rules are long (proofs/work.stet). It isn't time itself. It covers one `forward` or `backward` iterator, or a stream's pushes, and leaves out `finish` and how the other calls use a scan.
+- A stream's memory is counted in the symbols that it keeps, and not in bytes (proofs/memory.stet). The first limit is proved a push at a time.
 - The proofs about the splits and `text_boundaries` are for a `class_of` that always gives a symbol the same class. `split` and `split_within` are proved with Int as their type of symbol.
 - That every part fits, and that no flag is cut in half, are each proved for just one sample `class_of`, and the second just for a sequence. The other points about limits hold for any `class_of` without state.
 - The proofs take "waiting" as parts/meaning.stet defines it. That it agrees with this page is only tested.

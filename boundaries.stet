@@ -17,13 +17,23 @@ part parts/scan
 part parts/stream
 part parts/splitting
 part parts/limits
+
+// The definitions that the code's claims are written in.
 part parts/meaning
-part parts/laws
-part parts/wording
-part parts/lemmas
-part parts/stream_lemmas
-part parts/work
-part parts/memory
+
+// What's proved besides those claims. No call of the package runs anything in proofs/.
+part proofs/laws
+part proofs/wording
+part proofs/limits
+part proofs/work
+part proofs/memory
+
+// The lemmas behind all of those, by subject.
+part proofs/runs
+part proofs/pair_table
+part proofs/boundary_lists
+part proofs/stream_windows
+part proofs/written_steps
 
 // What the rules know about a symbol. The user chooses the numbers.
 pub type Class = u8

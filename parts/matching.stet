@@ -34,7 +34,7 @@ type Trail {
   // Which way the scan is going.
   toward: ProofOnly<Side> = proof_only(:right),
 
-  // Counts the work that the size of the rules puts no limit on. parts/work.stet says what that is.
+  // Counts the work that the size of the rules puts no limit on, as proofs/work.stet defines it.
   work: ProofOnly<Work> = proof_only(Work { count: 0 }),
 }
 

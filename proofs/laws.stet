@@ -50,6 +50,13 @@ pub proof fn a_mark_stays_with_what_it_follows(rules: Rules, classes: [Class], a
   the_mark_rule_matches(rules.order, classes, at)
 }
 
+proof fn the_mark_rule_matches(order: RuleOrder, classes: [Class], at: Int) {
+  require order.is_attached(classes, at)
+  claim order.list[order.mark_rule].verdict is :must_not
+  claim order.is_match(order.mark_rule, classes, at)
+  claim order.is_joined(classes, at)
+}
+
 // Whatever comes next, the boundaries that a stream has returned are the first ones of the whole.
 pub proof fn no_boundary_is_withdrawn(stream: Stream, whole: [Class]) {
   require stream.input.is_prefix_of(whole)

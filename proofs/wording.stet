@@ -1,5 +1,5 @@
 // Laws that go from the words that a user writes to the answers that they get. Their claims don't
-// use the definitions in meaning.stet, so they'd notice a slip in those too.
+// use the definitions in parts/meaning.stet, so they'd notice a slip in those too.
 part of boundaries
 
 // A rule decides a gap just if all of its steps match as they were written, and no earlier rule has

@@ -1,0 +1,97 @@
+// Why a step can jump over a run that it remembers, and reuse that run's count.
+part of boundaries
+
+// Every remembered run really is one, and has the right count.
+spec fn RuleOrder.are_runs(self, runs: Map<Place, Run>, classes: [Class]) -> Bool {
+  every place, run in runs {
+    @is_run(place, classes, run.first, run.last) and @has_its_count(place, classes, run)
+  }
+}
+
+spec fn RuleOrder.is_run(self, place: Place, classes: [Class], first: Int, last: Int) -> Bool {
+  every position in first..=last {
+    @is_passed(place.rule, place.side, place.step, classes, position)
+  }
+}
+
+// Whether a step passes over all from `start` up to `end`, but maybe not `end` itself.
+spec fn RuleOrder.passes_up_to(self, place: Place, classes: [Class], start: Int, end: Int) -> Bool {
+  match place.side {
+    :left => -1 <= end <= start and @is_run(place, classes, end + 1, start)
+    :right => start <= end <= classes.size and @is_run(place, classes, start, end - 1)
+  }
+}
+
+spec fn RuleOrder.counts_at(self, place: Place) -> Bool {
+  steps = @steps_of(place.rule, place.side)
+  place.step < steps.size and steps[place.step].count is not none
+}
+
+// How many of the symbols before `end` a step would count.
+spec fn RuleOrder.count_before(self, place: Place, classes: [Class], end: Int) -> Int {
+  claim 0 <= result <= max(end, 0)
+  claim @counts_at(place) or result == 0
+  decreases max(end, 0)
+
+  if end <= 0 { return 0 }
+  @count_before(place, classes, end - 1)
+    + Int(@is_counted(place.rule, place.side, place.step, classes, end - 1))
+}
+
+spec fn RuleOrder.count_from(self, place: Place, classes: [Class], start: Int, end: Int) -> Int {
+  @count_before(place, classes, end) - @count_before(place, classes, start)
+}
+
+// How many a step counts as it goes outward from `start`, and stops short of `end`.
+spec fn RuleOrder.count_up_to(self, place: Place, classes: [Class], start: Int, end: Int) -> Int {
+  match place.side {
+    :left => @count_from(place, classes, end + 1, start + 1)
+    :right => @count_from(place, classes, start, end)
+  }
+}
+
+spec fn RuleOrder.has_its_count(self, place: Place, classes: [Class], run: Run) -> Bool {
+  counted = run.counted else return not @counts_at(place)
+  @counts_at(place) and counted == @count_from(place, classes, run.first, run.last + 1)
+}
+
+proof fn a_row_counts_as_its_size(
+  order: RuleOrder,
+  place: Place,
+  classes: [Class],
+  start: Int,
+  end: Int,
+) {
+  require 0 <= start <= end
+  require every position in start..end {
+    order.is_counted(place.rule, place.side, place.step, classes, position)
+  }
+
+  claim order.count_from(place, classes, start, end) == end - start
+  decreases end - start
+
+  if start < end {
+    a_row_counts_as_its_size(order, place, classes, start, end - 1)
+  }
+}
+
+proof fn a_run_only_adds_its_count(
+  order: RuleOrder,
+  place: Place,
+  classes: [Class],
+  start: Int,
+  end: Int,
+) {
+  require order.passes_up_to(place, classes, start, end)
+
+  spec counted = order.count_up_to(place, classes, start, end)
+  claim order.walk(place.rule, place.side, place.step, classes, start, 0)
+    == order.walk(place.rule, place.side, place.step, classes, end, counted)
+
+  decreases max(start - end, end - start)
+
+  if start != end {
+    nearer = if place.side is :left { end + 1 } else { end - 1 }
+    a_run_only_adds_its_count(order, place, classes, start, nearer)
+  }
+}
