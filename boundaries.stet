@@ -24,6 +24,7 @@ part parts/meaning
 // What's proved besides those claims. No call of the package runs anything in proofs/.
 part proofs/laws
 part proofs/wording
+part proofs/starved_steps
 part proofs/limits
 part proofs/work
 part proofs/memory

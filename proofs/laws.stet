@@ -111,57 +111,3 @@ fn push_all(rules: Rules, classes: [Class], chunk_sizes: [Size]) -> Stream {
   proof progress_is_limited(rules.order, stream.trail, stream.kept, stream.at)
   stream
 }
-
-// No limit makes a part begin with an attached mark. Only a rule before the one for marks can.
-pub proof fn no_limit_splits_a_mark_off(rules: Rules, classes: [Class], limit: Int, index: Size) {
-  claim if rules.split_within(classes, class => class, limit) returns parts
-      and index + 1 < parts.size {
-    at = total_size(parts[..index + 1])
-    if rules.order.is_attached(classes, at) {
-      rules.decide(classes, at) is some(gap)
-        and gap.is_boundary()
-        and gap.rule < rules.order.mark_rule
-    }
-  }
-
-  if rules.split_within(classes, class => class, limit) returns parts and index + 1 < parts.size {
-    spec at = total_size(parts[..index + 1])
-    prove at == total_size(parts[..index]) + parts[index].size
-    if rules.order.is_attached(classes, at) { the_mark_rule_matches(rules.order, classes, at) }
-  }
-}
-
-// If no rule is firm, every part of a sequence fits.
-pub proof fn every_part_fits(rules: Rules, classes: [Class], limit: Int) {
-  require every rule in rules.order.list { not rule.is_firm }
-  claim if rules.split_within(classes, class => class, limit) returns parts {
-    every part in parts { part.size <= limit }
-  }
-
-  if rules.split_within(classes, class => class, limit) returns parts {
-    spec cuts = rules.order.all_cuts(classes.map(class => class))
-    prove every at in 0..=cuts.size { can_end_at(cuts, at) }
-    prove every index, part in parts { part.size <= limit } by {
-      a_part_fits_if_it_can(cuts, total_size(parts[..index]), part.size, limit, 1)
-    }
-  }
-}
-
-// So does every part of a text, if the limit has room for any character.
-pub proof fn every_part_of_a_text_fits(rules: Rules, text: Str, limit: Int) {
-  require every rule in rules.order.list { not rule.is_firm }
-  require limit >= 4
-  claim if rules.split_text_within(text, char => u8.wrap(Int(char)), limit) returns parts {
-    every part in parts { part.size <= limit }
-  }
-
-  if rules.split_text_within(text, char => u8.wrap(Int(char)), limit) returns parts {
-    spec by_character = rules.order.all_cuts(text.char_list().map(char => u8.wrap(Int(char))))
-    spec cuts = all_cuts_by_byte(by_character, text)
-    spec bytes = parts.map(part => part.bytes)
-    a_text_can_be_cut_after_each_character(by_character, text)
-    prove every index, part in parts { part.size <= limit } by {
-      a_part_fits_if_it_can(cuts, total_size(bytes[..index]), bytes[index].size, limit, 4)
-    }
-  }
-}

@@ -184,21 +184,6 @@ pub proof fn filler_can_be_any_length(
   }
 }
 
-// No useful rule is refused as starved. Such a side could only match if that step met an edge.
-pub proof fn a_starved_step_never_gets_a_symbol(outward: [Step], index: Size, symbols: [Class]) {
-  require is_starved_at(outward, index), not outward[index].accepts_edge
-  claim not begins_with(symbols, outward)
-  decreases index
-
-  spec first = outward[0]
-  spec rest = symbols[if first.skips { first.run_size(symbols) } else { min(1, symbols.size) }..]
-  if first.takes_all_of(outward[index]) and empties_up_to(outward, 0, index) {
-    a_run_leaves_nothing(first, outward[1..], index - 1, rest)
-  } else {
-    a_starved_step_never_gets_a_symbol(outward[1..], index - 1, rest)
-  }
-}
-
 // A row of flag letters is split after every second one and nowhere else, however long it is.
 pub proof fn a_row_of_flags_is_split_into_pairs(
   rule: Rule,
@@ -229,38 +214,6 @@ pub proof fn a_row_of_flags_is_split_into_pairs(
   }
 }
 
-// If that rule is firm, no limit splits such a row anywhere else.
-pub proof fn no_limit_cuts_a_flag_in_half(
-  letters: [Class],
-  classes: [Class],
-  first: Int,
-  at: Int,
-  limit: Int,
-) {
-  require 0 <= first < at < classes.size, (at - first) % 2 == 1
-  require every position in first..=at { letters.has(classes[position]) }
-  require first == 0 or not letters.has(classes[first - 1])
-
-  spec rule = Rule.new("", [count_of(:only(letters), 2, 1)], :must_not, [one_of(letters)]).firm()
-  claim if Rules.new([rule], :may) returns rules
-      and rules.split_within(classes, class => class, limit) returns parts {
-    every index in 0..parts.size { total_size(parts[..index]) + parts[index].size != at }
-  }
-
-  if Rules.new([rule], :may) returns rules
-      and rules.split_within(classes, class => class, limit) returns parts {
-    spec place = Place { rule: 0, side: :left, step: 0 }
-    prove rules.order.list[0] == rule and rules.order.marks == no_marks
-    a_row_counts_as_its_size(rules.order, place, classes, first, at)
-    a_run_only_adds_its_count(rules.order, place, classes, at - 1, first - 1)
-    prove rules.order.walk(0, :left, 0, classes, first - 1, at - first).is_match
-    prove rules.order.is_match(0, classes, at)
-    prove classes.map(class => class) == classes
-    prove rules.order.all_cuts(classes)[at] == :forbidden
-    prove are_parts(parts, rules.order.all_cuts(classes), limit)
-  }
-}
-
 // The classes that were named as marks stay with what they follow, unless an earlier rule decides.
 pub proof fn the_named_marks_are_not_split_off(
   written: [Rule],
@@ -280,82 +233,4 @@ pub proof fn the_named_marks_are_not_split_off(
   }
 
   if Rules.new(written, otherwise) returns rules { the_mark_rule_matches(rules.order, classes, at) }
-}
-
-// Where the written steps of a firm rule match, a part only ends at a boundary.
-pub proof fn no_limit_cuts_where_a_firm_rule_matches(
-  written: [Rule],
-  index: Size,
-  name: Str,
-  left: [Step],
-  right: [Step],
-  otherwise: Verdict,
-  classes: [Class],
-  at: Int,
-  limit: Int,
-) {
-  require index < written.size and written[index] == Rule.new(name, left, :must_not, right).firm()
-  require 0 < at < classes.size, steps_match(left.reversed(), right, written[..index], classes, at)
-  claim if Rules.new(written, otherwise) returns rules
-      and rules.split_within(classes, class => class, limit) returns parts
-      and any part in 0..parts.size { total_size(parts[..part]) + parts[part].size == at } {
-    rules.decide(classes, at) is some(gap) and gap.is_boundary() and gap.rule < index
-  }
-
-  if Rules.new(written, otherwise) returns rules
-      and rules.split_within(classes, class => class, limit) returns parts {
-    prove rules.order.list[index] == written[index]
-    a_walk_follows_the_written_steps(
-      rules.order,
-      index,
-      :left,
-      left.reversed(),
-      0,
-      classes,
-      at - 1,
-      0,
-    )
-    a_walk_follows_the_written_steps(rules.order, index, :right, right, 0, classes, at, 0)
-    prove rules.order.is_match(index, classes, at)
-    prove classes.map(class => class) == classes
-    prove rules.order.all_cuts(classes)[at] != :allowed
-    prove are_parts(parts, rules.order.all_cuts(classes), limit)
-  }
-}
-
-// A part is only over the limit if the steps of a firm rule match at each gap inside it.
-pub proof fn only_firm_rules_take_a_part_over_the_limit(
-  written: [Rule],
-  otherwise: Verdict,
-  classes: [Class],
-  limit: Int,
-  part: Size,
-  at: Int,
-) {
-  require 0 < at < classes.size
-  claim if Rules.new(written, otherwise) returns rules
-      and rules.split_within(classes, class => class, limit) returns parts
-      and is_in_a_long_part(parts, part, at, limit) {
-    a_firm_rule_matches(written, classes, at)
-  }
-
-  if Rules.new(written, otherwise) returns rules
-      and rules.split_within(classes, class => class, limit) returns parts
-      and is_in_a_long_part(parts, part, at, limit) {
-    prove rules.order.all_cuts(classes)[at] == :forbidden
-    a_written_rule_joins(rules.order, written, classes, at)
-  }
-}
-
-// Whether a gap is inside this part, and the part is over the limit.
-spec fn is_in_a_long_part(parts: [[Class]], part: Size, at: Int, limit: Int) -> Bool {
-  part < parts.size
-    and parts[part].size > limit
-    and 0 < at - total_size(parts[..part]) < parts[part].size
-}
-
-spec fn a_firm_rule_matches(written: [Rule], classes: [Class], at: Int) -> Bool {
-  any index, rule in written {
-    rule.is_firm and steps_match(rule.left, rule.right, written[..index], classes, at)
-  }
 }

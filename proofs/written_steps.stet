@@ -46,16 +46,6 @@ proof fn what_matches_at_an_edge(outward: [Step]) {
   if not outward.is_empty() { what_matches_at_an_edge(outward[1..]) }
 }
 
-proof fn a_run_leaves_nothing(run: Step, beyond: [Step], index: Int, rest: [Class]) {
-  require rest.is_empty() or not run.classes[rest[0]]
-  require 0 <= index < beyond.size, not beyond[index].accepts_edge, run.takes_all_of(beyond[index])
-  require every between in 0..index { beyond[between].skips and run.takes_all_of(beyond[between]) }
-  claim not begins_with(rest, beyond)
-  decreases index
-
-  if index > 0 { a_run_leaves_nothing(run, beyond[1..], index - 1, rest) }
-}
-
 // Like `begins_with`, but the first step is partway through its run, and has counted this many.
 spec fn goes_on_with(symbols: [Class], outward: [Step], counted: Int) -> Bool {
   if outward.first() is some(step) and step.skips {
