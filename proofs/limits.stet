@@ -74,7 +74,7 @@ pub proof fn no_limit_cuts_a_flag_in_half(
   require every position in first..=at { letters.has(classes[position]) }
   require first == 0 or not letters.has(classes[first - 1])
 
-  spec rule = Rule.new("", [count_of(:only(letters), 2, 1)], :must_not, [one_of(letters)]).firm()
+  spec rule = flag_rule(letters).firm()
   claim if Rules.new([rule], :may) returns rules
       and rules.split_within(classes, class => class, limit) returns parts {
     every index in 0..parts.size { total_size(parts[..index]) + parts[index].size != at }
@@ -82,12 +82,7 @@ pub proof fn no_limit_cuts_a_flag_in_half(
 
   if Rules.new([rule], :may) returns rules
       and rules.split_within(classes, class => class, limit) returns parts {
-    spec place = Place { rule: 0, side: :left, step: 0 }
-    prove rules.order.list[0] == rule and rules.order.marks == no_marks
-    a_row_counts_as_its_size(rules.order, place, classes, first, at)
-    a_run_only_adds_its_count(rules.order, place, classes, at - 1, first - 1)
-    prove rules.order.walk(0, :left, 0, classes, first - 1, at - first).is_match
-    prove rules.order.is_match(0, classes, at)
+    where_the_flag_rule_matches(rules.order, letters, classes, first, at)
     prove classes.map(class => class) == classes
     prove rules.order.all_cuts(classes)[at] == :forbidden
     prove are_parts(parts, rules.order.all_cuts(classes), limit)

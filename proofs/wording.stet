@@ -184,6 +184,11 @@ pub proof fn filler_can_be_any_length(
   }
 }
 
+// The rule for flags, as README.md words it.
+spec fn flag_rule(letters: [Class]) -> Rule {
+  Rule.new("", [count_of(:only(letters), 2, 1)], :must_not, [one_of(letters)])
+}
+
 // A row of flag letters is split after every second one and nowhere else, however long it is.
 pub proof fn a_row_of_flags_is_split_into_pairs(
   rule: Rule,
@@ -195,22 +200,14 @@ pub proof fn a_row_of_flags_is_split_into_pairs(
   require 0 <= first < at < classes.size
   require every position in first..=at { letters.has(classes[position]) }
   require first == 0 or not letters.has(classes[first - 1])
-  require rule.is_made_from(Rule.new("", [count_of(:only(letters), 2, 1)], :must_not, [
-    one_of(letters),
-  ]))
+  require rule.is_made_from(flag_rule(letters))
 
   claim Rules.new([rule], :may) returns rules
     and rules.decide(classes, at) is some(gap)
     and gap.is_boundary() == ((at - first) % 2 == 0)
 
   if Rules.new([rule], :may) returns rules {
-    spec place = Place { rule: 0, side: :left, step: 0 }
-    prove rules.order.list[0] == rule and rules.order.marks == no_marks
-    a_row_counts_as_its_size(rules.order, place, classes, first, at)
-    a_run_only_adds_its_count(rules.order, place, classes, at - 1, first - 1)
-    prove rules.order.walk(0, :left, 0, classes, first - 1, at - first).is_match
-      == ((at - first) % 2 == 1)
-    prove rules.order.walk(0, :right, 0, classes, at, 0).is_match
+    where_the_flag_rule_matches(rules.order, letters, classes, first, at)
   }
 }
 

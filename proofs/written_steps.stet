@@ -100,3 +100,24 @@ proof fn a_walk_follows_the_written_steps(
     a_walk_follows_the_written_steps(order, rule, side, outward, index + 1, classes, onward, 0)
   }
 }
+
+// In a row of flag letters that begins at `first`, their rule matches after each odd one.
+proof fn where_the_flag_rule_matches(
+  order: RuleOrder,
+  letters: [Class],
+  classes: [Class],
+  first: Int,
+  at: Int,
+) {
+  require order.list[0].is_made_from(flag_rule(letters)), order.marks == no_marks
+  require 0 <= first < at < classes.size
+  require every position in first..=at { letters.has(classes[position]) }
+  require first == 0 or not letters.has(classes[first - 1])
+  claim order.is_match(0, classes, at) == ((at - first) % 2 == 1)
+
+  spec place = Place { rule: 0, side: :left, step: 0 }
+  a_row_counts_as_its_size(order, place, classes, first, at)
+  a_run_only_adds_its_count(order, place, classes, at - 1, first - 1)
+  prove order.walk(0, :left, 0, classes, first - 1, at - first).is_match == ((at - first) % 2 == 1)
+  prove order.walk(0, :right, 0, classes, at, 0).is_match
+}
