@@ -22,6 +22,10 @@ part parts/limits
 part parts/meaning
 
 // What's proved besides those claims. No call of the package runs anything in proofs/.
+//
+// Most laws are a `pub proof fn`. But a claim can't make a call that edits a scan or a stream, so a
+// law about those is a plain function that makes the calls. `stet check --unused` lists such a
+// function, and deleting it would delete its law.
 part proofs/laws
 part proofs/wording
 part proofs/starved_steps

@@ -21,7 +21,8 @@ pub proof fn a_jump_agrees_with_a_scan(rules: Rules, classes: [Class], at: Int) 
 }
 
 // A whole scan backward finds that list in reverse.
-fn boundaries_in_reverse(rules: Rules, classes: [Class]) -> List<Gap> {
+// Nothing calls this. It's here to carry its claim.
+fn a_backward_scan_agrees_with_a_forward_one(rules: Rules, classes: [Class]) -> List<Gap> {
   claim result.reversed() == rules.order.boundaries_before(classes, classes.size)
 
   var found = List<Gap>(), scan = rules.backward(classes)
@@ -68,7 +69,8 @@ pub proof fn no_boundary_is_withdrawn(stream: Stream, whole: [Class]) {
 }
 
 // However a sequence is cut into chunks, a stream returns just the boundaries of the whole.
-fn boundaries_in_chunks(rules: Rules, classes: [Class], chunk_sizes: [Size]) -> List<Gap> {
+// Nothing calls this. It's here to carry its claim.
+fn a_stream_agrees_with_a_scan(rules: Rules, classes: [Class], chunk_sizes: [Size]) -> List<Gap> {
   claim result == rules.boundaries(classes)
 
   var stream = rules.stream(), found = List<Gap>(), fed = 0
@@ -86,28 +88,10 @@ fn boundaries_in_chunks(rules: Rules, classes: [Class], chunk_sizes: [Size]) -> 
 }
 
 // Only a stream that reaches 2^56 symbols can panic.
-fn push_within_the_limit(edit stream: Stream, chunk: [Class]) -> List<Gap> {
+// Nothing calls this. It's here to carry its claim.
+fn only_a_full_stream_can_panic(edit stream: Stream, chunk: [Class]) -> List<Gap> {
   proved require stream.input.size + chunk.size < 1 << 56
   claim never panics
 
   stream.push(chunk)
-}
-
-// However the input is cut up, a stream's work is linear in its symbols and its chunks.
-fn push_all(rules: Rules, classes: [Class], chunk_sizes: [Size]) -> Stream {
-  claim result.trail.work.count <= rules.order.work_limit(classes.size + chunk_sizes.size)
-
-  var stream = rules.stream(), fed = 0
-  for index, size in chunk_sizes {
-    invariant stream.rules.order == rules.order and fed <= classes.size
-    invariant stream.trail.work.count + stream.work_left()
-      <= 10 * rules.order.weight() * (fed + index)
-
-    end = min(fed + size, classes.size)
-    _ = stream.push(classes[fed..end])
-    fed = end
-  }
-
-  proof progress_is_limited(rules.order, stream.trail, stream.kept, stream.at)
-  stream
 }

@@ -22,7 +22,8 @@ spec fn RuleOrder.has_fixed_context(self) -> Bool {
 }
 
 // With such rules, how far a stream lags and how much it keeps don't depend on its length.
-fn push_with_fixed_context(
+// Nothing calls this. It's here to carry its claims.
+fn fixed_context_bounds_lag_and_memory(
   rules: Rules,
   classes: [Class],
   chunk_sizes: [Size],

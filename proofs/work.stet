@@ -307,3 +307,23 @@ spec fn Stream.work_left(self) -> Int {
 spec fn Stream.is_paid_since(self, earlier: Stream, extra: Int) -> Bool {
   0 <= @trail.work.count - earlier.trail.work.count <= extra + earlier.work_left() - @work_left()
 }
+
+// However the input is cut up, a stream's work is linear in its symbols and its chunks.
+// Nothing calls this. It's here to carry its claim.
+fn a_stream_does_linear_work(rules: Rules, classes: [Class], chunk_sizes: [Size]) -> Stream {
+  claim result.trail.work.count <= rules.order.work_limit(classes.size + chunk_sizes.size)
+
+  var stream = rules.stream(), fed = 0
+  for index, size in chunk_sizes {
+    invariant stream.rules.order == rules.order and fed <= classes.size
+    invariant stream.trail.work.count + stream.work_left()
+      <= 10 * rules.order.weight() * (fed + index)
+
+    end = min(fed + size, classes.size)
+    _ = stream.push(classes[fed..end])
+    fed = end
+  }
+
+  proof progress_is_limited(rules.order, stream.trail, stream.kept, stream.at)
+  stream
+}
