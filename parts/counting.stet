@@ -12,17 +12,17 @@ type Count { classes: ClassSet, size: Int, remainder: Int }
 // number that are `counted`, divided by `size`, leaves `remainder`. Like filler, it goes outward
 // from the gap and never gives a symbol back.
 pub fn count_of(counted: Classes, size: Int, remainder: Int, passing: Classes = :only([])) -> Step {
-  claim result.skips and every class: Class {
+  claim every class: Class {
     result.classes[class] == (counted.has(class) or passing.has(class))
   }
 
-  claim result.count is some(count)
+  claim result.kind is :count(count)
     and count.size == size
     and count.remainder == remainder
     and every class: Class { count.classes[class] == counted.has(class) }
 
   count = Count { classes: counted.set(), size, remainder }
-  Step { classes: union(count.classes, passing.set()), skips: true, accepts_edge: true, count }
+  Step { kind: :count(count), classes: union(count.classes, passing.set()), accepts_edge: true }
 }
 
 fn Classes.set(self) -> ClassSet {
@@ -38,7 +38,7 @@ fn has_bad_count(steps: [Step]) -> Bool {
   claim result == any step in steps { step.has_bad_count() }
 
   steps.any(step => {
-    step.count is some(count) and not (count.size >= 2 and 0 <= count.remainder < count.size)
+    step.kind is :count(count) and not (count.size >= 2 and 0 <= count.remainder < count.size)
   })
 }
 
@@ -47,13 +47,13 @@ fn Step.accepts_count(self, counted: Int) -> Bool {
   proved require not @has_bad_count()
   claim result == @allows(counted)
 
-  count = @count else return true
+  :count(count) = @kind else return true
   counted % count.size == count.remainder
 }
 
 // Whether a step counts the symbol at this position.
 inline fn RuleOrder.counts(self, rule: Size, step: Step, classes: [Class], position: Int) -> Bool {
-  count = step.count else return false
+  :count(count) = step.kind else return false
   class = classes.get(position) else return false
   count.classes[class] and not @is_hidden(rule, classes, position)
 }

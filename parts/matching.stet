@@ -80,7 +80,7 @@ inline fn RuleOrder.side_matches(
     invariant trail.is_paid_since(old trail, classes.size, index)
 
     place = Place { rule, side, step: index }
-    if step.count is not none {
+    if step.kind is :count(_) {
       position = @past_count(place, classes, position, proof_only(at), edit trail) else return false
     } else if @passes_over(rule, step, classes, position) {
       end = @end_of_run(place, classes, position, proof_only(at), edit trail).position
@@ -95,7 +95,7 @@ inline fn RuleOrder.side_matches(
         and steps[index + 1..].all(rest => rest.accepts_edge and rest.accepts_count(0))
     }
 
-    if step.skips { continue }
+    if step.kind is not :one_symbol { continue }
     if not step.classes[class] { return false }
     position += side.stride
   }
@@ -169,7 +169,7 @@ inline fn RuleOrder.end_of_run(
     :right => Run { first: start, last: position - 1 }
   }
 
-  if step.count is not none {
+  if step.kind is :count(_) {
     run.counted = @count_run(place, classes, run, known, edit trail.work)
   }
 
@@ -186,7 +186,7 @@ inline fn RuleOrder.passes_over(
   position: Int,
 ) -> Bool {
   class = classes.get(position) else return false
-  (step.skips and step.classes[class]) or @is_hidden(rule, classes, position)
+  (step.kind is not :one_symbol and step.classes[class]) or @is_hidden(rule, classes, position)
 }
 
 // Whether the symbol at this position is an attached mark that a rule doesn't see.

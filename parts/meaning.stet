@@ -9,10 +9,13 @@ spec fn Classes.has(self, class: Class) -> Bool {
   }
 }
 
-spec fn Step.is_filler(self) -> Bool { @skips and @count is none }
+spec fn Step.is_filler(self) -> Bool { @kind is :filler }
+
+spec fn Step.takes_a_run(self) -> Bool { @kind is :filler | :count(_) }
 
 spec fn Step.has_bad_count(self) -> Bool {
-  @count is some(count) and (count.size < 2 or count.remainder < 0 or count.remainder >= count.size)
+  @kind is :count(count)
+    and (count.size < 2 or count.remainder < 0 or count.remainder >= count.size)
 }
 
 spec fn Rule.has_bad_count(self) -> Bool {
@@ -21,26 +24,26 @@ spec fn Rule.has_bad_count(self) -> Bool {
 
 // Whether this number leaves the step's remainder, if it has one.
 spec fn Step.allows(self, counted: Int) -> Bool {
-  count = @count else return true
+  :count(count) = @kind else return true
   count.size > 0 and counted % count.size == count.remainder
 }
 
 // Whether this step is a run that takes all of another step's classes.
 spec fn Step.takes_all_of(self, other: Step) -> Bool {
-  @skips and every class in 0..256 { not other.classes[class] or @classes[class] }
+  @takes_a_run() and every class in 0..256 { not other.classes[class] or @classes[class] }
 }
 
 // Whether the steps between `run` and `end` are all runs, and `run` leaves nothing for them.
 spec fn empties_up_to(outward: [Step], run: Int, end: Int) -> Bool {
   0 <= run < end <= outward.size and every between in run + 1..end {
-    outward[between].skips and outward[run].takes_all_of(outward[between])
+    outward[between].takes_a_run() and outward[run].takes_all_of(outward[between])
   }
 }
 
 // Whether a step asks for one symbol, though an earlier run leaves nothing for it.
 spec fn is_starved_at(outward: [Step], index: Int) -> Bool {
   0 <= index < outward.size
-    and not outward[index].skips
+    and outward[index].kind is :one_symbol
     and (any class in 0..256 { outward[index].classes[class] })
     and any run in 0..index {
       outward[run].takes_all_of(outward[index]) and empties_up_to(outward, run, index)
@@ -95,7 +98,7 @@ spec fn RuleOrder.is_passed(
   steps = @steps_of(rule, side)
   0 <= index < steps.size
     and 0 <= position < classes.size
-    and ((steps[index].skips and steps[index].classes[classes[position]])
+    and ((steps[index].takes_a_run() and steps[index].classes[classes[position]])
       or (rule > @mark_rule and @is_attached(classes, position)))
 }
 
@@ -111,7 +114,7 @@ spec fn RuleOrder.is_counted(
   steps = @steps_of(rule, side)
   0 <= index < steps.size
     and 0 <= position < classes.size
-    and steps[index].count is some(count)
+    and steps[index].kind is :count(count)
     and count.classes[classes[position]]
     and not (rule > @mark_rule and @is_attached(classes, position))
 }
@@ -147,9 +150,9 @@ spec fn RuleOrder.walk(
   if @is_passed(rule, side, index, classes, position) {
     more = Int(@is_counted(rule, side, index, classes, position))
     @walk(rule, side, index, classes, onward, counted + more)
-  } else if steps[index].skips and steps[index].allows(counted) {
+  } else if steps[index].takes_a_run() and steps[index].allows(counted) {
     @walk(rule, side, index + 1, classes, position, 0)
-  } else if not steps[index].skips and steps[index].classes[classes[position]] {
+  } else if steps[index].kind is :one_symbol and steps[index].classes[classes[position]] {
     @walk(rule, side, index + 1, classes, onward, 0)
   } else {
     Walk { is_match: false, runs_out: false }
@@ -324,8 +327,8 @@ spec fn RuleOrder.weight(self) -> Int {
 
 spec fn RuleOrder.has_a_count(self) -> Bool {
   any rule in @list {
-    (any step in rule.left { step.count is not none })
-      or any step in rule.right { step.count is not none }
+    (any step in rule.left { step.kind is :count(_) })
+      or any step in rule.right { step.kind is :count(_) }
   }
 }
 

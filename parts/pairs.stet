@@ -74,11 +74,11 @@ fn RuleOrder.outlook(self, rule: Size, side: Side, nearest: Class) -> Outlook {
   for index, step in steps {
     if @hides(rule, nearest) { return :depends }
     if step.classes[nearest] {
-      return if index == steps.size - 1 and not step.skips { :yes } else { :depends }
+      return if index == steps.size - 1 and step.kind is :one_symbol { :yes } else { :depends }
     }
 
     // If the step takes a run, then that's empty.
-    if not step.skips or not step.accepts_count(0) { return :no }
+    if step.kind is :one_symbol or not step.accepts_count(0) { return :no }
   }
 
   :yes

@@ -13,8 +13,8 @@ pub type Rule {
   claim if @marks is some(marks) {
     @verdict is :must_not
       and @is_firm
-      and @left == [Step { classes: marks.follow }]
-      and @right == [Step { classes: marks.classes }]
+      and @left == [Step { kind: :one_symbol, classes: marks.follow }]
+      and @right == [Step { kind: :one_symbol, classes: marks.classes }]
   }
 
   // Filler is only ever read, waited for or kept on the way to a step that tests what's beyond it.
@@ -47,8 +47,7 @@ pub fn Rule.firm(self) -> Rule {
 }
 
 fn without_outer_filler(outward: [Step]) -> List<Step> {
-  last_test =
-    outward.find_last_where(step => not step.skips or step.count is not none) else return []
+  last_test = outward.find_last_where(step => step.kind is not :filler) else return []
   copy outward[..last_test + 1]
 }
 

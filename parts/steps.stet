@@ -5,47 +5,48 @@ type ClassSet = [Bool; 256]
 
 const no_classes: ClassSet = [false; 256]
 
-// One step of a rule's context. It either tests one symbol against `classes`, or skips all the
-// symbols that are in them. A step that skips is filler, unless it has a `count` to test them by.
-pub type Step {
-  classes: ClassSet,
-  skips: Bool = false,
-  accepts_edge: Bool = false,
-  count: Count? = none,
-}
+// One step of a rule's context.
+pub type Step { kind: StepKind, classes: ClassSet, accepts_edge: Bool = false }
   // A run may be empty, so an edge alone never stops it matching.
-  claim if @skips { @accepts_edge }
-  claim @skips or @count is none
+  claim if @takes_a_run() { @accepts_edge }
+
+// What a step does with its classes.
+type StepKind =
+  // It tests that one symbol is of those classes.
+  | one_symbol
+  // It passes over a run, which is all the symbols in a row that are of those classes.
+  | filler
+  // It passes over such a run, and tests how many of the symbols it has counted.
+  | count(Count)
 
 // One symbol, of any of these classes.
 pub fn one_of(classes: [Class]) -> Step {
   claim every class: Class { result.classes[class] == classes.has(class) }
-  claim not result.skips and not result.accepts_edge
+  claim result.kind is :one_symbol and not result.accepts_edge
 
-  Step { classes: set_of(classes) }
+  Step { kind: :one_symbol, classes: set_of(classes) }
 }
 
 // One symbol, of any other class. There has to be a symbol, unless you add `or_edge()`.
 pub fn none_of(classes: [Class]) -> Step {
   claim every class: Class { result.classes[class] != classes.has(class) }
-  claim not result.skips and not result.accepts_edge
+  claim result.kind is :one_symbol and not result.accepts_edge
 
-  Step { classes: set_without(classes) }
+  Step { kind: :one_symbol, classes: set_without(classes) }
 }
 
 // No symbol: the start of the sequence on a rule's left, or its end on the right.
 pub fn edge() -> Step {
   claim every class: Class { not result.classes[class] }
-  claim not result.skips and result.accepts_edge
+  claim result.kind is :one_symbol and result.accepts_edge
 
-  Step { classes: no_classes, accepts_edge: true }
+  Step { kind: :one_symbol, classes: no_classes, accepts_edge: true }
 }
 
 // The same step, but it also matches where the sequence has run out. It changes nothing for filler
 // or a count.
 pub fn Step.or_edge(self) -> Step {
-  claim result.classes == @classes and result.skips == @skips and result.accepts_edge
-  claim result.count == @count
+  claim result.classes == @classes and result.kind == @kind and result.accepts_edge
 
   Step { ..self, accepts_edge: true }
 }
@@ -56,14 +57,14 @@ pub fn Step.or_edge(self) -> Step {
 pub fn skip(classes: [Class]) -> Step {
   claim result.is_filler() and every class: Class { result.classes[class] == classes.has(class) }
 
-  Step { classes: set_of(classes), skips: true, accepts_edge: true }
+  Step { kind: :filler, classes: set_of(classes), accepts_edge: true }
 }
 
 // Filler that's made of all other classes, so the step beyond sees the nearest of these or an edge.
 pub fn skip_all_but(classes: [Class]) -> Step {
   claim result.is_filler() and every class: Class { result.classes[class] != classes.has(class) }
 
-  Step { classes: set_without(classes), skips: true, accepts_edge: true }
+  Step { kind: :filler, classes: set_without(classes), accepts_edge: true }
 }
 
 // Whether a step tests only for classes that an earlier run has taken. That's an easy slip in
@@ -79,9 +80,10 @@ fn has_starved_step(outward: [Step]) -> Bool {
     invariant every earlier in 1..index { not is_starved_at(outward, earlier) }
 
     step = outward[index]
-    is_taken = outward[latest].skips and is_subset(step.classes, outward[latest].classes)
-    prove is_taken == outward[latest].takes_all_of(step)
-    if is_taken and step.skips { continue }
+    nearer = outward[latest]
+    is_taken = nearer.kind is not :one_symbol and is_subset(step.classes, nearer.classes)
+    prove is_taken == nearer.takes_all_of(step)
+    if is_taken and step.kind is not :one_symbol { continue }
     if is_taken and step.classes != no_classes {
       prove is_starved_at(outward, index)
       return true

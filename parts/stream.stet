@@ -204,7 +204,7 @@ fn RuleOrder.left_reach(self, rule: Size, classes: [Class], at: Size) -> Int {
       position -= 1
     }
 
-    if not step.skips { position -= 1 }
+    if step.kind is :one_symbol { position -= 1 }
   }
 
   position

@@ -17,7 +17,8 @@ spec fn Stream.symbols_needed(self) -> Int {
 // Whether there are no runs and no marks, so that each step takes one symbol.
 spec fn RuleOrder.has_fixed_context(self) -> Bool {
   @marks == no_marks and every rule in @list {
-    (every step in rule.left { not step.skips }) and every step in rule.right { not step.skips }
+    (every step in rule.left { step.kind is :one_symbol })
+      and every step in rule.right { step.kind is :one_symbol }
   }
 }
 

@@ -10,10 +10,14 @@ spec fn RuleOrder.side_outlook(self, rule: Int, side: Side, index: Int, nearest:
   if rule > @mark_rule and @marks.classes[nearest] { return :depends }
   step = steps[index]
   if step.classes[nearest] {
-    return if index == steps.size - 1 and not step.skips { :yes } else { :depends }
+    return if index == steps.size - 1 and step.kind is :one_symbol { :yes } else { :depends }
   }
 
-  if step.skips and step.allows(0) { @side_outlook(rule, side, index + 1, nearest) } else { :no }
+  if step.takes_a_run() and step.allows(0) {
+    @side_outlook(rule, side, index + 1, nearest)
+  } else {
+    :no
+  }
 }
 
 proof fn outlook_is_sound(

@@ -24,7 +24,7 @@ spec fn RuleOrder.passes_up_to(self, place: Place, classes: [Class], start: Int,
 
 spec fn RuleOrder.counts_at(self, place: Place) -> Bool {
   steps = @steps_of(place.rule, place.side)
-  place.step < steps.size and steps[place.step].count is not none
+  place.step < steps.size and steps[place.step].kind is :count(_)
 }
 
 // How many of the symbols before `end` a step would count.

@@ -8,7 +8,8 @@ pub proof fn a_starved_step_never_gets_a_symbol(outward: [Step], index: Size, sy
   decreases index
 
   spec first = outward[0]
-  spec rest = symbols[if first.skips { first.run_size(symbols) } else { min(1, symbols.size) }..]
+  spec rest =
+    symbols[if first.takes_a_run() { first.run_size(symbols) } else { min(1, symbols.size) }..]
   if first.takes_all_of(outward[index]) and empties_up_to(outward, 0, index) {
     a_run_leaves_nothing(first, outward[1..], index - 1, rest)
   } else {
@@ -19,7 +20,10 @@ pub proof fn a_starved_step_never_gets_a_symbol(outward: [Step], index: Size, sy
 proof fn a_run_leaves_nothing(run: Step, beyond: [Step], index: Int, rest: [Class]) {
   require rest.is_empty() or not run.classes[rest[0]]
   require 0 <= index < beyond.size, not beyond[index].accepts_edge, run.takes_all_of(beyond[index])
-  require every between in 0..index { beyond[between].skips and run.takes_all_of(beyond[between]) }
+  require every between in 0..index {
+    beyond[between].takes_a_run() and run.takes_all_of(beyond[between])
+  }
+
   claim not begins_with(rest, beyond)
   decreases index
 

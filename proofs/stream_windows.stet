@@ -22,7 +22,7 @@ spec fn RuleOrder.reach(self, rule: Int, index: Int, classes: [Class], position:
     return @reach(rule, index, classes, position - 1)
   }
 
-  @reach(rule, index + 1, classes, if steps[index].skips { position } else { position - 1 })
+  @reach(rule, index + 1, classes, if steps[index].takes_a_run() { position } else { position - 1 })
 }
 
 // No rule gets from this gap to the first symbol, which would seem to have nothing before it.
@@ -54,8 +54,8 @@ proof fn reach_is_monotonic(
   if later_index >= steps.size { return }
   is_passed = order.is_passed(rule, :left, index, classes, position)
   is_later_passed = order.is_passed(rule, :left, later_index, classes, later_position)
-  onward = if steps[index].skips { position } else { position - 1 }
-  later_onward = if steps[later_index].skips { later_position } else { later_position - 1 }
+  onward = if steps[index].takes_a_run() { position } else { position - 1 }
+  later_onward = if steps[later_index].takes_a_run() { later_position } else { later_position - 1 }
   if is_passed {
     reach_is_monotonic(order, rule, classes, index, position - 1, later_index, later_position)
   } else if index < later_index {
@@ -98,7 +98,7 @@ proof fn a_window_reaches_as_far(
   if order.is_passed(rule, :left, index, window, position) {
     a_window_reaches_as_far(order, rule, index, window, whole, offset, position - 1)
   } else {
-    onward = if steps[index].skips { position } else { position - 1 }
+    onward = if steps[index].takes_a_run() { position } else { position - 1 }
     a_window_reaches_as_far(order, rule, index + 1, window, whole, offset, onward)
   }
 }
@@ -152,9 +152,9 @@ proof fn a_window_walks_the_same(
   if order.is_passed(rule, side, index, window, position) {
     more = Int(order.is_counted(rule, side, index, window, position))
     a_window_walks_the_same(order, rule, side, index, window, whole, offset, onward, counted + more)
-  } else if steps[index].skips and steps[index].allows(counted) {
+  } else if steps[index].takes_a_run() and steps[index].allows(counted) {
     a_window_walks_the_same(order, rule, side, index + 1, window, whole, offset, position, 0)
-  } else if not steps[index].skips and steps[index].classes[window[position]] {
+  } else if steps[index].kind is :one_symbol and steps[index].classes[window[position]] {
     a_window_walks_the_same(order, rule, side, index + 1, window, whole, offset, onward, 0)
   }
 }

@@ -73,12 +73,12 @@ spec fn begins_with(symbols: [Class], outward: [Step]) -> Bool {
   decreases outward.size
 
   step = outward.first() else return true
-  if step.count is some(count)
+  if step.kind is :count(count)
       and not (count.size > 0 and step.count_in_run(symbols) % count.size == count.remainder) {
     return false
   }
 
-  if step.skips {
+  if step.takes_a_run() {
     return begins_with(symbols[step.run_size(symbols)..], outward[1..])
   }
 
@@ -99,7 +99,7 @@ spec fn Step.run_size(self, symbols: [Class]) -> Int {
 spec fn Step.count_in_run(self, symbols: [Class]) -> Int {
   decreases symbols.size
 
-  count = @count else return 0
+  :count(count) = @kind else return 0
   class = symbols.first() else return 0
   if @classes[class] { Int(count.classes[class]) + @count_in_run(symbols[1..]) } else { 0 }
 }
@@ -118,7 +118,8 @@ pub proof fn a_rule_reads_in_the_order_of_the_sequence(
   at: Int,
 ) {
   require index < written.size and written[index].is_made_from(Rule.new(name, left, verdict, right))
-  require (every step in left { not step.skips }) and every step in right { not step.skips }
+  require (every step in left { step.kind is :one_symbol })
+    and every step in right { step.kind is :one_symbol }
   require written[..index].all(rule => rule.marks is none), 0 < at < classes.size
 
   spec fits = (every offset, step in left { step.fits(classes, at - left.size + offset) })

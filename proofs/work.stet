@@ -48,7 +48,7 @@ spec fn RuleOrder.start_of(
   }
 
   end = @past_run(rule, side, index - 1, classes, @start_of(rule, side, index - 1, classes, at))
-  if steps[index - 1].skips { end } else if side is :left { end - 1 } else { end + 1 }
+  if steps[index - 1].takes_a_run() { end } else if side is :left { end - 1 } else { end + 1 }
 }
 
 // Whether a run was found from this gap, or from one that a scan came to before it. A run that

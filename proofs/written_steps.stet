@@ -13,7 +13,7 @@ proof fn each_step_takes_one_symbol(
 
   require rule <= order.mark_rule or order.marks == no_marks
   require 0 <= nearest < classes.size, 0 <= index
-  require every step in steps { not step.skips }
+  require every step in steps { step.kind is :one_symbol }
 
   claim order.walk(rule, side, index, classes, nearest + index * side.stride, 0).is_match
     == every rest in index..steps.size { steps[rest].fits(classes, nearest + rest * side.stride) }
@@ -48,7 +48,7 @@ proof fn what_matches_at_an_edge(outward: [Step]) {
 
 // Like `begins_with`, but the first step is partway through its run, and has counted this many.
 spec fn goes_on_with(symbols: [Class], outward: [Step], counted: Int) -> Bool {
-  if outward.first() is some(step) and step.skips {
+  if outward.first() is some(step) and step.takes_a_run() {
     step.allows(counted + step.count_in_run(symbols))
       and begins_with(symbols[step.run_size(symbols)..], outward[1..])
   } else {
@@ -93,7 +93,7 @@ proof fn a_walk_follows_the_written_steps(
       onward,
       counted + more,
     )
-  } else if steps[index].skips {
+  } else if steps[index].takes_a_run() {
     prove seen.size > 0 and seen[0] == classes[position]
     a_walk_follows_the_written_steps(order, rule, side, outward, index + 1, classes, position, 0)
   } else {
