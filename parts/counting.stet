@@ -58,49 +58,6 @@ inline fn RuleOrder.counts(self, rule: Size, step: Step, classes: [Class], posit
   count.classes[class] and not @is_hidden(rule, classes, position)
 }
 
-// The first position beyond a counting step's run, or none if the step doesn't match.
-fn RuleOrder.past_count(
-  self,
-  place: Place,
-  classes: [Class],
-  start: Int,
-  at: ProofOnly<Int>,
-  edit trail: Trail,
-) -> Int? {
-  require place.rule < @list.size, place.step < @list[place.rule].steps(place.side).size
-  proved require @counts_at(place)
-  proved require if place.side is :left {
-    -1 <= start < classes.size
-  } else {
-    0 <= start <= classes.size
-  }
-
-  proved require @are_runs(trail.runs, classes) and @has_led_to(trail, classes, at)
-  proved require start == @start_of(place.rule, place.side, place.step, classes, at)
-  spec whole = @walk(place.rule, place.side, place.step, classes, start, 0)
-  spec beyond = @past_run(place.rule, place.side, place.step, classes, start)
-  spec runs_out = beyond < 0 or beyond >= classes.size
-  claim @are_runs(trail.runs, classes)
-  claim trail.has_hit_end == (old trail.has_hit_end or (place.side is :right and runs_out))
-  claim if result is some(position) {
-    rest = @walk(place.rule, place.side, place.step + 1, classes, position, 0)
-    position == beyond
-      and -1 <= position <= classes.size
-      and whole == Walk { is_match: rest.is_match, runs_out: runs_out or rest.runs_out }
-  } else {
-    whole == Walk { is_match: false, runs_out }
-  }
-
-  claim @has_led_to(trail, classes, at) and trail.toward == old trail.toward
-  claim trail.is_paid_since(old trail, classes.size, 1)
-
-  end = @end_of_run(place, classes, start, at, edit trail)
-  proof a_run_only_adds_its_count(self, place, classes, start, end.position)
-  proof a_run_ends_where_it_is_left(self, place, classes, start, end.position)
-  if end.position >= classes.size { trail.has_hit_end = true }
-  if @step(place).accepts_count(end.counted) { end.position } else { none }
-}
-
 // How many symbols a step counts in a run. If that overlaps the last run that it counted, this only
 // reads the symbols that are in one and not the other. It's inline since a call from `matches` was
 // measured to slow down the rules that don't count.

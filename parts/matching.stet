@@ -79,25 +79,33 @@ inline fn RuleOrder.side_matches(
     invariant @has_led_to(trail, classes, at) and trail.toward == old trail.toward
     invariant trail.is_paid_since(old trail, classes.size, index)
 
-    place = Place { rule, side, step: index }
-    if step.kind is :count(_) {
-      position = @past_count(place, classes, position, proof_only(at), edit trail) else return false
-    } else if @passes_over(rule, step, classes, position) {
-      end = @end_of_run(place, classes, position, proof_only(at), edit trail).position
-      proof a_run_only_adds_its_count(self, place, classes, position, end)
-      proof a_run_ends_where_it_is_left(self, place, classes, position, end)
-      position = end
+    // A step of any kind may have a run to cross. For one symbol, that's just the hidden marks.
+    // This test is only for speed, and it was measured to be quicker if a count doesn't look first.
+    var counted = 0
+    if step.kind is :count(_) or @passes_over(rule, step, classes, position) {
+      place = Place { rule, side, step: index }
+      end = @end_of_run(place, classes, position, proof_only(at), edit trail)
+      proof a_run_only_adds_its_count(self, place, classes, position, end.position)
+      proof a_run_ends_where_it_is_left(self, place, classes, position, end.position)
+      position = end.position
+      counted = end.counted
     }
 
     class = classes.get(position) else {
       if side is :right { trail.has_hit_end = true }
       return step.accepts_edge
+        and step.accepts_count(counted)
         and steps[index + 1..].all(rest => rest.accepts_edge and rest.accepts_count(0))
     }
 
-    if step.kind is not :one_symbol { continue }
-    if not step.classes[class] { return false }
-    position += side.stride
+    match step.kind {
+      :one_symbol => {
+        if not step.classes[class] { return false }
+        position += side.stride
+      }
+      :filler => {}
+      :count(_) => if not step.accepts_count(counted) { return false }
+    }
   }
 
   true
