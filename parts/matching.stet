@@ -18,6 +18,10 @@ type Place { rule: Size, side: Side, step: Size }
 // how many of them it counts.
 type Run { first: Int, last: Int, counted: Int? = none }
 
+// An empty run, for a step that hasn't passed over a long one yet. With this instead of an
+// optional, one lookup serves both to read a step's run and to replace it.
+const no_run_yet = Run { first: 0, last: -1 }
+
 // The first position beyond a run, and how many symbols a step has counted on the way there.
 type RunEnd { position: Int, counted: Int }
 
@@ -117,7 +121,8 @@ fn RuleOrder.step(self, place: Place) -> read Step {
   @list[place.rule].steps(place.side)[place.step]
 }
 
-// Goes outward from `start` to the first position that a step doesn't pass over.
+// Goes outward from `start` to the first position that a step doesn't pass over. If the run is
+// long, it replaces the one that the trail knew for this step.
 inline fn RuleOrder.end_of_run(
   self,
   place: Place,
@@ -127,12 +132,7 @@ inline fn RuleOrder.end_of_run(
   edit trail: Trail,
 ) -> RunEnd {
   require place.rule < @list.size, place.step < @list[place.rule].steps(place.side).size
-  proved require if place.side is :left {
-    -1 <= start < classes.size
-  } else {
-    0 <= start <= classes.size
-  }
-
+  proved require can_start_at(place.side, classes, start)
   proved require @are_runs(trail.runs, classes) and @has_led_to(trail, classes, at)
   proved require start == @start_of(place.rule, place.side, place.step, classes, at)
   claim @are_runs(trail.runs, classes)
@@ -143,28 +143,88 @@ inline fn RuleOrder.end_of_run(
   claim @has_led_to(trail, classes, at) and trail.toward == old trail.toward
   claim trail.is_paid_since(old trail, classes.size, 1)
 
+  // Two inlined calls give counts a loop of their own. With one call, the loop tests the step's
+  // kind at each symbol, and a scan that counts quotes was measured to take 14% longer.
+  short = if @step(place).kind is :count(_) {
+    @end_of_short_run(place, classes, start, is_count: true)
+  } else {
+    @end_of_short_run(place, classes, start, is_count: false)
+  }
+
+  if short is some(end) { return end }
+
+  edit known = trail.runs.get_or_insert(place, no_run_yet)
+  position = @end_of_long_run(place, classes, start, known, edit trail.work)
+  var run = match place.side {
+    :left => Run { first: position + 1, last: start }
+    :right => Run { first: start, last: position - 1 }
+  }
+
+  if @step(place).kind is :count(_) {
+    run.counted = @count_run(place, classes, run, known, edit trail.work)
+  }
+
+  known = run
+  RunEnd { position, counted: run.counted else 0 }
+}
+
+// Reads and counts a run a symbol at a time. Returns none if it has `short_run` symbols or more.
+inline fn RuleOrder.end_of_short_run(
+  self,
+  place: Place,
+  classes: [Class],
+  start: Int,
+  is_count: Bool,
+) -> RunEnd? {
+  require place.rule < @list.size, place.step < @list[place.rule].steps(place.side).size
+  proved require can_start_at(place.side, classes, start) and is_count == @counts_at(place)
+  claim if result is some(end) {
+    @passes_up_to(place, classes, start, end.position)
+      and not @is_passed(place.rule, place.side, place.step, classes, end.position)
+      and end.counted == @count_up_to(place, classes, start, end.position)
+  } else {
+    @passes_up_to(place, classes, start, start + short_run * place.side.stride)
+  }
+
   step = @step(place)
   var position = start, counted = 0
   for _ in 0..short_run {
     invariant counted == @count_up_to(place, classes, start, position)
 
     if not @passes_over(place.rule, step, classes, position) { return RunEnd { position, counted } }
-    if @counts(place.rule, step, classes, position) { counted += 1 }
+    if is_count and @counts(place.rule, step, classes, position) { counted += 1 }
     position += place.side.stride
   }
 
-  edit known = trail.runs.get_or_insert(place, Run { first: 0, last: -1 })
+  none
+}
+
+// Goes on from where `end_of_short_run` gave up, and jumps over the `known` run if it meets that.
+fn RuleOrder.end_of_long_run(
+  self,
+  place: Place,
+  classes: [Class],
+  start: Int,
+  known: Run,
+  edit work: ProofOnly<Work>,
+) -> Int {
+  require place.rule < @list.size, place.step < @list[place.rule].steps(place.side).size
+  proved require can_start_at(place.side, classes, start)
+  proved require @passes_up_to(place, classes, start, start + short_run * place.side.stride)
+  proved require @is_run(place, classes, known.first, known.last)
+  claim @passes_up_to(place, classes, start, result) and (result - start).abs() >= short_run
+  claim not @is_passed(place.rule, place.side, place.step, classes, result)
+  claim 0 <= work.count - (old work).count <= known.work_to_cross(place.side, start, result)
+
+  step = @step(place)
+  var position = start + short_run * place.side.stride
   while @passes_over(place.rule, step, classes, position) {
     // All that's been gone by is part of the run, even after a jump over the one that's known.
     invariant @passes_up_to(place, classes, start, position)
-    invariant 0 <= trail.work.count - old trail.work.count <= match place.side {
-      :left => known.count_outside(position + 1, start) + Int(position < known.first)
-      :right => known.count_outside(start, position - 1) + Int(position > known.last)
-    }
-
+    invariant 0 <= work.count - (old work).count <= known.work_to_cross(place.side, start, position)
     decreases symbols_ahead(place.side, classes, position)
 
-    trail.work = proof_only(trail.work.plus(1))
+    work = proof_only(work.plus(1))
     if known.first <= position <= known.last {
       position = if place.side is :left { known.first } else { known.last }
     }
@@ -172,17 +232,7 @@ inline fn RuleOrder.end_of_run(
     position += place.side.stride
   }
 
-  var run = match place.side {
-    :left => Run { first: position + 1, last: start }
-    :right => Run { first: start, last: position - 1 }
-  }
-
-  if step.kind is :count(_) {
-    run.counted = @count_run(place, classes, run, known, edit trail.work)
-  }
-
-  known = run
-  RunEnd { position, counted: run.counted else 0 }
+  position
 }
 
 // Whether there's a symbol at this position, and the step goes by it without testing it.

@@ -14,6 +14,11 @@ spec fn RuleOrder.is_run(self, place: Place, classes: [Class], first: Int, last:
   }
 }
 
+// Whether a position is in the sequence, or just beyond the edge on this side.
+spec fn can_start_at(side: Side, classes: [Class], start: Int) -> Bool {
+  if side is :left { -1 <= start < classes.size } else { 0 <= start <= classes.size }
+}
+
 // Whether a step passes over all from `start` up to `end`, but maybe not `end` itself.
 spec fn RuleOrder.passes_up_to(self, place: Place, classes: [Class], start: Int, end: Int) -> Bool {
   match place.side {

@@ -94,6 +94,14 @@ spec fn Trail.is_paid_since(self, earlier: Trail, size: Int, extra: Int) -> Bool
   0 <= @work.count - earlier.work.count <= extra + @progress(size) - earlier.progress(size)
 }
 
+// The most work in going outward from `start` to `end`, if this run is known and takes one jump.
+spec fn Run.work_to_cross(self, side: Side, start: Int, end: Int) -> Int {
+  match side {
+    :left => @count_outside(end + 1, start) + Int(end < @first)
+    :right => @count_outside(start, end - 1) + Int(end > @last)
+  }
+}
+
 // How many of the positions from `first` to `last` are outside a run.
 spec fn Run.count_outside(self, first: Int, last: Int) -> Int {
   last + 1 - first - max(min(last, @last) + 1 - max(first, @first), 0)
