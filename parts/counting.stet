@@ -63,17 +63,17 @@ inline fn RuleOrder.counts(self, rule: Size, step: Step, classes: [Class], posit
 // measured to slow down the rules that don't count.
 inline fn RuleOrder.count_run(
   self,
-  place: Place,
+  id: StepId,
   classes: [Class],
   run: Run,
   known: Run,
   edit work: ProofOnly<Work>,
 ) -> Int {
-  require place.rule < @list.size, place.step < @list[place.rule].steps(place.side).size
+  require id.rule < @list.size, id.step < @list[id.rule].steps(id.side).size
   proved require 0 <= run.first <= run.last < classes.size
   proved require known.counted is none
-    or (0 <= known.first <= known.last < classes.size and @has_its_count(place, classes, known))
-  claim result == @count_from(place, classes, run.first, run.last + 1)
+    or (0 <= known.first <= known.last < classes.size and @has_its_count(id, classes, known))
+  claim result == @count_from(id, classes, run.first, run.last + 1)
   claim work.count - (old work).count
     == if known.counted is not none and run.overlaps(known) {
       (run.first - known.first).abs() + (run.last - known.last).abs()
@@ -83,10 +83,10 @@ inline fn RuleOrder.count_run(
 
   if known.counted is some(counted) and run.overlaps(known) {
     counted
-      + @count_between(place, classes, run.first, known.first, edit work)
-      + @count_between(place, classes, known.last + 1, run.last + 1, edit work)
+      + @count_between(id, classes, run.first, known.first, edit work)
+      + @count_between(id, classes, known.last + 1, run.last + 1, edit work)
   } else {
-    @count_between(place, classes, run.first, run.last + 1, edit work)
+    @count_between(id, classes, run.first, run.last + 1, edit work)
   }
 }
 
@@ -95,25 +95,25 @@ fn Run.overlaps(self, other: Run) -> Bool { @first <= other.last and other.first
 // How many symbols a step counts between two gaps. That's negated if `end` is before `start`.
 fn RuleOrder.count_between(
   self,
-  place: Place,
+  id: StepId,
   classes: [Class],
   start: Int,
   end: Int,
   edit work: ProofOnly<Work>,
 ) -> Int {
-  require place.rule < @list.size, place.step < @list[place.rule].steps(place.side).size
+  require id.rule < @list.size, id.step < @list[id.rule].steps(id.side).size
   proved require 0 <= start <= classes.size and 0 <= end <= classes.size
-  claim result == @count_from(place, classes, start, end)
+  claim result == @count_from(id, classes, start, end)
   claim work.count - (old work).count == (end - start).abs()
 
-  step = @step(place)
+  step = @step(id)
   var counted = 0
   for position in min(start, end)..max(start, end) {
-    invariant counted == @count_from(place, classes, min(start, end), position)
+    invariant counted == @count_from(id, classes, min(start, end), position)
     invariant work.count - (old work).count == position - min(start, end)
 
     work = proof_only(work.plus(1))
-    if @counts(place.rule, step, classes, position) { counted += 1 }
+    if @counts(id.rule, step, classes, position) { counted += 1 }
   }
 
   if start <= end { counted } else { -counted }

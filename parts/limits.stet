@@ -113,7 +113,7 @@ fn Rules.cuts(self, classes: [Class]) -> List<Cut> {
     if rule.is_firm { @order.forbid_matches(index, classes, edit cuts) }
   }
 
-  // This comes last, since an earlier rule may put a boundary where one of those matches.
+  // This comes last, since an earlier rule may put a boundary where a firm rule matches.
   spec before = cuts
   for gap in @forward(classes) {
     invariant every at, cut in cuts {
@@ -167,9 +167,9 @@ fn end_of_part(cuts: [Cut], start: Size, limit: Int) -> Size {
   require start < cuts.size
   claim is_part(cuts, start, result, limit)
 
-  var end = next_place(cuts, start)
+  var end = next_possible_end(cuts, start)
   while end < cuts.size and cuts[end] != :required {
-    further = next_place(cuts, end)
+    further = next_possible_end(cuts, end)
     if further - start > limit { break }
     end = further
   }
@@ -178,12 +178,12 @@ fn end_of_part(cuts: [Cut], start: Size, limit: Int) -> Size {
 }
 
 // The nearest position after `at` where a part can end.
-fn next_place(cuts: [Cut], at: Size) -> Size {
+fn next_possible_end(cuts: [Cut], at: Size) -> Size {
   require at < cuts.size
   claim at < result and can_end_at(cuts, result)
   claim every between in at + 1..result { cuts[between] == :forbidden }
 
-  var place = at + 1
-  while place < cuts.size and cuts[place] == :forbidden { place += 1 }
-  place
+  var end = at + 1
+  while end < cuts.size and cuts[end] == :forbidden { end += 1 }
+  end
 }

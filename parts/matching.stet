@@ -12,7 +12,7 @@ type RuleOrder { list: List<Rule>, marks: Marks, mark_rule: Size }
   claim every rule in @list { not rule.has_bad_count() }
 
 // Which step of which rule.
-type Place { rule: Size, side: Side, step: Size }
+type StepId { rule: Size, side: Side, step: Size }
 
 // The positions from `first` to `last`, which a step passes over. If that step counts, `counted` is
 // how many of them it counts.
@@ -30,7 +30,7 @@ type Trail {
   // The latest long run that each step has passed over. Without this, every gap in or beyond a run
   // would go through it again, and a scan would take quadratic time. One run for each step is
   // enough, since a scan moves one way and so do the positions where a step starts.
-  runs: Map<Place, Run> = Map(),
+  runs: Map<StepId, Run> = Map(),
 
   // Whether a rule has looked for a symbol after the last one, so that more input could change it.
   has_hit_end: Bool = false,
@@ -87,10 +87,10 @@ inline fn RuleOrder.side_matches(
     // This test is only for speed, and it was measured to be quicker if a count doesn't look first.
     var counted = 0
     if step.kind is :count(_) or @passes_over(rule, step, classes, position) {
-      place = Place { rule, side, step: index }
-      end = @end_of_run(place, classes, position, proof_only(at), edit trail)
-      proof a_run_only_adds_its_count(self, place, classes, position, end.position)
-      proof a_run_ends_where_it_is_left(self, place, classes, position, end.position)
+      id = StepId { rule, side, step: index }
+      end = @end_of_run(id, classes, position, proof_only(at), edit trail)
+      proof a_run_only_adds_its_count(self, id, classes, position, end.position)
+      proof a_run_ends_where_it_is_left(self, id, classes, position, end.position)
       position = end.position
       counted = end.counted
     }
@@ -115,53 +115,53 @@ inline fn RuleOrder.side_matches(
   true
 }
 
-fn RuleOrder.step(self, place: Place) -> read Step {
-  require place.rule < @list.size, place.step < @list[place.rule].steps(place.side).size
+fn RuleOrder.step(self, id: StepId) -> read Step {
+  require id.rule < @list.size, id.step < @list[id.rule].steps(id.side).size
 
-  @list[place.rule].steps(place.side)[place.step]
+  @list[id.rule].steps(id.side)[id.step]
 }
 
 // Goes outward from `start` to the first position that a step doesn't pass over. If the run is
 // long, it replaces the one that the trail knew for this step.
 inline fn RuleOrder.end_of_run(
   self,
-  place: Place,
+  id: StepId,
   classes: [Class],
   start: Int,
   at: ProofOnly<Int>,
   edit trail: Trail,
 ) -> RunEnd {
-  require place.rule < @list.size, place.step < @list[place.rule].steps(place.side).size
-  proved require can_start_at(place.side, classes, start)
+  require id.rule < @list.size, id.step < @list[id.rule].steps(id.side).size
+  proved require can_start_at(id.side, classes, start)
   proved require @are_runs(trail.runs, classes) and @has_led_to(trail, classes, at)
-  proved require start == @start_of(place.rule, place.side, place.step, classes, at)
+  proved require start == @start_of(id.rule, id.side, id.step, classes, at)
   claim @are_runs(trail.runs, classes)
   claim trail.has_hit_end == old trail.has_hit_end
-  claim @passes_up_to(place, classes, start, result.position)
-  claim result.counted == @count_up_to(place, classes, start, result.position)
-  claim not @is_passed(place.rule, place.side, place.step, classes, result.position)
+  claim @passes_up_to(id, classes, start, result.position)
+  claim result.counted == @count_up_to(id, classes, start, result.position)
+  claim not @is_passed(id.rule, id.side, id.step, classes, result.position)
   claim @has_led_to(trail, classes, at) and trail.toward == old trail.toward
   claim trail.is_paid_since(old trail, classes.size, 1)
 
   // Two inlined calls give counts a loop of their own. With one call, the loop tests the step's
   // kind at each symbol, and a scan that counts quotes was measured to take 14% longer.
-  short = if @step(place).kind is :count(_) {
-    @end_of_short_run(place, classes, start, is_count: true)
+  short = if @step(id).kind is :count(_) {
+    @end_of_short_run(id, classes, start, is_count: true)
   } else {
-    @end_of_short_run(place, classes, start, is_count: false)
+    @end_of_short_run(id, classes, start, is_count: false)
   }
 
   if short is some(end) { return end }
 
-  edit known = trail.runs.get_or_insert(place, no_run_yet)
-  position = @end_of_long_run(place, classes, start, known, edit trail.work)
-  var run = match place.side {
+  edit known = trail.runs.get_or_insert(id, no_run_yet)
+  position = @end_of_long_run(id, classes, start, known, edit trail.work)
+  var run = match id.side {
     :left => Run { first: position + 1, last: start }
     :right => Run { first: start, last: position - 1 }
   }
 
-  if @step(place).kind is :count(_) {
-    run.counted = @count_run(place, classes, run, known, edit trail.work)
+  if @step(id).kind is :count(_) {
+    run.counted = @count_run(id, classes, run, known, edit trail.work)
   }
 
   known = run
@@ -171,29 +171,29 @@ inline fn RuleOrder.end_of_run(
 // Reads and counts a run a symbol at a time. Returns none if it has `short_run` symbols or more.
 inline fn RuleOrder.end_of_short_run(
   self,
-  place: Place,
+  id: StepId,
   classes: [Class],
   start: Int,
   is_count: Bool,
 ) -> RunEnd? {
-  require place.rule < @list.size, place.step < @list[place.rule].steps(place.side).size
-  proved require can_start_at(place.side, classes, start) and is_count == @counts_at(place)
+  require id.rule < @list.size, id.step < @list[id.rule].steps(id.side).size
+  proved require can_start_at(id.side, classes, start) and is_count == @counts_at(id)
   claim if result is some(end) {
-    @passes_up_to(place, classes, start, end.position)
-      and not @is_passed(place.rule, place.side, place.step, classes, end.position)
-      and end.counted == @count_up_to(place, classes, start, end.position)
+    @passes_up_to(id, classes, start, end.position)
+      and not @is_passed(id.rule, id.side, id.step, classes, end.position)
+      and end.counted == @count_up_to(id, classes, start, end.position)
   } else {
-    @passes_up_to(place, classes, start, start + short_run * place.side.stride)
+    @passes_up_to(id, classes, start, start + short_run * id.side.stride)
   }
 
-  step = @step(place)
+  step = @step(id)
   var position = start, counted = 0
   for _ in 0..short_run {
-    invariant counted == @count_up_to(place, classes, start, position)
+    invariant counted == @count_up_to(id, classes, start, position)
 
-    if not @passes_over(place.rule, step, classes, position) { return RunEnd { position, counted } }
-    if is_count and @counts(place.rule, step, classes, position) { counted += 1 }
-    position += place.side.stride
+    if not @passes_over(id.rule, step, classes, position) { return RunEnd { position, counted } }
+    if is_count and @counts(id.rule, step, classes, position) { counted += 1 }
+    position += id.side.stride
   }
 
   none
@@ -202,34 +202,34 @@ inline fn RuleOrder.end_of_short_run(
 // Goes on from where `end_of_short_run` gave up, and jumps over the `known` run if it meets that.
 fn RuleOrder.end_of_long_run(
   self,
-  place: Place,
+  id: StepId,
   classes: [Class],
   start: Int,
   known: Run,
   edit work: ProofOnly<Work>,
 ) -> Int {
-  require place.rule < @list.size, place.step < @list[place.rule].steps(place.side).size
-  proved require can_start_at(place.side, classes, start)
-  proved require @passes_up_to(place, classes, start, start + short_run * place.side.stride)
-  proved require @is_run(place, classes, known.first, known.last)
-  claim @passes_up_to(place, classes, start, result) and (result - start).abs() >= short_run
-  claim not @is_passed(place.rule, place.side, place.step, classes, result)
-  claim 0 <= work.count - (old work).count <= known.work_to_cross(place.side, start, result)
+  require id.rule < @list.size, id.step < @list[id.rule].steps(id.side).size
+  proved require can_start_at(id.side, classes, start)
+  proved require @passes_up_to(id, classes, start, start + short_run * id.side.stride)
+  proved require @is_run(id, classes, known.first, known.last)
+  claim @passes_up_to(id, classes, start, result) and (result - start).abs() >= short_run
+  claim not @is_passed(id.rule, id.side, id.step, classes, result)
+  claim 0 <= work.count - (old work).count <= known.work_to_cross(id.side, start, result)
 
-  step = @step(place)
-  var position = start + short_run * place.side.stride
-  while @passes_over(place.rule, step, classes, position) {
+  step = @step(id)
+  var position = start + short_run * id.side.stride
+  while @passes_over(id.rule, step, classes, position) {
     // All that's been gone by is part of the run, even after a jump over the one that's known.
-    invariant @passes_up_to(place, classes, start, position)
-    invariant 0 <= work.count - (old work).count <= known.work_to_cross(place.side, start, position)
-    decreases symbols_ahead(place.side, classes, position)
+    invariant @passes_up_to(id, classes, start, position)
+    invariant 0 <= work.count - (old work).count <= known.work_to_cross(id.side, start, position)
+    decreases symbols_ahead(id.side, classes, position)
 
     work = proof_only(work.plus(1))
     if known.first <= position <= known.last {
-      position = if place.side is :left { known.first } else { known.last }
+      position = if id.side is :left { known.first } else { known.last }
     }
 
-    position += place.side.stride
+    position += id.side.stride
   }
 
   position

@@ -230,21 +230,21 @@ spec fn are_in_order(gaps: [Gap]) -> Bool {
 }
 
 // Whether these are all the pieces that cutting at some gaps makes. Nothing has no pieces.
-spec fn is_cut_at<T: Exact>(pieces: [[T]], whole: [T], cuts: [Gap]) -> Bool {
-  pieces.size == (if whole.is_empty() { 0 } else { cuts.size + 1 })
+spec fn is_cut_at<T: Exact>(pieces: [[T]], whole: [T], gaps: [Gap]) -> Bool {
+  pieces.size == (if whole.is_empty() { 0 } else { gaps.size + 1 })
     and every index, piece in pieces {
-      start = start_of_piece(cuts, index, whole.size)
-      end = start_of_piece(cuts, index + 1, whole.size)
+      start = start_of_piece(gaps, index, whole.size)
+      end = start_of_piece(gaps, index + 1, whole.size)
       0 <= start <= end <= whole.size and identical(piece, whole[start..end])
     }
 }
 
-spec fn start_of_piece(cuts: [Gap], index: Int, size: Int) -> Int {
-  if index <= 0 { 0 } else if index <= cuts.size { cuts[index - 1].at } else { size }
+spec fn start_of_piece(gaps: [Gap], index: Int, size: Int) -> Int {
+  if index <= 0 { 0 } else if index <= gaps.size { gaps[index - 1].at } else { size }
 }
 
 // Whether the gaps are in order, and each is between two of a text's characters.
-spec fn are_places_to_cut(gaps: [Gap], text: Str) -> Bool {
+spec fn can_cut_text_at(gaps: [Gap], text: Str) -> Bool {
   are_in_order(gaps) and every gap in gaps { 0 < gap.at < text.size and text.is_boundary(gap.at) }
 }
 

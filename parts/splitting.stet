@@ -8,9 +8,9 @@ pub fn Rules.split<Symbol>(
   class_of: fn(Symbol) -> Class,
 ) -> List<[Symbol]> {
   from symbols
-  spec cuts = @order.boundaries_before(symbols.map(class_of), symbols.size)
+  spec all_boundaries = @order.boundaries_before(symbols.map(class_of), symbols.size)
   claim never panics
-  claim is_cut_at(result, symbols, cuts)
+  claim is_cut_at(result, symbols, all_boundaries)
 
   // No symbol is lost, repeated or moved.
   claim identical(result.flat_map(piece => piece), symbols)
@@ -35,7 +35,7 @@ pub fn Rules.text_boundaries(self, text: Str, class_of: fn(Char) -> Class) -> Li
   spec classes_in_text = text.char_list().map(class_of)
   claim never panics
   claim are_in_bytes(result, @order.boundaries_before(classes_in_text, classes_in_text.size), text)
-  claim are_places_to_cut(result, text)
+  claim can_cut_text_at(result, text)
 
   classes = text.chars.map(class_of)
   prove classes == classes_in_text
@@ -48,7 +48,7 @@ pub fn Rules.text_boundaries(self, text: Str, class_of: fn(Char) -> Class) -> Li
 fn in_bytes(take gaps: List<Gap>, text: Str) -> List<Gap> {
   proved require are_in_order(gaps) and every gap in gaps { 0 < gap.at < text.bytes.char_count() }
   claim are_in_bytes(result, old gaps, text)
-  claim are_places_to_cut(result, text)
+  claim can_cut_text_at(result, text)
 
   var done = 0, characters = 0
   for offset in 0..text.size {
@@ -94,7 +94,7 @@ pub fn Rules.split_text(self, text: Str, class_of: fn(Char) -> Class) -> List<St
 
 fn cut_text(text: Str, gaps: [Gap]) -> List<Str> {
   from text
-  proved require are_places_to_cut(gaps, text)
+  proved require can_cut_text_at(gaps, text)
   claim is_cut_at(result.map(piece => piece.bytes), text.bytes, gaps)
   claim result.flat_map(piece => piece.bytes) == text.bytes
   claim every piece in result { not piece.is_empty() }

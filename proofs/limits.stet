@@ -168,13 +168,13 @@ spec fn RuleOrder.is_joined_by_one_before(self, end: Int, classes: [Class], at: 
   }
 }
 
-spec fn has_a_place_within(cuts: [Cut], start: Int, distance: Int) -> Bool {
+spec fn can_end_within(cuts: [Cut], start: Int, distance: Int) -> Bool {
   any at in start + 1..=start + distance { can_end_at(cuts, at) }
 }
 
 proof fn a_part_fits_if_it_can(cuts: [Cut], start: Int, size: Int, limit: Int, shortest: Int) {
   require is_part(cuts, start, start + size, limit), shortest <= limit
-  require has_a_place_within(cuts, start, shortest)
+  require can_end_within(cuts, start, shortest)
   claim size <= limit
 }
 
@@ -183,10 +183,10 @@ proof fn a_text_can_be_cut_after_each_character(by_character: [Cut], text: Str) 
   require every cut in by_character { cut != :forbidden }
 
   spec cuts = all_cuts_by_byte(by_character, text)
-  claim every start in 0..text.size { has_a_place_within(cuts, start, 4) }
+  claim every start in 0..text.size { can_end_within(cuts, start, 4) }
 
   prove every at in 0..=text.size { can_end_at(cuts, at) == text.is_boundary(at) }
-  prove every start in 0..text.size { has_a_place_within(cuts, start, 4) } by {
+  prove every start in 0..text.size { can_end_within(cuts, start, 4) } by {
     prove text.is_boundary(start + 1)
       or text.is_boundary(start + 2)
       or text.is_boundary(start + 3)

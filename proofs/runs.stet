@@ -2,16 +2,14 @@
 part of boundaries
 
 // Every remembered run really is one, and has the right count.
-spec fn RuleOrder.are_runs(self, runs: Map<Place, Run>, classes: [Class]) -> Bool {
-  every place, run in runs {
-    @is_run(place, classes, run.first, run.last) and @has_its_count(place, classes, run)
+spec fn RuleOrder.are_runs(self, runs: Map<StepId, Run>, classes: [Class]) -> Bool {
+  every id, run in runs {
+    @is_run(id, classes, run.first, run.last) and @has_its_count(id, classes, run)
   }
 }
 
-spec fn RuleOrder.is_run(self, place: Place, classes: [Class], first: Int, last: Int) -> Bool {
-  every position in first..=last {
-    @is_passed(place.rule, place.side, place.step, classes, position)
-  }
+spec fn RuleOrder.is_run(self, id: StepId, classes: [Class], first: Int, last: Int) -> Bool {
+  every position in first..=last { @is_passed(id.rule, id.side, id.step, classes, position) }
 }
 
 // Whether a position is in the sequence, or just beyond the edge on this side.
@@ -20,83 +18,81 @@ spec fn can_start_at(side: Side, classes: [Class], start: Int) -> Bool {
 }
 
 // Whether a step passes over all from `start` up to `end`, but maybe not `end` itself.
-spec fn RuleOrder.passes_up_to(self, place: Place, classes: [Class], start: Int, end: Int) -> Bool {
-  match place.side {
-    :left => -1 <= end <= start and @is_run(place, classes, end + 1, start)
-    :right => start <= end <= classes.size and @is_run(place, classes, start, end - 1)
+spec fn RuleOrder.passes_up_to(self, id: StepId, classes: [Class], start: Int, end: Int) -> Bool {
+  match id.side {
+    :left => -1 <= end <= start and @is_run(id, classes, end + 1, start)
+    :right => start <= end <= classes.size and @is_run(id, classes, start, end - 1)
   }
 }
 
-spec fn RuleOrder.counts_at(self, place: Place) -> Bool {
-  steps = @steps_of(place.rule, place.side)
-  place.step < steps.size and steps[place.step].kind is :count(_)
+spec fn RuleOrder.counts_at(self, id: StepId) -> Bool {
+  steps = @steps_of(id.rule, id.side)
+  id.step < steps.size and steps[id.step].kind is :count(_)
 }
 
 // How many of the symbols before `end` a step would count.
-spec fn RuleOrder.count_before(self, place: Place, classes: [Class], end: Int) -> Int {
+spec fn RuleOrder.count_before(self, id: StepId, classes: [Class], end: Int) -> Int {
   claim 0 <= result <= max(end, 0)
-  claim @counts_at(place) or result == 0
+  claim @counts_at(id) or result == 0
   decreases max(end, 0)
 
   if end <= 0 { return 0 }
-  @count_before(place, classes, end - 1)
-    + Int(@is_counted(place.rule, place.side, place.step, classes, end - 1))
+  @count_before(id, classes, end - 1)
+    + Int(@is_counted(id.rule, id.side, id.step, classes, end - 1))
 }
 
-spec fn RuleOrder.count_from(self, place: Place, classes: [Class], start: Int, end: Int) -> Int {
-  @count_before(place, classes, end) - @count_before(place, classes, start)
+spec fn RuleOrder.count_from(self, id: StepId, classes: [Class], start: Int, end: Int) -> Int {
+  @count_before(id, classes, end) - @count_before(id, classes, start)
 }
 
 // How many a step counts as it goes outward from `start`, and stops short of `end`.
-spec fn RuleOrder.count_up_to(self, place: Place, classes: [Class], start: Int, end: Int) -> Int {
-  match place.side {
-    :left => @count_from(place, classes, end + 1, start + 1)
-    :right => @count_from(place, classes, start, end)
+spec fn RuleOrder.count_up_to(self, id: StepId, classes: [Class], start: Int, end: Int) -> Int {
+  match id.side {
+    :left => @count_from(id, classes, end + 1, start + 1)
+    :right => @count_from(id, classes, start, end)
   }
 }
 
-spec fn RuleOrder.has_its_count(self, place: Place, classes: [Class], run: Run) -> Bool {
-  counted = run.counted else return not @counts_at(place)
-  @counts_at(place) and counted == @count_from(place, classes, run.first, run.last + 1)
+spec fn RuleOrder.has_its_count(self, id: StepId, classes: [Class], run: Run) -> Bool {
+  counted = run.counted else return not @counts_at(id)
+  @counts_at(id) and counted == @count_from(id, classes, run.first, run.last + 1)
 }
 
 proof fn a_row_counts_as_its_size(
   order: RuleOrder,
-  place: Place,
+  id: StepId,
   classes: [Class],
   start: Int,
   end: Int,
 ) {
   require 0 <= start <= end
   require every position in start..end {
-    order.is_counted(place.rule, place.side, place.step, classes, position)
+    order.is_counted(id.rule, id.side, id.step, classes, position)
   }
 
-  claim order.count_from(place, classes, start, end) == end - start
+  claim order.count_from(id, classes, start, end) == end - start
   decreases end - start
 
-  if start < end {
-    a_row_counts_as_its_size(order, place, classes, start, end - 1)
-  }
+  if start < end { a_row_counts_as_its_size(order, id, classes, start, end - 1) }
 }
 
 proof fn a_run_only_adds_its_count(
   order: RuleOrder,
-  place: Place,
+  id: StepId,
   classes: [Class],
   start: Int,
   end: Int,
 ) {
-  require order.passes_up_to(place, classes, start, end)
+  require order.passes_up_to(id, classes, start, end)
 
-  spec counted = order.count_up_to(place, classes, start, end)
-  claim order.walk(place.rule, place.side, place.step, classes, start, 0)
-    == order.walk(place.rule, place.side, place.step, classes, end, counted)
+  spec counted = order.count_up_to(id, classes, start, end)
+  claim order.walk(id.rule, id.side, id.step, classes, start, 0)
+    == order.walk(id.rule, id.side, id.step, classes, end, counted)
 
   decreases max(start - end, end - start)
 
   if start != end {
-    nearer = if place.side is :left { end + 1 } else { end - 1 }
-    a_run_only_adds_its_count(order, place, classes, start, nearer)
+    nearer = if id.side is :left { end + 1 } else { end - 1 }
+    a_run_only_adds_its_count(order, id, classes, start, nearer)
   }
 }

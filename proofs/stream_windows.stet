@@ -121,7 +121,7 @@ proof fn context_is_kept(order: RuleOrder, window: [Class], whole: [Class], offs
   }
 }
 
-// A walk that stays clear of the places where a window was cut goes as it would in the whole.
+// A walk that stays clear of the positions where a window was cut goes as it would in the whole.
 proof fn a_window_walks_the_same(
   order: RuleOrder,
   rule: Int,
@@ -179,17 +179,17 @@ proof fn a_window_agrees(order: RuleOrder, window: [Class], whole: [Class], offs
 
 proof fn new_symbols_change_no_count(
   order: RuleOrder,
-  place: Place,
+  id: StepId,
   start: [Class],
   whole: [Class],
   end: Int,
 ) {
   require is_window(start, whole, 0), end <= start.size
-  claim order.count_before(place, start, end) == order.count_before(place, whole, end)
+  claim order.count_before(id, start, end) == order.count_before(id, whole, end)
   decreases max(end, 0)
 
   if end > 0 {
-    new_symbols_change_no_count(order, place, start, whole, end - 1)
+    new_symbols_change_no_count(order, id, start, whole, end - 1)
   }
 }
 
@@ -206,9 +206,9 @@ proof fn runs_outlast_new_symbols(
   claim order.are_runs(trail.runs, whole)
 
   // A run's count is the difference between the counts before its ends, and neither of those moves.
-  prove every place, run in trail.runs { order.has_its_count(place, whole, run) } by {
-    new_symbols_change_no_count(order, place, start, whole, run.first)
-    new_symbols_change_no_count(order, place, start, whole, run.last + 1)
+  prove every id, run in trail.runs { order.has_its_count(id, whole, run) } by {
+    new_symbols_change_no_count(order, id, start, whole, run.first)
+    new_symbols_change_no_count(order, id, start, whole, run.last + 1)
   }
 }
 

@@ -168,14 +168,14 @@ pub proof fn filler_can_be_any_length(
     prove rules.order.steps_of(0, :right) == [skip(filler), one_of(after)]
     a_run_only_adds_its_count(
       rules.order,
-      Place { rule: 0, side: :left, step: 0 },
+      StepId { rule: 0, side: :left, step: 0 },
       classes,
       at - 1,
       first,
     )
     a_run_only_adds_its_count(
       rules.order,
-      Place { rule: 0, side: :right, step: 0 },
+      StepId { rule: 0, side: :right, step: 0 },
       classes,
       at,
       last,

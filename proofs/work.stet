@@ -55,26 +55,25 @@ spec fn RuleOrder.start_of(
 // faces back the way the scan came has to be whole, or it would be followed further each time.
 spec fn RuleOrder.is_found_by(
   self,
-  place: Place,
+  id: StepId,
   run: Run,
   toward: Side,
   classes: [Class],
   at: Int,
 ) -> Bool {
-  start = @start_of(place.rule, place.side, place.step, classes, at)
-  found_from = if place.side is :left { run.last } else { run.first }
-  beyond = if place.side is :left { run.first - 1 } else { run.last + 1 }
-  place.step < @steps_of(place.rule, place.side).size
+  start = @start_of(id.rule, id.side, id.step, classes, at)
+  found_from = if id.side is :left { run.last } else { run.first }
+  beyond = if id.side is :left { run.first - 1 } else { run.last + 1 }
+  id.step < @steps_of(id.rule, id.side).size
     and 0 <= run.first <= run.last < classes.size
-    and (run.counted is not none) == @counts_at(place)
+    and (run.counted is not none) == @counts_at(id)
     and (if toward is :left { found_from >= start } else { found_from <= start })
-    and (place.side == toward
-      or not @is_passed(place.rule, place.side, place.step, classes, beyond))
+    and (id.side == toward or not @is_passed(id.rule, id.side, id.step, classes, beyond))
 }
 
 // Every remembered run could have been found by a scan on its way to this gap.
 spec fn RuleOrder.has_led_to(self, trail: Trail, classes: [Class], at: Int) -> Bool {
-  every place, run in trail.runs { @is_found_by(place, run, trail.toward, classes, at) }
+  every id, run in trail.runs { @is_found_by(id, run, trail.toward, classes, at) }
 }
 
 // How far a run's front is from where a scan could begin. If it's counted, a symbol is read again
@@ -109,22 +108,22 @@ spec fn Run.count_outside(self, first: Int, last: Int) -> Int {
 
 proof fn a_run_ends_where_it_is_left(
   order: RuleOrder,
-  place: Place,
+  id: StepId,
   classes: [Class],
   start: Int,
   end: Int,
 ) {
-  require order.passes_up_to(place, classes, start, end)
-  require not order.is_passed(place.rule, place.side, place.step, classes, end)
-  claim order.past_run(place.rule, place.side, place.step, classes, start) == end
+  require order.passes_up_to(id, classes, start, end)
+  require not order.is_passed(id.rule, id.side, id.step, classes, end)
+  claim order.past_run(id.rule, id.side, id.step, classes, start) == end
   decreases max(start - end, end - start)
 
   if start != end {
     a_run_ends_where_it_is_left(
       order,
-      place,
+      id,
       classes,
-      if place.side is :left { start - 1 } else { start + 1 },
+      if id.side is :left { start - 1 } else { start + 1 },
       end,
     )
   }
@@ -185,18 +184,8 @@ proof fn a_trail_leads_on(order: RuleOrder, trail: Trail, classes: [Class], at: 
     if trail.toward is :left { next <= at } else { next >= at }
   claim order.has_led_to(trail, classes, next)
 
-  prove every place, run in trail.runs {
-    order.is_found_by(place, run, trail.toward, classes, next)
-  } by {
-    starts_are_monotonic(
-      order,
-      place.rule,
-      place.side,
-      place.step,
-      classes,
-      min(at, next),
-      max(at, next),
-    )
+  prove every id, run in trail.runs { order.is_found_by(id, run, trail.toward, classes, next) } by {
+    starts_are_monotonic(order, id.rule, id.side, id.step, classes, min(at, next), max(at, next))
   }
 }
 
@@ -274,8 +263,8 @@ proof fn a_trail_outlasts_new_symbols(
   require order.has_led_to(trail, start, at), trail.toward is :right
   claim order.has_led_to(trail, whole, at)
 
-  prove every place, run in trail.runs { order.is_found_by(place, run, :right, whole, at) } by {
-    new_symbols_only_move_starts_on(order, place.rule, place.side, place.step, start, whole, at)
+  prove every id, run in trail.runs { order.is_found_by(id, run, :right, whole, at) } by {
+    new_symbols_only_move_starts_on(order, id.rule, id.side, id.step, start, whole, at)
   }
 }
 
@@ -285,10 +274,10 @@ proof fn progress_is_limited(order: RuleOrder, trail: Trail, classes: [Class], a
   claim 0 <= trail.progress(classes.size) <= 2 * order.weight() * classes.size
 
   spec width = longest_side(order.list) + 1
-  spec places = trail.runs.keys()
+  spec ids = trail.runs.keys()
   pigeonhole_in_range(
-    places,
-    place => 2 * (place.rule * width + place.step) + Int(place.side is :left),
+    ids,
+    id => 2 * (id.rule * width + id.step) + Int(id.side is :left),
     0,
     2 * order.list.size * width,
   )

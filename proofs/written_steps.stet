@@ -115,9 +115,9 @@ proof fn where_the_flag_rule_matches(
   require first == 0 or not letters.has(classes[first - 1])
   claim order.is_match(0, classes, at) == ((at - first) % 2 == 1)
 
-  spec place = Place { rule: 0, side: :left, step: 0 }
-  a_row_counts_as_its_size(order, place, classes, first, at)
-  a_run_only_adds_its_count(order, place, classes, at - 1, first - 1)
+  spec id = StepId { rule: 0, side: :left, step: 0 }
+  a_row_counts_as_its_size(order, id, classes, first, at)
+  a_run_only_adds_its_count(order, id, classes, at - 1, first - 1)
   prove order.walk(0, :left, 0, classes, first - 1, at - first).is_match == ((at - first) % 2 == 1)
   prove order.walk(0, :right, 0, classes, at, 0).is_match
 }
