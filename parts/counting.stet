@@ -52,7 +52,13 @@ fn Step.accepts_count(self, counted: Int) -> Bool {
 }
 
 // Whether a step counts the symbol at this position.
-inline fn RuleOrder.counts(self, rule: Size, step: Step, classes: [Class], position: Int) -> Bool {
+inline fn RuleOrder.counts_symbol_at(
+  self,
+  rule: Size,
+  step: Step,
+  classes: [Class],
+  position: Int,
+) -> Bool {
   :count(count) = step.kind else return false
   class = classes.get(position) else return false
   count.classes[class] and not @is_hidden(rule, classes, position)
@@ -61,7 +67,7 @@ inline fn RuleOrder.counts(self, rule: Size, step: Step, classes: [Class], posit
 // How many symbols a step counts in a run. If that overlaps the last run that it counted, this only
 // reads the symbols that are in one and not the other. It's inline since a call from `matches` was
 // measured to slow down the rules that don't count.
-inline fn RuleOrder.count_run(
+inline fn RuleOrder.count_reusing_known_run(
   self,
   id: StepId,
   classes: [Class],
@@ -73,7 +79,7 @@ inline fn RuleOrder.count_run(
   proved require 0 <= run.first <= run.last < classes.size
   proved require known.counted is none
     or (0 <= known.first <= known.last < classes.size and @has_its_count(id, classes, known))
-  claim result == @count_from(id, classes, run.first, run.last + 1)
+  claim result == @counted_in_range(id, classes, run.first, run.last + 1)
   claim work.count - (old work).count
     == if known.counted is not none and run.overlaps(known) {
       (run.first - known.first).abs() + (run.last - known.last).abs()
@@ -83,17 +89,17 @@ inline fn RuleOrder.count_run(
 
   if known.counted is some(counted) and run.overlaps(known) {
     counted
-      + @count_between(id, classes, run.first, known.first, edit work)
-      + @count_between(id, classes, known.last + 1, run.last + 1, edit work)
+      + @count_by_reading(id, classes, run.first, known.first, edit work)
+      + @count_by_reading(id, classes, known.last + 1, run.last + 1, edit work)
   } else {
-    @count_between(id, classes, run.first, run.last + 1, edit work)
+    @count_by_reading(id, classes, run.first, run.last + 1, edit work)
   }
 }
 
 fn Run.overlaps(self, other: Run) -> Bool { @first <= other.last and other.first <= @last }
 
 // How many symbols a step counts between two gaps. That's negated if `end` is before `start`.
-fn RuleOrder.count_between(
+fn RuleOrder.count_by_reading(
   self,
   id: StepId,
   classes: [Class],
@@ -103,17 +109,17 @@ fn RuleOrder.count_between(
 ) -> Int {
   require id.rule < @list.size, id.step < @list[id.rule].steps(id.side).size
   proved require 0 <= start <= classes.size and 0 <= end <= classes.size
-  claim result == @count_from(id, classes, start, end)
+  claim result == @counted_in_range(id, classes, start, end)
   claim work.count - (old work).count == (end - start).abs()
 
   step = @step(id)
   var counted = 0
   for position in min(start, end)..max(start, end) {
-    invariant counted == @count_from(id, classes, min(start, end), position)
+    invariant counted == @counted_in_range(id, classes, min(start, end), position)
     invariant work.count - (old work).count == position - min(start, end)
 
     work = proof_only(work.plus(1))
-    if @counts(id.rule, step, classes, position) { counted += 1 }
+    if @counts_symbol_at(id.rule, step, classes, position) { counted += 1 }
   }
 
   if start <= end { counted } else { -counted }

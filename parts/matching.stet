@@ -138,7 +138,7 @@ inline fn RuleOrder.end_of_run(
   claim @are_runs(trail.runs, classes)
   claim trail.has_hit_end == old trail.has_hit_end
   claim @passes_up_to(id, classes, start, result.position)
-  claim result.counted == @count_up_to(id, classes, start, result.position)
+  claim result.counted == @counted_going_outward(id, classes, start, result.position)
   claim not @is_passed(id.rule, id.side, id.step, classes, result.position)
   claim @has_led_to(trail, classes, at) and trail.toward == old trail.toward
   claim trail.is_paid_since(old trail, classes.size, 1)
@@ -161,7 +161,7 @@ inline fn RuleOrder.end_of_run(
   }
 
   if @step(id).kind is :count(_) {
-    run.counted = @count_run(id, classes, run, known, edit trail.work)
+    run.counted = @count_reusing_known_run(id, classes, run, known, edit trail.work)
   }
 
   known = run
@@ -177,11 +177,11 @@ inline fn RuleOrder.end_of_short_run(
   is_count: Bool,
 ) -> RunEnd? {
   require id.rule < @list.size, id.step < @list[id.rule].steps(id.side).size
-  proved require can_start_at(id.side, classes, start) and is_count == @counts_at(id)
+  proved require can_start_at(id.side, classes, start) and is_count == @is_counting_step(id)
   claim if result is some(end) {
     @passes_up_to(id, classes, start, end.position)
       and not @is_passed(id.rule, id.side, id.step, classes, end.position)
-      and end.counted == @count_up_to(id, classes, start, end.position)
+      and end.counted == @counted_going_outward(id, classes, start, end.position)
   } else {
     @passes_up_to(id, classes, start, start + short_run * id.side.stride)
   }
@@ -189,10 +189,10 @@ inline fn RuleOrder.end_of_short_run(
   step = @step(id)
   var position = start, counted = 0
   for _ in 0..short_run {
-    invariant counted == @count_up_to(id, classes, start, position)
+    invariant counted == @counted_going_outward(id, classes, start, position)
 
     if not @passes_over(id.rule, step, classes, position) { return RunEnd { position, counted } }
-    if is_count and @counts(id.rule, step, classes, position) { counted += 1 }
+    if is_count and @counts_symbol_at(id.rule, step, classes, position) { counted += 1 }
     position += id.side.stride
   }
 

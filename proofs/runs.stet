@@ -25,37 +25,49 @@ spec fn RuleOrder.passes_up_to(self, id: StepId, classes: [Class], start: Int, e
   }
 }
 
-spec fn RuleOrder.counts_at(self, id: StepId) -> Bool {
+spec fn RuleOrder.is_counting_step(self, id: StepId) -> Bool {
   steps = @steps_of(id.rule, id.side)
   id.step < steps.size and steps[id.step].kind is :count(_)
 }
 
 // How many of the symbols before `end` a step would count.
-spec fn RuleOrder.count_before(self, id: StepId, classes: [Class], end: Int) -> Int {
+spec fn RuleOrder.counted_in_prefix(self, id: StepId, classes: [Class], end: Int) -> Int {
   claim 0 <= result <= max(end, 0)
-  claim @counts_at(id) or result == 0
+  claim @is_counting_step(id) or result == 0
   decreases max(end, 0)
 
   if end <= 0 { return 0 }
-  @count_before(id, classes, end - 1)
+  @counted_in_prefix(id, classes, end - 1)
     + Int(@is_counted(id.rule, id.side, id.step, classes, end - 1))
 }
 
-spec fn RuleOrder.count_from(self, id: StepId, classes: [Class], start: Int, end: Int) -> Int {
-  @count_before(id, classes, end) - @count_before(id, classes, start)
+spec fn RuleOrder.counted_in_range(
+  self,
+  id: StepId,
+  classes: [Class],
+  start: Int,
+  end: Int,
+) -> Int {
+  @counted_in_prefix(id, classes, end) - @counted_in_prefix(id, classes, start)
 }
 
 // How many a step counts as it goes outward from `start`, and stops short of `end`.
-spec fn RuleOrder.count_up_to(self, id: StepId, classes: [Class], start: Int, end: Int) -> Int {
+spec fn RuleOrder.counted_going_outward(
+  self,
+  id: StepId,
+  classes: [Class],
+  start: Int,
+  end: Int,
+) -> Int {
   match id.side {
-    :left => @count_from(id, classes, end + 1, start + 1)
-    :right => @count_from(id, classes, start, end)
+    :left => @counted_in_range(id, classes, end + 1, start + 1)
+    :right => @counted_in_range(id, classes, start, end)
   }
 }
 
 spec fn RuleOrder.has_its_count(self, id: StepId, classes: [Class], run: Run) -> Bool {
-  counted = run.counted else return not @counts_at(id)
-  @counts_at(id) and counted == @count_from(id, classes, run.first, run.last + 1)
+  counted = run.counted else return not @is_counting_step(id)
+  @is_counting_step(id) and counted == @counted_in_range(id, classes, run.first, run.last + 1)
 }
 
 proof fn a_row_counts_as_its_size(
@@ -70,7 +82,7 @@ proof fn a_row_counts_as_its_size(
     order.is_counted(id.rule, id.side, id.step, classes, position)
   }
 
-  claim order.count_from(id, classes, start, end) == end - start
+  claim order.counted_in_range(id, classes, start, end) == end - start
   decreases end - start
 
   if start < end { a_row_counts_as_its_size(order, id, classes, start, end - 1) }
@@ -85,7 +97,7 @@ proof fn a_run_only_adds_its_count(
 ) {
   require order.passes_up_to(id, classes, start, end)
 
-  spec counted = order.count_up_to(id, classes, start, end)
+  spec counted = order.counted_going_outward(id, classes, start, end)
   claim order.walk(id.rule, id.side, id.step, classes, start, 0)
     == order.walk(id.rule, id.side, id.step, classes, end, counted)
 

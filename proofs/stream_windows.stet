@@ -185,7 +185,7 @@ proof fn new_symbols_change_no_count(
   end: Int,
 ) {
   require is_window(start, whole, 0), end <= start.size
-  claim order.count_before(id, start, end) == order.count_before(id, whole, end)
+  claim order.counted_in_prefix(id, start, end) == order.counted_in_prefix(id, whole, end)
   decreases max(end, 0)
 
   if end > 0 {

@@ -66,7 +66,7 @@ spec fn RuleOrder.is_found_by(
   beyond = if id.side is :left { run.first - 1 } else { run.last + 1 }
   id.step < @steps_of(id.rule, id.side).size
     and 0 <= run.first <= run.last < classes.size
-    and (run.counted is not none) == @counts_at(id)
+    and (run.counted is not none) == @is_counting_step(id)
     and (if toward is :left { found_from >= start } else { found_from <= start })
     and (id.side == toward or not @is_passed(id.rule, id.side, id.step, classes, beyond))
 }
@@ -96,13 +96,13 @@ spec fn Trail.is_paid_since(self, earlier: Trail, size: Int, extra: Int) -> Bool
 // The most work in going outward from `start` to `end`, if this run is known and takes one jump.
 spec fn Run.work_to_cross(self, side: Side, start: Int, end: Int) -> Int {
   match side {
-    :left => @count_outside(end + 1, start) + Int(end < @first)
-    :right => @count_outside(start, end - 1) + Int(end > @last)
+    :left => @positions_outside(end + 1, start) + Int(end < @first)
+    :right => @positions_outside(start, end - 1) + Int(end > @last)
   }
 }
 
 // How many of the positions from `first` to `last` are outside a run.
-spec fn Run.count_outside(self, first: Int, last: Int) -> Int {
+spec fn Run.positions_outside(self, first: Int, last: Int) -> Int {
   last + 1 - first - max(min(last, @last) + 1 - max(first, @first), 0)
 }
 
