@@ -1,5 +1,7 @@
 // Tests of what callers can't see. The others are in tests/.
-import ./tests/model { Counting, Grammar, Stretches, Symbol, classes_of, stretched }
+import ./tests/helpers/compiling { compiled }
+import ./tests/helpers/generators { Counting, Stretches, Symbol, classes_of, stretched }
+import ./tests/helpers/model { Grammar }
 
 fn sample_rules() -> Rules {
   Rules(
@@ -36,7 +38,7 @@ test "the classes above those that the rules name share a row and a column" {
 }
 
 fn expect_trims_to_be_harmless(grammar: Grammar, classes: [Class]) {
-  var stream = grammar.compiled().stream(), found = List<Gap>()
+  var stream = compiled(grammar).stream(), found = List<Gap>()
   for class in classes {
     found.append(stream.push([class]))
     stream.trim()

@@ -1,5 +1,5 @@
 import boundaries { Classes, Rule, RuleError, Rules, Step, count_of, edge, one_of, skip }
-import ./sketch { sketch }
+import ./helpers/sketch { sketch }
 
 const digits = "0123456789"
 

@@ -1,6 +1,8 @@
 import boundaries { Gap, Rule, Rules, edge, none_of, one_of }
-import ./model { Grammar, Symbol, classes_of }
-import ./sketch { deciders, sketch }
+import ./helpers/compiling { compiled }
+import ./helpers/generators { Symbol, classes_of }
+import ./helpers/model { Grammar }
+import ./helpers/sketch { deciders, sketch }
 
 test "a gap must, may or must not be split" {
   rules = Rules(
@@ -57,7 +59,7 @@ test "there's no gap at an end, or beyond one" {
 }
 
 test "each gap is decided as the model says" (grammar: Grammar, symbols: List<Symbol>) {
-  rules = grammar.compiled()
+  rules = compiled(grammar)
   classes = classes_of(symbols)
   for gap in grammar.gaps(classes) { expect rules.decide(classes, gap.at) == gap }
 }

@@ -1,6 +1,7 @@
 import boundaries { Rule, RuleError, Rules, edge, none_of, one_of, skip, skip_all_but }
-import ./model { Few, PlainCount, PlainStep, PlainSteps, compiled_step, is_starved }
-import ./sketch { sketch }
+import ./helpers/compiling { compiled_step }
+import ./helpers/model { Few, PlainCount, PlainStep, PlainSteps, is_starved }
+import ./helpers/sketch { sketch }
 
 test "filler on the left may be any length, or missing" {
   rule = Rule("after a bracket", [one_of("("), skip(" ")], :must_not, [])

@@ -1,6 +1,8 @@
 import boundaries { BadLimit, Class, Rule, Rules, Verdict, count_of, edge, none_of, one_of, skip }
 import ./counting { fields, flag }
-import ./model { Few, Grammar, Stretches, Symbol, classes_of, stretched }
+import ./helpers/compiling { compiled }
+import ./helpers/generators { Stretches, Symbol, classes_of, stretched, with_flags }
+import ./helpers/model { Few, Grammar }
 import ./splitting { characters, class_of_character, next_in_turn }
 
 // Flag letters share the class of F.
@@ -215,7 +217,7 @@ fn ending_at<T: Copy>(items: [T], ends: [Int]) -> List<List<T>> {
 }
 
 fn expect_the_models_parts(grammar: Grammar, classes: [Class], limit: Int) {
-  rules = grammar.compiled()
+  rules = compiled(grammar)
   ends = grammar.part_ends(classes, classes.map(_ => 1), limit)
   parts = rules.split_within(classes, class => class, limit)
   expect parts.map(part => copy part) == ending_at(classes, ends)
@@ -245,7 +247,7 @@ test "so are those of flags" (
   limit: SmallLimit,
 ) {
   expect_the_models_parts(
-    grammar.with_flags(letters, is_early, is_firm),
+    with_flags(grammar, letters, is_early, is_firm),
     stretched(stretches),
     limit,
   )

@@ -1,9 +1,11 @@
 import boundaries { Class, Gap, Rule, Rules, count_of, one_of, skip }
 import ./counting { fields, flag, thousands }
-import ./model { Counting, Grammar, Stretches, stretched }
+import ./helpers/compiling { compiled }
+import ./helpers/generators { Counting, Stretches, stretched }
+import ./helpers/model { Grammar }
 
 fn expect_scans_to_agree(grammar: Grammar, classes: [Class]) {
-  rules = grammar.compiled()
+  rules = compiled(grammar)
   expected = grammar.boundaries(classes)
   expect rules.boundaries(classes) == expected
   expect rules.backward(classes).list() == expected.reversed()

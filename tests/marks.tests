@@ -1,5 +1,5 @@
 import boundaries { Gap, Rule, RuleError, Rules, edge, one_of, skip }
-import ./sketch { deciders, sketch }
+import ./helpers/sketch { deciders, sketch }
 
 fn accents() -> Rule { Rule.marks("accent", "^~", except_after: "/") }
 fn in_word() -> Rule { Rule("word", [one_of("ab")], :must_not, [one_of("ab")]) }

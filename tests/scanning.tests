@@ -1,5 +1,7 @@
 import boundaries { Gap, Rule, Rules, one_of }
-import ./model { Grammar, Symbol, classes_of }
+import ./helpers/compiling { compiled }
+import ./helpers/generators { Symbol, classes_of }
+import ./helpers/model { Grammar }
 
 fn words() -> Rules {
   Rules(
@@ -37,7 +39,7 @@ test "a scan goes on from any position" {
 }
 
 test "every way of looking finds the model's boundaries" (grammar: Grammar, symbols: List<Symbol>) {
-  rules = grammar.compiled()
+  rules = compiled(grammar)
   classes = classes_of(symbols)
   expected = grammar.boundaries(classes)
   expect rules.boundaries(classes) == expected

@@ -1,5 +1,7 @@
 import boundaries { Class, Gap, Rule, Rules, one_of }
-import ./model { Grammar, Symbol, classes_of }
+import ./helpers/compiling { compiled }
+import ./helpers/generators { Symbol, classes_of }
+import ./helpers/model { Grammar }
 
 fn after_class_one() -> Rules { Rules([Rule("one", [one_of([1])], :may, [])], :must_not) }
 
@@ -27,7 +29,7 @@ test "a piece ends at each of the model's boundaries" (grammar: Grammar, symbols
     expected[expected.size - 1].push(symbol)
   }
 
-  pieces = grammar.compiled().split(symbols, symbol => u8(symbol))
+  pieces = compiled(grammar).split(symbols, symbol => u8(symbol))
   expect pieces.map(piece => copy piece) == expected
 }
 
@@ -62,7 +64,7 @@ test "a text has the model's boundaries, verdicts and rules" (
   pieces = symbols.map(symbol => "{characters[symbol]}")
   expected = grammar.boundaries(classes_of(symbols))
     .map(gap => Gap { ..gap, at: pieces[..gap.at].join("").size })
-  expect grammar.compiled().text_boundaries(pieces.join(""), class_of_character) == expected
+  expect compiled(grammar).text_boundaries(pieces.join(""), class_of_character) == expected
 }
 
 test "nothing is split into no pieces" {

@@ -1,6 +1,8 @@
 import boundaries { Class, Gap, Rule, Rules, Stream, edge, none_of, one_of, skip, skip_all_but }
 import ./counting { fields }
-import ./model { Counting, Grammar, Stretches, Symbol, classes_of, stretched }
+import ./helpers/compiling { compiled }
+import ./helpers/generators { Counting, Stretches, Symbol, classes_of, stretched }
+import ./helpers/model { Grammar }
 
 fn positions(gaps: [Gap]) -> List<Int> { gaps.map(gap => Int(gap.at)) }
 
@@ -98,7 +100,7 @@ type ChunkSize = Int where 0 <= it <= 12
 // Feeds chunks of the given sizes, and then one symbol at a time.
 fn expect_same_as_whole(grammar: Grammar, classes: [Class], sizes: [ChunkSize]) {
   expected = grammar.boundaries(classes)
-  var stream = grammar.compiled().stream(), found = List<Gap>(), rest = classes, turn = 0
+  var stream = compiled(grammar).stream(), found = List<Gap>(), rest = classes, turn = 0
   while not rest.is_empty() {
     chunk = rest.first_items(sizes.get(turn) else 1)
     found.append(stream.push(chunk))

@@ -1,9 +1,8 @@
-// A slow, plain reading of the spec, and rules in a form that tests can generate. Only `compiled`
-// calls the package.
-import boundaries { Class, Classes, Gap, Rule, Rules, Step, Verdict }
+// A slow, plain reading of the spec, and rules in a form that tests can generate. It stands alone:
+// it takes three types from the package, to give its answers in, and calls nothing there.
+import boundaries { Class, Gap, Verdict, edge, none_of, one_of, skip, skip_all_but }
 
 // With few classes, random rules often match. No rule names class 4.
-pub type Symbol = u8 where it <= 4
 pub type Named = u8 where it <= 3
 pub type Few = List<Named> where it.size <= 4
 
@@ -37,7 +36,7 @@ pub data PlainRule {
   prefers_firm: Bool = false,
 } where not is_starved(left.reversed()) and not is_starved(right)
 
-fn PlainRule.is_firm(self) -> Bool { @prefers_firm and @verdict is :must_not }
+pub fn PlainRule.is_firm(self) -> Bool { @prefers_firm and @verdict is :must_not }
 
 pub type PlainRules = List<PlainRule> where it.size <= 4
 pub data PlainMarks { marks: Few, except_after: Few }
@@ -45,55 +44,15 @@ pub data PlainMarks { marks: Few, except_after: Few }
 // The rule for marks, if there is one, comes between the early rules and the late ones.
 pub data Grammar { early: PlainRules, marks: PlainMarks?, late: PlainRules, otherwise: Verdict }
 
-pub fn classes_of(symbols: [Symbol]) -> List<Class> { symbols.map(symbol => u8(symbol)) }
-
-pub fn Grammar.compiled(self) -> Rules {
-  var rules = @early.map(compiled_rule)
-  if @marks is some(plain) {
-    rules.push(Rule.marks("", plain.marks.map(n => u8(n)), plain.except_after.map(n => u8(n))))
-  }
-
-  Rules(rules + @late.map(compiled_rule), @otherwise)
-}
-
-fn compiled_rule(rule: PlainRule) -> Rule {
-  compiled = Rule("", rule.left.map(compiled_step), rule.verdict, rule.right.map(compiled_step))
-  if rule.is_firm() { compiled.firm() } else { compiled }
-}
-
-pub fn compiled_step(step: PlainStep) -> Step {
-  match step {
-    :one_of(few) => boundaries.one_of(few.map(n => u8(n)))
-    :none_of(few) => boundaries.none_of(few.map(n => u8(n)))
-    :edge => boundaries.edge()
-    :skip(few) => boundaries.skip(few.map(n => u8(n)))
-    :skip_all_but(few) => boundaries.skip_all_but(few.map(n => u8(n)))
-    :count(count) => compiled_count(count)
-    :or_edge(inner) => compiled_step(inner).or_edge()
-  }
-}
-
-fn compiled_count(count: PlainCount) -> Step {
-  (counted, passing) = (count.counted.listed(), count.passing.listed())
-  boundaries.count_of(
-    if count.counted is :only(_) { Classes.only(counted) } else { Classes.all_but(counted) },
-    count.size,
-    count.remainder,
-    if count.passing is :only(_) { Classes.only(passing) } else { Classes.all_but(passing) },
-  )
-}
-
-fn PlainClasses.listed(self) -> List<Class> {
-  match self {
-    :only(few) | :all_but(few) => few.map(n => u8(n))
-  }
-}
-
 // Every gap, in order.
 pub fn Grammar.gaps(self, classes: [Class]) -> List<Gap> {
   var gaps = List<Gap>()
   for at in 1..classes.size { gaps.push(@gap(classes, at)) }
   gaps
+}
+
+pub fn Grammar.boundaries(self, classes: [Class]) -> List<Gap> {
+  @gaps(classes).filter(gap => gap.verdict is :must | :may)
 }
 
 fn Grammar.gap(self, classes: [Class], at: Size) -> Gap {
@@ -238,34 +197,6 @@ fn is_filler(step: PlainStep) -> Bool {
 
 fn names(few: Few, class: Class) -> Bool { few.any(named => named == class) }
 
-pub fn Grammar.boundaries(self, classes: [Class]) -> List<Gap> {
-  @gaps(classes).filter(gap => gap.verdict is :must | :may)
-}
-
-// Rules in which a count always has a say, since in random ones it's often never reached.
-pub data Counting { count: PlainCount, is_on_left: Bool, nearer: PlainStep?, marks: PlainMarks? }
-
-pub fn Counting.grammar(self) -> Grammar {
-  var steps = List<PlainStep>()
-  if @nearer is some(step) { steps.push(step) }
-  steps.push(:count(@count))
-  rule = if @is_on_left {
-    PlainRule { left: steps.reversed(), verdict: :must, right: [] }
-  } else {
-    PlainRule { left: [], verdict: :must, right: steps }
-  }
-
-  Grammar { early: [], marks: @marks, late: [rule], otherwise: :must_not }
-}
-
-// Symbols that are each repeated, since random ones seldom make a long run.
-pub type Repeats = Int where 1 <= it <= 20
-pub type Stretches = List<(Symbol, Repeats)> where it.size <= 8
-
-pub fn stretched(stretches: Stretches) -> List<Class> {
-  stretches.flat_map(((symbol, repeats)) => List.filled(repeats, u8(symbol)))
-}
-
 // The positions where the parts of a split with a limit end, if the symbols have these sizes.
 pub fn Grammar.part_ends(self, classes: [Class], sizes: [Int], limit: Int) -> List<Int> {
   piece_ends = @boundaries(classes).map(gap => Int(gap.at)) + [classes.size]
@@ -276,8 +207,8 @@ pub fn Grammar.part_ends(self, classes: [Class], sizes: [Int], limit: Int) -> Li
   var ends = List<Int>(), start = 0
   for piece_end in piece_ends {
     while start < piece_end {
-      places = positions[start + 1..piece_end].filter(at => not is_joined[at]) + [piece_end]
-      start = places.last_where(at => offsets[at] - offsets[start] <= limit) else places[0]
+      choices = positions[start + 1..piece_end].filter(at => not is_joined[at]) + [piece_end]
+      start = choices.last_where(at => offsets[at] - offsets[start] <= limit) else choices[0]
       ends.push(start)
     }
   }
@@ -290,19 +221,4 @@ fn Grammar.is_joined(self, classes: [Class], at: Size) -> Bool {
   @is_attached(classes, at)
     or @early.any(rule => rule.is_firm() and rule.fits(classes[..at], classes[at..]))
     or @late.any(rule => rule.is_firm() and rule.fits(before, after))
-}
-
-// The same rules with one for flags, which random ones almost never have, in place of any fourth.
-pub fn Grammar.with_flags(self, letters: Few, is_early: Bool, is_firm: Bool) -> Grammar {
-  odd = PlainCount { counted: :only(letters), size: 2, remainder: 1, passing: :only([]) }
-  flag = PlainRule {
-    left: [:count(odd)],
-    verdict: :must_not,
-    right: [:one_of(letters)],
-    prefers_firm: is_firm,
-  }
-
-  var rules = copy (if is_early { @early } else { @late }).first_items(3)
-  rules.push(flag)
-  if is_early { Grammar { ..self, early: rules } } else { Grammar { ..self, late: rules } }
 }
