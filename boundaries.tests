@@ -1,4 +1,5 @@
 // Tests of what callers can't see. The others are in tests/.
+import ./tests/helpers/common_rules { pairs_of }
 import ./tests/helpers/compiling { compiled }
 import ./tests/helpers/generators { Counting, Stretches, Symbol, classes_of, stretched }
 import ./tests/helpers/model { Grammar }
@@ -60,8 +61,7 @@ test "nor in counted runs" (counting: Counting, stretches: Stretches) {
 }
 
 test "a stream drops a counted run once it has ended" {
-  flag = Rule("flag", [count_of(:only([1]), 2, 1)], :must_not, [one_of([1])])
-  var stream = Rules([flag], :may).stream()
+  var stream = Rules([pairs_of("flag", [1])], :may).stream()
   for _ in 0..1000 { _ = stream.push([1]) }
   for _ in 0..10_000 { _ = stream.push([0, 1, 1, 1]) }
   expect stream.kept.size < 128

@@ -1,24 +1,7 @@
 import boundaries { Classes, Rule, RuleError, Rules, Step, count_of, edge, one_of, skip }
+import ./helpers/classifiers { own_class }
+import ./helpers/common_rules { fields, flag, thousands }
 import ./helpers/sketch { sketch }
-
-const digits = "0123456789"
-
-pub fn flag() -> Rule {
-  Rule("flag", [count_of(:only("F"), size: 2, remainder: 1)], :must_not, [one_of("F")])
-}
-
-pub fn fields() -> Rules {
-  odd_quotes = count_of(:only("\""), size: 2, remainder: 1, passing: :all_but("\""))
-  Rules(
-    [Rule("quoted", [odd_quotes], :must_not, []), Rule("comma", [one_of(",")], :must, [])],
-    otherwise: :must_not,
-  )
-}
-
-pub fn thousands() -> Rules {
-  group = [one_of(digits), count_of(:only(digits), size: 3, remainder: 2)]
-  Rules([Rule("thousands", [one_of(digits)], :may, group)], otherwise: :must_not)
-}
 
 test "a row of flag letters is split after every second one" {
   rules = Rules([flag()], :may)
@@ -42,7 +25,7 @@ test "they only count a mark that isn't attached" {
 
 test "quoted commas stay in their field" {
   expect sketch(fields(), `a,"b,""c,",d`) == `a,!"b,""c,",!d`
-  expect fields().split_text(`é,"b,""c,",d`, char => u8(Int(char))) == ["é,", `"b,""c,",`, "d"]
+  expect fields().split_text(`é,"b,""c,",d`, own_class) == ["é,", `"b,""c,",`, "d"]
 }
 
 test "digits are grouped in threes from the right" {

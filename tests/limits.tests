@@ -1,16 +1,11 @@
 import boundaries { BadLimit, Class, Rule, Rules, Verdict, count_of, edge, none_of, one_of, skip }
-import ./counting { fields, flag }
+import ./helpers/classifiers { characters, class_of_character, flag_or_low_byte, next_in_turn }
+import ./helpers/common_rules { accents, fields, flag, pairs_of }
 import ./helpers/compiling { compiled }
 import ./helpers/generators { Stretches, Symbol, classes_of, stretched, with_flags }
 import ./helpers/model { Few, Grammar }
-import ./splitting { characters, class_of_character, next_in_turn }
 
-// Flag letters share the class of F.
-fn own_class(char: Char) -> Class {
-  if char is '\u{1f1e6}'..='\u{1f1ff}' { 'F' } else { u8.wrap(Int(char)) }
-}
-
-fn words() -> Rules {
+fn lowercase_words() -> Rules {
   letter = one_of("abcdefghijklmnopqrstuvwxyz")
   Rules([Rule("word", [letter], :must_not, [letter])], otherwise: :may)
 }
@@ -20,16 +15,16 @@ fn no_rules() -> Rules { Rules([], otherwise: :must_not) }
 // Splits a text's characters as a sequence, and writes | at each cut.
 fn as_sequence(rules: Rules, text: Str, limit: Int) -> Text {
   chars = text.char_list()
-  parts = rules.split_within(chars, own_class, limit)
+  parts = rules.split_within(chars, flag_or_low_byte, limit)
   parts.map(part => part.map(char => "{char}").join("")).join("|")
 }
 
 fn as_text(rules: Rules, text: Str, limit: Int) -> Text {
-  rules.split_text_within(text, own_class, limit).join("|")
+  rules.split_text_within(text, flag_or_low_byte, limit).join("|")
 }
 
 fn part_sizes(rules: Rules, text: Str, limit: Int) -> List<Int> {
-  rules.split_text_within(text, own_class, limit).map(part => Int(part.size))
+  rules.split_text_within(text, flag_or_low_byte, limit).map(part => Int(part.size))
 }
 
 // For ASCII, where a text and a sequence have to give the same parts.
@@ -40,13 +35,13 @@ fn both_ways(rules: Rules, text: Str, limit: Int) -> Text {
 }
 
 test "a piece that's over the limit is cut into parts, and one that fits is left" {
-  expect both_ways(words(), "a abcdefghij abcd", 4) == "a| |abcd|efgh|ij| |abcd"
+  expect both_ways(lowercase_words(), "a abcdefghij abcd", 4) == "a| |abcd|efgh|ij| |abcd"
 }
 
 test "short pieces are never joined, whatever the limit" {
-  expect both_ways(words(), "ab c", 1) == "a|b| |c"
-  expect both_ways(words(), "ab c", each(2, Int.max_value())) == "ab| |c"
-  expect words().split_text("ab c", own_class).join("|") == "ab| |c"
+  expect both_ways(lowercase_words(), "ab c", 1) == "a|b| |c"
+  expect both_ways(lowercase_words(), "ab c", each(2, Int.max_value())) == "ab| |c"
+  expect lowercase_words().split_text("ab c", flag_or_low_byte).join("|") == "ab| |c"
 }
 
 test "each piece starts afresh, and the boundaries stay as they were" {
@@ -64,8 +59,10 @@ test "a character that's over the limit comes out by itself" {
 test "a limit below 1 is refused, even for empty input" {
   limit = each(0, -1, Int.min_value())
   text = each("ab", "")
-  expect as_sequence(words(), text, limit) fails BadLimit(refused) and refused.limit == limit
-  expect as_text(words(), text, limit) fails BadLimit(refused_too) and refused_too.limit == limit
+  expect as_sequence(lowercase_words(), text, limit) fails BadLimit(refused)
+    and refused.limit == limit
+  expect as_text(lowercase_words(), text, limit) fails BadLimit(refused_too)
+    and refused_too.limit == limit
 }
 
 test "a refusal says what's wrong" {
@@ -73,11 +70,9 @@ test "a refusal says what's wrong" {
 }
 
 test "empty input has no parts" {
-  expect words().split_within(List<Char>(), own_class, 1).is_empty()
-  expect words().split_text_within("", own_class, 1).is_empty()
+  expect lowercase_words().split_within(List<Char>(), flag_or_low_byte, 1).is_empty()
+  expect lowercase_words().split_text_within("", flag_or_low_byte, 1).is_empty()
 }
-
-fn accents() -> Rule { Rule.marks("accent", "^~", except_after: "/") }
 
 test "a part ends early to keep a mark with what it follows" {
   rules = Rules([accents()], :must_not)
@@ -88,13 +83,13 @@ test "a symbol and its marks come out together, even over the limit" {
   rules = Rules([accents()], :must_not)
   expect both_ways(rules, "ab^~^cde^^", 2) == "a|b^~^|cd|e^^"
 
-  acute = Rules([Rule.marks("acute", [own_class('\u{301}')])], :must_not)
+  acute = Rules([Rule.marks("acute", [flag_or_low_byte('\u{301}')])], :must_not)
   expect as_text(acute, "cafe\u{301}s", 4) == "caf|e\u{301}s"
   expect as_text(acute, "e\u{301}s", 2) == "e\u{301}|s"
 }
 
 test "the rule for marks is firm whether or not I say so, however long the part gets" {
-  acute = Rule.marks("acute", [own_class('\u{301}')])
+  acute = Rule.marks("acute", [flag_or_low_byte('\u{301}')])
   rules = Rules([each(acute, acute.firm())], :must_not)
   expect part_sizes(rules, "e" + "\u{301}".repeat(200), 255) == [401]
 }
@@ -150,7 +145,7 @@ test "a firm rule keeps flags whole, however it's worded" {
 
 fn accent_and_line_end() -> List<Rule> {
   [
-    Rule("accent", [], :must_not, [one_of([own_class('\u{301}')])]),
+    Rule("accent", [], :must_not, [one_of([flag_or_low_byte('\u{301}')])]),
     Rule("line end", [one_of("\r")], :must_not, [one_of("\n")]),
   ]
 }
@@ -192,18 +187,14 @@ test "a limit overrides the same rules if they aren't firm" {
   expect both_ways(others, "abc\r\n", 4) == "abc\r|\n"
 }
 
-fn pairs_of(classes: [Class]) -> Rule {
-  Rule("pair", [count_of(:only(classes), size: 2, remainder: 1)], :must_not, [one_of(classes)])
-}
-
 test "pairs are only kept whole if their rule is firm" {
-  hex = pairs_of("0123456789abcdef")
+  hex = pairs_of("hex", "0123456789abcdef")
   expect both_ways(Rules([hex], :must_not), "c0ffee", 3) == "c0f|fee"
   expect both_ways(Rules([hex.firm()], :must_not), "c0ffee", 3) == "c0|ff|ee"
 }
 
 test "pairs that overlap only go over the limit if their rules are firm" {
-  pairs = [pairs_of("0123456789abcdef"), pairs_of("0123456789")]
+  pairs = [pairs_of("hex", "0123456789abcdef"), pairs_of("digits", "0123456789")]
   text = "a" + "1".repeat(299)
   expect both_ways(Rules(pairs, :must_not), text, 255) == "{text[..255]}|{"1".repeat(45)}"
   expect both_ways(Rules(pairs.map(rule => rule.firm()), :must_not), text, 255) == text
@@ -258,8 +249,10 @@ test "each symbol is classified once, in order, unless the limit is refused" (te
   limit = each(0, 3)
   var by_sequence = List<Char>(), by_text = List<Char>()
   chars = text.char_list()
-  _ = words().split_within(chars, char => next_in_turn(edit by_sequence, char), limit) catch _ {}
-  _ = words().split_text_within(text, char => next_in_turn(edit by_text, char), limit) catch _ {}
+  _ = lowercase_words()
+    .split_within(chars, char => next_in_turn(edit by_sequence, char), limit) catch _ {}
+  _ = lowercase_words()
+    .split_text_within(text, char => next_in_turn(edit by_text, char), limit) catch _ {}
   expect by_sequence == chars.first_items(if limit == 0 { 0 } else { chars.size })
   expect by_text == by_sequence
 }
@@ -267,33 +260,35 @@ test "each symbol is classified once, in order, unless the limit is refused" (te
 test "a huge piece takes linear time, whatever the limit" {
   text = "a".repeat(2_000_000)
   (limit, count, last_size) = each((3, 666_667, 2), (1_000_000, 2, 1_000_000))
-  texts = words().split_text_within(text, own_class, limit)
+  texts = lowercase_words().split_text_within(text, flag_or_low_byte, limit)
   expect texts.size == count and texts[count - 1] == "a".repeat(last_size)
 
-  parts = words().split_within(text.bytes, byte => byte, limit)
+  parts = lowercase_words().split_within(text.bytes, byte => byte, limit)
   expect parts.size == count and parts[count - 1].size == last_size
 }
 
 test "so do many small pieces under a huge limit" {
   text = "a ".repeat(100_000)
-  expect words().split_text_within(text, own_class, Int.max_value()).size == text.size
+  expect lowercase_words().split_text_within(text, flag_or_low_byte, Int.max_value()).size
+    == text.size
 }
 
 test "so do long runs of marks" {
   text = ("a" + "^".repeat(100_000)).repeat(4)
   (limit, count) = each((1, 4), (200_001, 4), (200_002, 2))
-  expect Rules([accents()], :must_not).split_text_within(text, own_class, limit).size == count
+  expect Rules([accents()], :must_not).split_text_within(text, flag_or_low_byte, limit).size
+    == count
 }
 
 test "so does a long row of flags" {
   rules = Rules([accents(), flag().firm()], :must_not)
   (limit, count) = each((1, 100_000), (200_003, 2))
-  expect rules.split_text_within("F^".repeat(200_000), own_class, limit).size == count
+  expect rules.split_text_within("F^".repeat(200_000), flag_or_low_byte, limit).size == count
 }
 
 test "so do a million flags, however their firm rule is worded" {
   rules = Rules([either_flag_rule().firm()], :must_not)
-  parts = rules.split_text_within("🇫🇷".repeat(1_000_000), own_class, 7)
+  parts = rules.split_text_within("🇫🇷".repeat(1_000_000), flag_or_low_byte, 7)
   expect parts.size == 1_000_000 and parts.all(part => part == "🇫🇷")
 }
 

@@ -1,5 +1,6 @@
 import boundaries { Class, Gap, Rule, Rules, count_of, one_of, skip }
-import ./counting { fields, flag, thousands }
+import ./helpers/classifiers { own_class }
+import ./helpers/common_rules { fields, flag, thousands }
 import ./helpers/compiling { compiled }
 import ./helpers/generators { Counting, Stretches, stretched }
 import ./helpers/model { Grammar }
@@ -90,8 +91,6 @@ test "a jump reads no further than its rules reach, so many of them take linear 
     expect rules.next(text, at)?.at == at + 1 and rules.previous(text, at + 1)?.at == at
   }
 }
-
-fn own_class(char: Char) -> Class { u8(Int(char)) }
 
 test "so does cutting a long text into many pieces" {
   rules = bracket_rules()

@@ -1,7 +1,7 @@
 import boundaries { Gap, Rule, RuleError, Rules, edge, one_of, skip }
+import ./helpers/common_rules { accents }
 import ./helpers/sketch { deciders, sketch }
 
-fn accents() -> Rule { Rule.marks("accent", "^~", except_after: "/") }
 fn in_word() -> Rule { Rule("word", [one_of("ab")], :must_not, [one_of("ab")]) }
 
 test "a mark is part of what it follows" {

@@ -3,7 +3,7 @@ import ./helpers/compiling { compiled }
 import ./helpers/generators { Symbol, classes_of }
 import ./helpers/model { Grammar }
 
-fn words() -> Rules {
+fn line_breaks() -> Rules {
   Rules(
     [Rule("line end", [one_of("\n")], :must, []), Rule("space", [one_of(" ")], :may, [])],
     otherwise: :must_not,
@@ -11,20 +11,20 @@ fn words() -> Rules {
 }
 
 test "next and previous find the nearest boundary, and say which rule made it" {
-  rules = words()
+  rules = line_breaks()
   text = "one two\nthree"
   expect rules.next(text, 5) == Gap { at: 8, verdict: :must, rule: 0 }
   expect rules.name_of(try rules.previous(text, 5)) == "space"
 }
 
 test "from a boundary, they move on to another" {
-  rules = words()
+  rules = line_breaks()
   expect rules.next("a b c d", 4)?.at == 6 and rules.previous("a b c d", 4)?.at == 2
   expect rules.next("a b c d", 6) is none and rules.previous("a b c d", 2) is none
 }
 
 test "a search can start at an end, or beyond one" {
-  rules = words()
+  rules = line_breaks()
   low = each(Int.min_value(), -1, 0)
   high = each(5, 6, Int.max_value())
   expect rules.next("a b c", low)?.at == 2 and rules.previous("a b c", low) is none
@@ -33,7 +33,7 @@ test "a search can start at an end, or beyond one" {
 }
 
 test "a scan goes on from any position" {
-  rules = words()
+  rules = line_breaks()
   expect rules.forward("a b c d", after: 3).map(gap => gap.at) == [4, 6]
   expect rules.backward("a b c d", before: 5).map(gap => gap.at) == [4, 2]
 }

@@ -1,4 +1,5 @@
 import boundaries { Class, Gap, Rule, Rules, one_of }
+import ./helpers/classifiers { characters, class_of_character, next_in_turn }
 import ./helpers/compiling { compiled }
 import ./helpers/generators { Symbol, classes_of }
 import ./helpers/model { Grammar }
@@ -50,13 +51,6 @@ test "a text's boundaries name the rules that decided them" {
     == ["6 must between", "9 may otherwise", "12 may otherwise"]
 }
 
-// A character for each class, which between them have every size.
-pub const characters = ['a', 'é', '日', '😀', '\0']
-
-pub fn class_of_character(char: Char) -> Class {
-  u8(characters.find(char) else panic("it's listed"))
-}
-
 test "a text has the model's boundaries, verdicts and rules" (
   grammar: Grammar,
   symbols: List<Symbol>,
@@ -81,12 +75,6 @@ test "each symbol is classified once, in order" (text: Text) {
   expect by_split == text.char_list() and by_split_text == by_split
   expect pieces == text.char_count().ceil_div(2) and texts.size == pieces
   expect texts.join("") == text
-}
-
-// Every second symbol has class 1.
-pub fn next_in_turn(edit seen: List<Char>, char: Char) -> Class {
-  seen.push(char)
-  if seen.size % 2 == 0 { 1 } else { 0 }
 }
 
 fn by_parity(char: Char) -> Class { u8(Int(char) % 2) }

@@ -1,5 +1,5 @@
 import boundaries { Class, Gap, Rule, Rules, Stream, edge, none_of, one_of, skip, skip_all_but }
-import ./counting { fields }
+import ./helpers/common_rules { fields }
 import ./helpers/compiling { compiled }
 import ./helpers/generators { Counting, Stretches, Symbol, classes_of, stretched }
 import ./helpers/model { Grammar }

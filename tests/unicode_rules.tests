@@ -1,7 +1,8 @@
 // Writes out Unicode's rules for words and sentences (UAX #29), and compares what they find with
 // what ICU found. The rules for Katakana are left out. golden/record.py says which character each
 // byte stands for.
-import boundaries { Class, Rule, Rules, count_of, one_of, skip, skip_all_but }
+import boundaries { Rule, Rules, count_of, one_of, skip, skip_all_but }
+import ./helpers/classifiers { own_class }
 
 fn word_rules() -> Rules {
   letter = one_of("aAh")
@@ -51,11 +52,9 @@ fn sentence_rules() -> Rules {
   )
 }
 
-const words: [u8] = embed "golden/words.txt"
-const sentences: [u8] = embed "golden/sentences.txt"
-const flags: [u8] = embed "golden/flags.txt"
-
-fn own_class(char: Char) -> Class { u8(Int(char)) }
+const golden_words: [u8] = embed "golden/words.txt"
+const golden_sentences: [u8] = embed "golden/sentences.txt"
+const golden_flags: [u8] = embed "golden/flags.txt"
 
 // Each line is a text, with | at its boundaries.
 fn expect_splits(rules: Rules, golden: [u8]) {
@@ -66,6 +65,6 @@ fn expect_splits(rules: Rules, golden: [u8]) {
   }
 }
 
-test "words are split as ICU splits them" { expect_splits(word_rules(), words) }
-test "so are rows of flags" { expect_splits(word_rules(), flags) }
-test "sentences are split as ICU splits them" { expect_splits(sentence_rules(), sentences) }
+test "words are split as ICU splits them" { expect_splits(word_rules(), golden_words) }
+test "so are rows of flags" { expect_splits(word_rules(), golden_flags) }
+test "sentences are split as ICU splits them" { expect_splits(sentence_rules(), golden_sentences) }

@@ -1,6 +1,6 @@
 // A slow, plain reading of the spec, and rules in a form that tests can generate. It stands alone:
 // it takes three types from the package, to give its answers in, and calls nothing there.
-import boundaries { Class, Gap, Verdict, edge, none_of, one_of, skip, skip_all_but }
+import boundaries { Class, Gap, Verdict }
 
 // With few classes, random rules often match. No rule names class 4.
 pub type Named = u8 where it <= 3
