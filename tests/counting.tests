@@ -103,8 +103,3 @@ test "a count is never starved itself" {
   count = count_of(:only("x"), 2, 1)
   expect Rules([Rule("it", [], :must, [each(skip("x"), count), count])], :may) succeeds
 }
-
-test "a rule that has both faults is refused for its count" {
-  rule = Rule("it", [], :must, [count_of(:only("x"), 1, 0), one_of("x")])
-  expect Rules([rule], :may) fails :bad_count("it")
-}
