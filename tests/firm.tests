@@ -82,6 +82,7 @@ test "firm rules keep an accent on, and a line end whole" {
 
 test "a limit overrides the same rules if they aren't firm" {
   flags = Rules([either_flag_rule()], :must_not)
+  expect both_ways(flags, "FFFF", 1) == "F|F|F|F"
   expect part_sizes(flags, "🇫🇷".repeat(32), 255) == [252, 4]
   expect as_text(flags, "🇫🇷🇯🇵", 7) == "🇫|🇷|🇯|🇵"
 
@@ -102,24 +103,17 @@ test "a firm rule only sees through marks if it comes after the rule for them" {
   expect both_ways(Rules([firm, accents()], :must_not), "ab^cd", 2) == "a|b^|cd"
 }
 
-test "an earlier rule only lets a mark be split off by making a boundary" {
-  (verdict, parts) = each((Verdict.may, "a|^~|b"), (Verdict.must_not, "a^~|b"))
-  rules = Rules([Rule("after a", [one_of("a")], verdict, []), accents()], :must_not)
-  expect both_ways(rules, "a^~b", 1) == parts
-}
-
-test "nor where an earlier rule decides the gap, unless that makes a boundary" {
-  (verdict, parts) = each((Verdict.may, "F|F|F|F"), (Verdict.must_not, "FF|FF"))
-  expect both_ways(Rules([Rule("any", [], verdict, []), flag().firm()], :may), "FFFF", 1) == parts
-}
-
 test "a firm rule holds where an earlier one decides the gap, unless that makes a boundary" {
-  (earlier, parts) = each(
-    (Rule("any", [], :must_not, []), "a|bc|d"),
-    (Rule("after b", [one_of("b")], :may, []), "ab|cd"),
+  bc = Rule("bc", [one_of("b")], :must_not, [one_of("c")]).firm()
+  (earlier, firm, text, limit, parts) = each(
+    (Rule("after a", [one_of("a")], :must_not, []), accents(), "a^~b", 1, "a^~|b"),
+    (Rule("after a", [one_of("a")], :may, []), accents(), "a^~b", 1, "a|^~|b"),
+    (Rule("any", [], :must_not, []), flag().firm(), "FFFF", 1, "FF|FF"),
+    (Rule("any", [], :may, []), flag().firm(), "FFFF", 1, "F|F|F|F"),
+    (Rule("any", [], :must_not, []), bc, "abcd", 2, "a|bc|d"),
+    (Rule("after b", [one_of("b")], :may, []), bc, "abcd", 2, "ab|cd"),
   )
-  firm = Rule("bc", [one_of("b")], :must_not, [one_of("c")]).firm()
-  expect both_ways(Rules([earlier, firm], :must_not), "abcd", 2) == parts
+  expect both_ways(Rules([earlier, firm], :must_not), text, limit) == parts
 }
 
 test "so do long runs of marks" {

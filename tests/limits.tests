@@ -1,10 +1,10 @@
 // Splits with a limit. The examples of firm rules are in firm.tests.
-import boundaries { BadLimit, Class, Rule, Rules, count_of, one_of }
+import boundaries { BadLimit, Class, Rule, Rules, one_of }
 import ./helpers/classifiers { characters, class_of_character, flag_or_low_byte, next_in_turn }
 import ./helpers/common_rules { fields }
-import ./helpers/compiling { compiled }
+import ./helpers/compiling { compiled, compiled_step }
 import ./helpers/generators { Stretches, Symbol, classes_of, stretched, with_flags }
-import ./helpers/model { Few, Grammar }
+import ./helpers/model { Few, Grammar, PlainCount, PlainStep }
 import ./helpers/parts { as_sequence, as_text, both_ways }
 
 fn lowercase_words() -> Rules {
@@ -36,20 +36,19 @@ test "a character that's over the limit comes out by itself" {
   expect as_text(no_rules(), "a€€bcd", 2) == "a|€|€|bc|d"
 }
 
-test "counts that aren't firm give way to a limit" {
+test "a limit cuts up a quoted field" {
   expect both_ways(fields(), `a,"b,cde",f`, 3) == `a,|"b,|cde|",|f`
+}
 
-  odd = count_of(:only("F"), size: 2, remainder: 1)
-  (left, right) = each(
-    (count_of(:only("F"), size: 3, remainder: 1), one_of("F")),
-    (count_of(:only("F"), size: 2, remainder: 0), one_of("F")),
-    (count_of(:only("F"), size: 2, remainder: 1, passing: :only("a")), one_of("F")),
-    (odd, one_of("F")),
-    (odd, one_of("Fa")),
-    (odd, odd),
-  )
-  rules = Rules([Rule("not firm", [left], :must_not, [right])], :must_not)
-  expect both_ways(rules, "FFFF", 1) == "F|F|F|F"
+test "any count gives way to a limit if its rule isn't firm" (
+  count: PlainCount,
+  right: PlainStep,
+  stretches: Stretches,
+) {
+  rule = Rule("not firm", [compiled_step(:count(count))], :must_not, [compiled_step(right)])
+  classes = stretched(stretches)
+  parts = Rules([rule], :must_not).split_within(classes, class => class, 1)
+  expect parts.size == classes.size and parts.all(part => part.size == 1)
 }
 
 test "empty input has no parts" {
