@@ -52,11 +52,11 @@ test "a trim after every symbol changes no boundary" (grammar: Grammar, symbols:
   expect_trims_to_be_harmless(grammar, classes_of(symbols))
 }
 
-test "nor does it in long runs" (grammar: Grammar, stretches: Stretches) {
+test "trims change no boundary in long runs" (grammar: Grammar, stretches: Stretches) {
   expect_trims_to_be_harmless(grammar, stretched(stretches))
 }
 
-test "nor in counted runs" (counting: Counting, stretches: Stretches) {
+test "trims change no boundary in counted runs" (counting: Counting, stretches: Stretches) {
   expect_trims_to_be_harmless(counting.grammar(), stretched(stretches))
 }
 
@@ -79,7 +79,7 @@ test "a stream keeps a run of filler for as long as a rule can see across it, an
   expect stream.kept.size < 128
 }
 
-test "it doesn't keep filler that has no step beyond it" {
+test "a stream doesn't keep filler that has no step beyond it" {
   var stream = Rules([Rule("after spaces", [skip([0]), one_of([0])], :may, [])], :must_not).stream()
   for _ in 0..10_000 { _ = stream.push([0]) }
   expect stream.kept.size < 100

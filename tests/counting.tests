@@ -16,7 +16,7 @@ test "only the rules after the one for marks count through a mark" {
   expect sketch(Rules([flag(), mark], :may), "F^FF^^FF") == "F^|FF^^|FF"
 }
 
-test "they only count a mark that isn't attached" {
+test "the rules after the one for marks only count a mark that isn't attached" {
   mark = Rule.marks("mark", "^", except_after: "/")
   odd = Rule("odd", [count_of(:only("^"), 2, 1, passing: :all_but(""))], :must, [])
   expect sketch(Rules([mark, odd], :must_not), "a^b/^^c/^d") == "a^b/^^!c!/!^d"
@@ -93,7 +93,7 @@ test "a step is starved by a count that takes all of its classes" {
   expect Rules([Rule("it", [], :must, [count, one_of("xy")])], :may) succeeds
 }
 
-test "the refusal doesn't blame filler in a rule that has none" {
+test "a starved step's refusal doesn't blame filler in a rule that has none" {
   rule = Rule("it", [], :must, [count_of(:only("x"), 2, 0), one_of("x")])
   expect Rules([rule], :may) fails RuleError(refusal)
     and "{refusal}" == `"it" tests for symbols that a run nearer to the gap has already taken`

@@ -64,7 +64,7 @@ test "a step is starved across a run that can take nothing more" {
   expect Rules([Rule("it", outward.reversed(), :must, [])], :may) fails :starved_step("it")
 }
 
-test "but not if that run or the step has a class of its own" {
+test "a step isn't starved across a run if either has a class of its own" {
   wider_run = Rule("it", [], :must, [skip(" \t"), skip(" x"), one_of("\t")])
   expect sketch(Rules([wider_run], :must_not), "ax\t") == "a!x\t"
 
@@ -91,7 +91,11 @@ test "a rule is refused just when the model finds a starved step" (
 // The classes of each run, and whether it counts them. Random steps seldom make such a row.
 type Runs = List<(Few, Bool)> where 2 <= it.size <= 4
 
-test "so is one with several runs in a row" (nearer: PlainStep?, runs: Runs, wanted: Few) {
+test "a rule with several runs in a row is refused just when the model finds a starved step" (
+  nearer: PlainStep?,
+  runs: Runs,
+  wanted: Few,
+) {
   var outward = List<PlainStep>()
   if nearer is some(step) { outward.push(step) }
   for (few, counts) in runs {

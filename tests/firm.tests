@@ -80,7 +80,7 @@ test "firm rules keep an accent on, and a line end whole" {
   expect both_ways(rules, "abc\r\n", 4) == "abc|\r\n"
 }
 
-test "a limit overrides the same rules if they aren't firm" {
+test "a limit cuts flags, accents and line ends if their rules aren't firm" {
   flags = Rules([either_flag_rule()], :must_not)
   expect both_ways(flags, "FFFF", 1) == "F|F|F|F"
   expect part_sizes(flags, "🇫🇷".repeat(32), 255) == [252, 4]
@@ -116,26 +116,26 @@ test "a firm rule holds where an earlier one decides the gap, unless that makes 
   expect both_ways(Rules([earlier, firm], :must_not), text, limit) == parts
 }
 
-test "so do long runs of marks" {
+test "long runs of marks take linear time under a limit" {
   text = ("a" + "^".repeat(100_000)).repeat(4)
   (limit, count) = each((1, 4), (200_001, 4), (200_002, 2))
   expect Rules([accents()], :must_not).split_text_within(text, flag_or_low_byte, limit).size
     == count
 }
 
-test "so does a long row of flags" {
+test "a long row of flags with marks takes linear time under a limit" {
   rules = Rules([accents(), flag().firm()], :must_not)
   (limit, count) = each((1, 100_000), (200_003, 2))
   expect rules.split_text_within("F^".repeat(200_000), flag_or_low_byte, limit).size == count
 }
 
-test "so do a million flags, however their firm rule is worded" {
+test "a million flags take linear time under a limit, however their firm rule is worded" {
   rules = Rules([either_flag_rule().firm()], :must_not)
   parts = rules.split_text_within("🇫🇷".repeat(1_000_000), flag_or_low_byte, 7)
   expect parts.size == 1_000_000 and parts.all(part => part == "🇫🇷")
 }
 
-test "so does a firm rule that reads a long run on either side, even if it decides no gap" {
+test "a firm rule reads a long run on either side in linear time, even if it decides no gap" {
   any_gap = Rule("any", [], :must_not, [])
   odd = count_of(:only(" "), size: 2, remainder: 1)
   (rule, count) = each(

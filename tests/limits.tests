@@ -65,7 +65,7 @@ test "a limit below 1 is refused, even for empty input" {
     and refused_too.limit == limit
 }
 
-test "a refusal says what's wrong" {
+test "a limit's refusal says what's wrong" {
   expect "{BadLimit { limit: -1 }}" == "a limit has to be 1 or more, and not -1"
 }
 
@@ -89,16 +89,20 @@ fn expect_the_models_parts(grammar: Grammar, classes: [Class], limit: Int) {
   expect texts.map(part => part.char_list()) == ending_at(chars, text_ends)
 }
 
-test "the parts are the model's" (grammar: Grammar, symbols: List<Symbol>, limit: SmallLimit) {
+test "a split has the model's parts" (grammar: Grammar, symbols: List<Symbol>, limit: SmallLimit) {
   set_time_limit(120s)
   expect_the_models_parts(grammar, classes_of(symbols), limit)
 }
 
-test "so are those of long runs" (grammar: Grammar, stretches: Stretches, limit: SmallLimit) {
+test "long runs have the model's parts" (
+  grammar: Grammar,
+  stretches: Stretches,
+  limit: SmallLimit,
+) {
   expect_the_models_parts(grammar, stretched(stretches), limit)
 }
 
-test "so are those of flags" (
+test "rows of flags have the model's parts" (
   grammar: Grammar,
   letters: Few,
   is_early: Bool,
@@ -136,7 +140,7 @@ test "a huge piece takes linear time, whatever the limit" {
   expect parts.size == count and parts[count - 1].size == last_size
 }
 
-test "so do many small pieces under a huge limit" {
+test "many small pieces take linear time under a huge limit" {
   text = "a ".repeat(100_000)
   expect lowercase_words().split_text_within(text, flag_or_low_byte, Int.max_value()).size
     == text.size

@@ -19,7 +19,10 @@ test "scans through long runs find the model's boundaries" (
   expect_scans_to_agree(grammar, stretched(stretches))
 }
 
-test "so do scans that count them" (counting: Counting, stretches: Stretches) {
+test "scans that count long runs find the model's boundaries" (
+  counting: Counting,
+  stretches: Stretches,
+) {
   expect_scans_to_agree(counting.grammar(), stretched(stretches))
 }
 
@@ -37,7 +40,7 @@ fn bracket_rules() -> Rules {
   )
 }
 
-test "a long run of filler takes linear time" {
+test "scans cross a long run of filler in linear time" {
   rules = bracket_rules()
   spaces = " ".repeat(long)
   (text, count) = each(("({spaces}a", 0), ("a{spaces})", 0), ("a{spaces}a", long + 1))
@@ -46,7 +49,7 @@ test "a long run of filler takes linear time" {
 }
 
 // The proofs count the work of one scan, so they wouldn't notice a call that began one at each gap.
-test "so does every other call that crosses one" {
+test "searches and splits cross a long run of filler in linear time" {
   rules = bracket_rules()
   spaces = " ".repeat(long)
   text = each("({spaces}a", "a{spaces})")
@@ -57,7 +60,7 @@ test "so does every other call that crosses one" {
   expect rules.split(text.char_list(), own_class).size == 1
 }
 
-test "so does a long run of marks that's beyond the filler" {
+test "a long run of marks that's beyond filler takes linear time" {
   rules = bracket_rules()
   text = "(" + "^".repeat(long) + " ".repeat(long) + "ab"
   expect rules.forward(text).map(gap => gap.at) == [text.size - 1]
@@ -65,7 +68,7 @@ test "so does a long run of marks that's beyond the filler" {
 }
 
 // Each trim of such a stream reads back through the whole run, and can drop none of it.
-test "so does a run that a stream has to keep" {
+test "a long run that a stream has to keep takes linear time" {
   var stream = Rules(
     [Rule.marks("mark", "^"), Rule("open", [one_of("("), skip(" ")], :must, [one_of("a")])],
     :must_not,
@@ -77,13 +80,13 @@ test "so does a run that a stream has to keep" {
   expect stream.push("a").map(gap => gap.at) == [size + 1]
 }
 
-test "so does finishing a stream that has held a whole run back" {
+test "finishing a stream that has held a whole run back takes linear time" {
   var stream = bracket_rules().stream()
   expect stream.push(" ".repeat(long)).is_empty()
   expect stream.finish().size == long - 1
 }
 
-test "a jump reads no further than its rules reach, so many of them take linear time too" {
+test "a jump reads no further than its rules reach, so many jumps take linear time" {
   rules = bracket_rules()
   text = "a ".repeat(long / 2)
   for at in 1..long - 1 {
@@ -92,7 +95,7 @@ test "a jump reads no further than its rules reach, so many of them take linear 
   }
 }
 
-test "so does cutting a long text into many pieces" {
+test "cutting a long text into many pieces takes linear time" {
   rules = bracket_rules()
   text = "é ".repeat(long / 2)
   expect rules.split_text(text, own_class).size == long
@@ -117,17 +120,17 @@ test "a million flag letters with marks are paired exactly, in linear time" {
     == List.filled_by(499_999, index => 4 * index + 4)
 }
 
-test "so are a million digits grouped" {
+test "a million digits are grouped exactly, in linear time" {
   expect positions_every_way(thousands(), "1".repeat(1_000_000))
     == List.filled_by(333_333, index => 3 * index + 1)
 }
 
-test "so are quotes counted from the start of a long text" {
+test "quotes are counted exactly from the start of a long text, in linear time" {
   expect positions_every_way(fields(), `"a,b",`.repeat(long / 5))
     == List.filled_by(long / 5 - 1, index => 6 * index + 6)
 }
 
-test "a large group takes linear time too, on either side" {
+test "a count with a large group takes linear time, on either side" {
   count = count_of(:only("x"), size: long / 2, remainder: 7)
   (rule, expected) = each(
     (Rule("left", [count], :may, []), [7, long / 2 + 7]),
@@ -136,7 +139,7 @@ test "a large group takes linear time too, on either side" {
   expect positions_every_way(Rules([rule], :must_not), "x".repeat(long)) == expected
 }
 
-test "so does a counted run that's beyond a long run of filler" {
+test "a counted run that's beyond a long run of filler takes linear time" {
   even = count_of(:only("x"), size: 2, remainder: 0)
   rules = Rules([Rule("even", [even, skip(" ")], :must_not, [skip(" "), even])], :may)
   text = "x".repeat(long) + " ".repeat(long) + "x".repeat(long)

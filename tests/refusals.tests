@@ -1,12 +1,12 @@
 // Which fault is reported when there are several. Each fault by itself is tested with its subject.
 import boundaries { Rule, RuleError, Rules, Verdict, count_of, one_of, skip }
 
-test "a rule that has both faults is refused for its count" {
+test "a rule with a bad count and a starved step is refused for its count" {
   rule = Rule("it", [], :must, [count_of(:only("x"), 1, 0), one_of("x")])
   expect Rules([rule], :may) fails :bad_count("it")
 }
 
-test "its bad count or starved step is reported first, but not a later rule's" {
+test "a bad count or starved step is reported before a firm boundary, unless it's a later rule's" {
   verdict = each(Verdict.may, Verdict.must)
   (step, fault) = each(
     (count_of(:only("x"), size: 1, remainder: 0), RuleError.bad_count("it")),

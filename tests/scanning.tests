@@ -17,7 +17,7 @@ test "next and previous find the nearest boundary, and say which rule made it" {
   expect rules.name_of(try rules.previous(text, 5)) == "space"
 }
 
-test "from a boundary, they move on to another" {
+test "from a boundary, next and previous move on to another" {
   rules = line_breaks()
   expect rules.next("a b c d", 4)?.at == 6 and rules.previous("a b c d", 4)?.at == 2
   expect rules.next("a b c d", 6) is none and rules.previous("a b c d", 2) is none

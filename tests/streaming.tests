@@ -121,11 +121,15 @@ test "any chunks give the model's boundaries" (
   expect_same_as_whole(grammar, classes_of(symbols), sizes)
 }
 
-test "so do chunks of long runs" (grammar: Grammar, stretches: Stretches, sizes: List<ChunkSize>) {
+test "any chunks of long runs give the model's boundaries" (
+  grammar: Grammar,
+  stretches: Stretches,
+  sizes: List<ChunkSize>,
+) {
   expect_same_as_whole(grammar, stretched(stretches), sizes)
 }
 
-test "so do chunks of counted runs" (
+test "any chunks of counted runs give the model's boundaries" (
   counting: Counting,
   stretches: Stretches,
   sizes: List<ChunkSize>,

@@ -15,6 +15,6 @@ test "a text that's given as classes means its bytes" {
   expect boundaries_between([71], [65], "TGAAGA") == [2, 5]
 }
 
-test "so a character of two bytes names two classes in a step" {
+test "a character of two bytes names two classes in a step" {
   expect boundaries_between("é", [0], [195, 0, 169, 0, 233, 0]) == [1, 3]
 }

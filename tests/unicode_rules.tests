@@ -66,5 +66,5 @@ fn expect_splits(rules: Rules, golden: [u8]) {
 }
 
 test "words are split as ICU splits them" { expect_splits(word_rules(), golden_words) }
-test "so are rows of flags" { expect_splits(word_rules(), golden_flags) }
+test "rows of flags are split as ICU splits them" { expect_splits(word_rules(), golden_flags) }
 test "sentences are split as ICU splits them" { expect_splits(sentence_rules(), golden_sentences) }
