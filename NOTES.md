@@ -27,11 +27,9 @@ None.
 These are the ones that neither SPEC.md nor README.md gives.
 
 **Gaps and rules**
-- I give the verdict for a gap that no rule matches. It becomes a last rule named "otherwise".
 - Runs and marks don't count toward "bounded context". A rule has a fixed number of steps, but
   passes over a run of any length.
 - Two rules may have the same name. `Gap.rule` tells them apart, and counts from 0.
-- A single `decide`, `next` or `previous` may read a run again, so a loop over them can be quadratic.
 - If an earlier rule splits before a mark, the rules after the one for marks still treat that mark as
   part of what it follows when they look at other gaps.
 
