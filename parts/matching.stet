@@ -221,6 +221,8 @@ fn RuleOrder.end_of_long_run(
   while @passes_over(id.rule, step, classes, position) {
     // All that's been gone by is part of the run, even after a jump over the one that's known.
     invariant @passes_up_to(id, classes, start, position)
+
+    // The known run costs one pass, however long it is.
     invariant 0 <= work.count - (old work).count <= known.work_to_cross(id.side, start, position)
     decreases symbols_ahead(id.side, classes, position)
 

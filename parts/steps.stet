@@ -82,12 +82,8 @@ fn has_starved_step(outward: [Step]) -> Bool {
     step = outward[index]
     nearer = outward[latest]
     is_taken = nearer.kind is not :one_symbol and is_subset(step.classes, nearer.classes)
-    prove is_taken == nearer.takes_all_of(step)
     if is_taken and step.kind is not :one_symbol { continue }
-    if is_taken and step.classes != no_classes {
-      prove is_starved_at(outward, index)
-      return true
-    }
+    if is_taken and step.classes != no_classes { return true }
 
     latest = index
   }

@@ -83,7 +83,6 @@ pub proof fn no_limit_cuts_a_flag_in_half(
   if Rules.new([rule], :may) returns rules
       and rules.split_within(classes, class => class, limit) returns parts {
     where_the_flag_rule_matches(rules.order, letters, classes, first, at)
-    prove classes.map(class => class) == classes
     prove rules.order.all_cuts(classes)[at] == :forbidden
     prove are_parts(parts, rules.order.all_cuts(classes), limit)
   }

@@ -207,6 +207,7 @@ proof fn runs_outlast_new_symbols(
 
   // A run's count is the difference between the counts before its ends, and neither of those moves.
   prove every id, run in trail.runs { order.has_its_count(id, whole, run) } by {
+    // Both ends are among the symbols that had already come.
     new_symbols_change_no_count(order, id, start, whole, run.first)
     new_symbols_change_no_count(order, id, start, whole, run.last + 1)
   }
